@@ -1,0 +1,90 @@
+//                       1         2         3         4         5         6         7
+//              1234567890123456789012345678901234567890123456789012345678901234567890123
+const sample = "EOV1RUN0042.RAW      A0001700020003000405 87073 99365 012345DECFILE11A"
+
+// Returns the sample with `text` written over it, starting at `column`.
+fn altered(column: Size, text: Str) -> Text {
+  line = sample.pad_end(80)
+  "{line[..column - 1]}{text}{line[column - 1 + text.size..]}"
+}
+
+fn fields(line: Str) -> FileLabel {
+  :trailer(trailer) = parse(line) else panic("the sample is a trailer")
+  trailer.label
+}
+
+test "each field is read from its own columns" {
+  version = Version {
+    name: "RUN0042.RAW",
+    created: :on(time.Date { year: 1987, month: 3, day: 14 }),
+    generation: 4,
+    revision: 5,
+    set: "A00017",
+    sequence: 3,
+  }
+
+  label = FileLabel { version, section: 2, blocks: 12345 }
+
+  expect parse(sample) == :trailer(Trailer { label, ending: :end_of_volume })
+  expect parse(altered(1, "EOF1")) == :trailer(Trailer { label, ending: :end_of_file })
+  expect parse(altered(1, "HDR1")) == :header(label)
+  expect fields(altered(5, "SEVENTEEN LETTERS")).version.name == "SEVENTEEN LETTERS"
+}
+
+test "a volume label gives the tape's serial" {
+  expect parse("VOL1A000170                          OWNER") == :volume("A00017")
+  expect parse("VOL1T1") == :volume("T1")
+  expect parse("VOL1") fails :bad_serial
+}
+
+test "dates" {
+  expect fields(altered(42, " 99365")).version.created.text() == "1999-12-31"
+  expect fields(altered(42, "000001")).version.created.text() == "2000-01-01"
+  expect fields(altered(42, " 88366")).version.created.text() == "1988-12-31"
+  expect fields(altered(42, "105060")).version.created.text() == "2105-03-01"
+  expect fields(altered(42, each(" 00000", "000000", "      "))).version.created == :undated
+}
+
+test "a day that doesn't exist is refused" {
+  expect parse(altered(42, each(" 87366", " 87000", " 87999", "X87001", " 8 001"))) fails :bad_date
+}
+
+test "blank fields" {
+  expect fields(altered(36, "      ")).version.generation == 0
+  expect fields(altered(5, " ".repeat(17))).version.name == blank_name
+  expect fields(altered(22, "      ")).version.set == blank_set
+}
+
+test "a block count can pass a million" {
+  expect fields(altered(77, each("0012", "  12"))).blocks == 12_012_345
+  expect fields(altered(77, "9999")).blocks == 9_999_012_345
+  expect fields(altered(77, "V2.1")).blocks == 12_345
+}
+
+test "records that say nothing about chains are passed over" {
+  line = each("", "  ", "# reel 7", "* TAPE MARK", "HDR2F0320000080", "EOF2", "UHLA", "VOL2")
+  expect parse(line) == :other
+  expect parse("HDR1{"0".repeat(76)}") == :other
+  expect parse("#".repeat(200)) == :other
+}
+
+test "damaged records are refused" {
+  expect parse(each("V0L1A00017", " VOL1A00017", "HDR", "EOF0")) fails :not_a_label
+  expect parse("{"HDR2".pad_end(80)}VOL1A00018") fails :too_wide
+  expect parse(altered(6, "\t")) fails :bad_character
+  expect parse(altered(28, each("0000", "00O1", "+001"))) fails :bad_section
+  expect parse(altered(32, "    ")) fails :bad_sequence
+  expect parse(altered(each(36, 40), "?")) fails :bad_generation
+  expect parse(altered(55, " ")) fails :bad_blocks
+}
+
+test "a record that's cut short before the end of its block count is refused" {
+  expect parse(sample[..each(1..60)]) fails _
+}
+
+test "no damage makes the reader panic" (column: u8, byte: u8, size: u8) {
+  var line = copy sample.pad_end(80).bytes
+  line[Int(column) % 80] = byte
+  line.truncate(Int(size))
+  _ = parse(line) catch _ { :other }
+}
