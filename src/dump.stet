@@ -1,0 +1,139 @@
+// Reads the lines of one dump file, pairs each header with its trailer, and works out which tape
+// each section is on. Damage is recorded, and reading goes on.
+import ./label { Blocks, Ending, FileLabel, SectionNumber, Trailer, Version }
+
+// The part of a file that's on one tape. The count or the end is none if its label was lost.
+pub data Section { version: Version, number: SectionNumber, header_blocks: Blocks?, end: End? }
+pub data End { ending: Ending, blocks: Blocks }
+
+// The serial is none if the volume label was lost.
+pub data Tape { serial: Text?, sections: List<Section> = [] }
+
+pub data Damage { line: Int, message: Text }
+pub data Dump { tapes: List<Tape> = [], damage: List<Damage> = [] }
+
+pub type Reader {
+  dump: Dump = Dump {},
+  line: Int = 0,
+  open: OpenHeader? = none,
+  previous: Section? = none,    // The last section that began on the current tape.
+  may_have_lost: Bool = false,  // Damage since then may have been a volume label.
+}
+
+data OpenHeader { label: FileLabel, line: Int }
+
+pub fn Reader.new() -> Reader { Reader {} }
+
+pub fn Reader.add_line(edit self, line: [u8]) {
+  @line += 1
+  record = label.parse(line) catch reason {
+    @report(@line, reason.message)
+    @skip(label.kind_of(line))
+    return
+  }
+
+  match record {
+    :volume(serial) => @start_tape(serial)
+    :header(header) => @add_header(header)
+    :trailer(trailer) => @add_trailer(trailer)
+    :other => {}
+  }
+}
+
+pub fn Reader.finish(take self) -> Dump {
+  @abandon_header()
+  if @dump.tapes.is_empty() { @report(1, "this file has no tape labels") }
+  @dump.damage.sort_by(damage => damage.line)
+  @dump
+}
+
+fn Reader.skip(edit self, kind: label.Kind) {
+  match kind {
+    :volume => @start_tape(none)
+    :header | :end_of_file | :end_of_volume => @abandon_header()
+    :other | :unknown => @may_have_lost = true
+  }
+}
+
+fn Reader.start_tape(edit self, take serial: Text?) {
+  @abandon_header()
+  @dump.tapes.push(Tape { serial })
+  @previous = none
+  @may_have_lost = false
+}
+
+fn Reader.add_header(edit self, take header: FileLabel) {
+  @abandon_header()
+  @begin_section(header)
+  @open = OpenHeader { label: header, line: @line }
+}
+
+fn Reader.add_trailer(edit self, trailer: Trailer) {
+  end = End { ending: trailer.ending, blocks: trailer.label.blocks }
+  alone = section_of(trailer.label, header_blocks: none, end: end)
+  open = @open else {
+    @report(@line, "this trailer has no header")
+    @begin_section(trailer.label)
+    @end_section(alone)
+    return
+  }
+
+  if open.label.version == trailer.label.version and open.label.section == trailer.label.section {
+    @end_section(section_of(open.label, header_blocks: open.label.blocks, end: end))
+    return
+  }
+
+  // One of the two is garbled, or the lines between them were lost, so each stands by itself.
+  @abandon_header()
+  @report(@line, "this trailer doesn't match the header before it")
+  @keep(alone)
+  @may_have_lost = true
+}
+
+fn Reader.abandon_header(edit self) {
+  open = @open.take() else return
+  @report(open.line, "this header has no trailer")
+  @end_section(section_of(open.label, header_blocks: open.label.blocks, end: none))
+}
+
+// If a volume label is lost, the next tape's files must not be credited to the tape before it.
+fn Reader.begin_section(edit self, next: FileLabel) {
+  is_lost = match @dump.tapes.last() {
+    none => true
+    some(tape) => tape.serial is not none and not can_follow(@previous, next, @may_have_lost)
+  }
+
+  if is_lost {
+    @report(@line, "a volume label seems to be missing, so the tape is unknown from here")
+    @start_tape(none)
+  }
+
+  @may_have_lost = false
+}
+
+// Only a tape's first section can continue a file, only its last can be continued, and sequence
+// numbers go up. After damage, the file set has to be the same too.
+fn can_follow(previous: Section?, next: FileLabel, may_have_lost: Bool) -> Bool {
+  before = previous else return not may_have_lost
+  next.section == 1
+    and before.end?.ending != :end_of_volume
+    and next.version.sequence > before.version.sequence
+    and (next.version.set == before.version.set or not may_have_lost)
+}
+
+fn Reader.end_section(edit self, take section: Section) {
+  @open = none
+  @previous = section
+  @keep(section)
+}
+
+fn Reader.keep(edit self, take section: Section) {
+  edit tape = @dump.tapes.last() else panic("begin_section has started a tape")
+  tape.sections.push(section)
+}
+
+fn Reader.report(edit self, line: Int, message: Str) { @dump.damage.push(Damage { line, message }) }
+
+fn section_of(from: FileLabel, header_blocks: Blocks?, end: End?) -> Section {
+  Section { version: from.version, number: from.section, header_blocks, end }
+}

@@ -1,0 +1,85 @@
+import ./samples { Sample, read_dump, tape }
+
+const a = Sample { name: "A" }
+const b = Sample { name: "B", sequence: 2 }
+const lost_volume = "a volume label seems to be missing, so the tape is unknown from here"
+
+// Describes each tape, as in "T1: A1 B1". A section has < or > if it lacks a header or a trailer.
+fn layout(text: Str) -> Text {
+  tapes = read_dump(text).tapes.map(each_tape => {
+    sections = each_tape.sections.map(section => {
+      before = if section.header_blocks is none { "<" } else { "" }
+      after = if section.end is none { ">" } else { "" }
+      " {before}{section.version.name}{section.number}{after}"
+    })
+
+    "{each_tape.serial else "?"}:{sections.join("")}"
+  })
+
+  tapes.join(", ")
+}
+
+fn damage(text: Str) -> List<Text> {
+  read_dump(text).damage.map(found => "{found.line}: {found.message}")
+}
+
+test "a dump can hold several tapes, each with several sections" {
+  text = tape("T1", a.last(1, 5) + b.continued(1, 7)) + tape("T2", b.last(2, 9)) + tape("T3", "")
+  expect layout(text) == "T1: A1 B1, T2: B2, T3:"
+  expect damage(text).is_empty()
+  expect read_dump(text).tapes[0].sections[1].end == End { ending: :end_of_volume, blocks: 7 }
+}
+
+test "a header without a trailer" {
+  header = a.record("HDR1", 1, 0)
+  expect layout(tape("T1", header)) == "T1: A1>"
+  expect layout(tape("T1", header + b.last(1, 5))) == "T1: A1> B1"
+  expect damage(tape("T1", header + b.last(1, 5))) == ["2: this header has no trailer"]
+}
+
+test "a trailer is never paired with a header on another tape" {
+  text = tape("T1", a.record("HDR1", 1, 0)) + tape("T2", a.record("EOF1", 1, 5))
+  expect layout(text) == "T1: A1>, T2: <A1"
+  expect damage(text) == ["2: this header has no trailer", "4: this trailer has no header"]
+}
+
+test "a trailer is never paired with the header of another version or section" {
+  other = each(
+    Sample { ..a, date: " 87074" },
+    Sample { ..a, generation: 2 },
+    Sample { ..a, revision: 1 },
+    Sample { ..a, set: "OTHER" },
+    Sample { ..a, sequence: 2 },
+  )
+  header = a.record("HDR1", 1, 0)
+  expect layout(tape("T1", header + other.record("EOF1", 1, 5) + b.last(1, 5))) == "T1: A1> <A1 B1"
+  expect layout(tape("T1", header + a.record("EOF1", 2, 5))) == "T1: A1> <A2"
+}
+
+test "an unreadable label costs only its own section" {
+  expect layout(tape("T1", "HDR1A\n" + a.record("EOF1", 1, 5) + b.last(1, 5))) == "T1: <A1 B1"
+  expect layout(tape("T1", a.record("HDR1", 1, 0) + "EOF1A\n" + b.last(1, 5))) == "T1: A1> B1"
+  expect layout(tape("T1", a.last(1, 5) + "noise\n" + b.last(1, 5))) == "T1: A1 B1"
+}
+
+test "files after a lost volume label aren't credited to the tape before" {
+  volume = each("", "VOL1\n", "V0L1T2\n")
+  expect layout(tape("T1", a.last(1, 5)) + volume + a.last(1, 5) + b.last(1, 5))
+    == "T1: A1, ?: A1 B1"
+  expect layout(tape("T1", a.last(1, 5)) + volume + b.last(2, 5)) == "T1: A1, ?: B2"
+  expect layout(tape("T1", a.continued(1, 5)) + volume + b.last(1, 5)) == "T1: A1, ?: B1"
+  expect layout(volume + a.last(1, 5) + tape("T3", b.last(1, 5))) == "?: A1, T3: B1"
+}
+
+test "after a line of noise, a section stays on the tape only if it carries on the same set" {
+  stranger = Sample { ..b, set: "OTHER" }.last(1, 5)
+  expect layout(tape("T1", a.last(1, 5) + stranger)) == "T1: A1 B1"
+  expect layout(tape("T1", a.last(1, 5) + "noise\n" + stranger)) == "T1: A1, ?: B1"
+  expect layout(tape("T1", "V0L1T2\n" + a.last(1, 5))) == "T1:, ?: A1"
+  expect damage(tape("T1", "V0L1T2\n" + a.last(1, 5)))
+    == ["2: this isn't a label record", "3: {lost_volume}"]
+}
+
+test "a file without labels is reported" {
+  expect damage(each("", "# nothing\n")) == ["1: this file has no tape labels"]
+}

@@ -1,0 +1,35 @@
+// Writes the label records that the tests read.
+import ./dump
+
+// The fields that tell one writing of a file from another, as they appear on a label.
+pub data Sample {
+  name: Text = "RUN",
+  set: Text = "SET",
+  sequence: Int = 1,
+  generation: Int = 1,
+  revision: Int = 0,
+  date: Text = " 87073",  // 1987-03-14
+}
+
+pub fn Sample.record(self, kind: Str, section: Int, blocks: Int) -> Text {
+  "{kind}{@name.pad_end(17)}{@set.pad_end(6)}{section.zero_pad(4)}{@sequence.zero_pad(4)}"
+    + "{@generation.zero_pad(4)}{@revision.zero_pad(2)}{@date} 00000 {blocks.zero_pad(6)}\n"
+}
+
+// A section that continues on another tape.
+pub fn Sample.continued(self, section: Int, blocks: Int) -> Text {
+  @record("HDR1", section, 0) + @record("EOV1", section, blocks)
+}
+
+// A section that ends the file.
+pub fn Sample.last(self, section: Int, blocks: Int) -> Text {
+  @record("HDR1", section, 0) + @record("EOF1", section, blocks)
+}
+
+pub fn tape(serial: Str, labels: Str) -> Text { "VOL1{serial}\n{labels}" }
+
+pub fn read_dump(text: Str) -> dump.Dump {
+  var reader = dump.Reader.new()
+  for line in text.lines() { reader.add_line(line) }
+  reader.finish()
+}
