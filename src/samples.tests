@@ -1,5 +1,7 @@
 // Writes the label records that the tests read.
+import ./chain
 import ./dump
+import ./shelf
 
 // The fields that tell one writing of a file from another, as they appear on a label.
 pub data Sample {
@@ -32,4 +34,8 @@ pub fn read_dump(text: Str) -> dump.Dump {
   var reader = dump.Reader.new()
   for line in text.lines() { reader.add_line(line) }
   reader.finish()
+}
+
+pub fn read_chains(text: Str) -> List<chain.Chain> {
+  chain.chain_sections(shelf.place_sections(read_dump(text).tapes))
 }

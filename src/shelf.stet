@@ -9,6 +9,13 @@ pub type Place =
 
 pub data Placed { section: Section, place: Place }
 
+pub fn Place.serial(self) -> Str? {
+  match self {
+    :on(serial) | :disputed(serial) => serial
+    :unknown => none
+  }
+}
+
 // Returns every section in the dumps. One that all the dumps of a tape agree on is listed once.
 pub fn place_sections(tapes: [Tape]) -> List<Placed> {
   var placed = List<Placed>()
