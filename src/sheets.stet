@@ -1,0 +1,88 @@
+// Reads the CSV files that people keep. Their columns are found by name, in any order.
+import csv
+import time
+import ./label { Created }
+import ./pattern { Pattern }
+
+// A row of the catalog. `blocks` is the total of all the file's sections.
+pub data Listing { file: Pattern, blocks: Int }
+
+pub data Mistake { line: Int, message: Text }
+
+// Columns that aren't known are ignored, since a catalog has uses of its own.
+pub fn read_catalog(text: Str) -> List<Listing> {
+  var rows = open(text, required: ["name", "date", "blocks"]), listings = List<Listing>()
+  while next_row(edit rows) {
+    file = read_pattern(rows)
+    if file.created is none { fail mistake(rows, "the date is empty") }
+    blocks = number(rows, "blocks") else fail mistake(rows, "the block count is empty")
+    listings.push(Listing { file, blocks })
+  }
+
+  listings
+}
+
+fn open(text: Str, required: [Str]) -> csv.Reader {
+  var rows = csv.named_reader(text, ',') catch e { fail malformed(e) }
+  rows.rename_columns(name => name.trim().lower_ascii()) catch e { fail malformed(e) }
+  for column in required {
+    if not rows.names.has(column) { fail mistake(rows, "there's no column called {column}") }
+  }
+
+  rows
+}
+
+// Passes over the rows of bare commas that spreadsheets leave.
+fn next_row(edit rows: csv.Reader) -> Bool {
+  loop {
+    has_row = rows.next() catch e { fail malformed(e) }
+    if not has_row { return false }
+    if not rows.row.all(text => text.is_blank()) { return true }
+  }
+}
+
+fn read_pattern(rows: csv.Reader) -> Pattern {
+  name = cell(rows, "name") else fail mistake(rows, "the name is empty")
+  set = cell(rows, "set")
+
+  // A name that no label can hold would be reported as a missing file, which it may not be.
+  if name.size > label.name_width and name != label.blank_name {
+    fail mistake(rows, "the name is longer than the {label.name_width} characters on a label")
+  }
+
+  if set is some(given) and given.size > label.set_width and given != label.blank_set {
+    fail mistake(rows, "the set is longer than the {label.set_width} characters on a label")
+  }
+
+  Pattern {
+    name,
+    set,
+    created: date(rows),
+    generation: number(rows, "generation"),
+    revision: number(rows, "revision"),
+    sequence: number(rows, "sequence"),
+  }
+}
+
+fn date(rows: csv.Reader) -> Created? {
+  text = try cell(rows, "date")
+  if text == Created.undated.text() { return :undated }
+  :on(time.Date.parse(text) else fail mistake(rows, "the date isn't YYYY-MM-DD or undated"))
+}
+
+fn number(rows: csv.Reader, column: Str) -> Int? {
+  text = try cell(rows, column)
+  text.parse_digits(10) else fail mistake(rows, "the {column} column isn't a whole number")
+}
+
+// Returns none if the cell is empty, or there's no such column.
+fn cell(rows: csv.Reader, column: Str) -> Text? {
+  text = (try rows.get(column)).trim()
+  if text.is_empty() { none } else { csv.unescape_formula(text) }
+}
+
+fn mistake(rows: csv.Reader, message: Str) -> Mistake { Mistake { line: rows.line, message } }
+
+fn malformed(error: csv.ParseError) -> Mistake {
+  Mistake { line: error.line, message: "{error.kind.message()}" }
+}

@@ -1,0 +1,51 @@
+const pi_day = Created.on(time.Date { year: 1987, month: 3, day: 14 })
+
+fn catalog_mistake(text: Str) -> Text {
+  _ = read_catalog(text) catch e { return "{e.line}: {e.message}" }
+  "none"
+}
+
+test "a catalog needs only a name, a date and a block count" {
+  expect read_catalog("name,date,blocks\nRUN,1987-03-14,120\n,,\n\nOLD,undated,0\n") == [
+    Listing { file: Pattern { name: "RUN", created: pi_day }, blocks: 120 },
+    Listing { file: Pattern { name: "OLD", created: :undated }, blocks: 0 },
+  ]
+}
+
+test "columns are found by name, as a spreadsheet saves them" {
+  text = "\u{feff}Blocks, Set ,Owner,Sequence,Revision,Generation,Date,Name\r\n"
+    + "7,'000123,Ng,3,2,1, 1987-03-14 ,\"RUN,A\"\r\n"
+  file = Pattern {
+    name: "RUN,A",
+    created: pi_day,
+    generation: 1,
+    revision: 2,
+    set: "000123",
+    sequence: 3,
+  }
+
+  expect read_catalog(text) == [Listing { file, blocks: 7 }]
+}
+
+test "a mistake in the catalog is refused, with its line" {
+  expect catalog_mistake("") == "1: there's no column called name"
+  expect catalog_mistake("name,date\n") == "1: there's no column called blocks"
+
+  top = "name,date,blocks,set\nRUN,1987-03-14,1,\n"
+  expect catalog_mistake(top + ",1987-03-14,1,") == "3: the name is empty"
+  expect catalog_mistake(top + "RUN,,1,") == "3: the date is empty"
+  expect catalog_mistake(top + "RUN,1987-02-30,1,") == "3: the date isn't YYYY-MM-DD or undated"
+  expect catalog_mistake(top + "RUN,undated,,") == "3: the block count is empty"
+  expect catalog_mistake(top + "RUN,undated,{each("-1", "1.5", "99999999999999999999")},")
+    == "3: the blocks column isn't a whole number"
+  expect catalog_mistake(top + "EIGHTEEN.LETTERS.X,undated,1,")
+    == "3: the name is longer than the 17 characters on a label"
+  expect catalog_mistake(top + "RUN,undated,1,SEVENTH")
+    == "3: the set is longer than the 6 characters on a label"
+  expect catalog_mistake(top + each("RUN,undated", "\"RUN")).starts_with("3: ")
+}
+
+test "the catalog can name a file whose label has blanks" {
+  expect catalog_mistake("name,date,blocks,set\n{label.blank_name},undated,1,{label.blank_set}")
+    == "none"
+}
