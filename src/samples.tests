@@ -1,6 +1,8 @@
 // Writes the label records that the tests read.
 import ./chain
 import ./dump
+import ./inventory
+import ./sheets
 import ./shelf
 
 // The fields that tell one writing of a file from another, as they appear on a label.
@@ -38,4 +40,10 @@ pub fn read_dump(text: Str) -> dump.Dump {
 
 pub fn read_chains(text: Str) -> List<chain.Chain> {
   chain.chain_sections(shelf.place_sections(read_dump(text).tapes))
+}
+
+// Each row of the catalog is name,date,blocks,set.
+pub fn read_inventory(text: Str, rows: [Str]) -> List<inventory.Entry> {
+  catalog = sheets.read_catalog("name,date,blocks,set\n{rows.join("\n")}")
+  inventory.compare(read_chains(text), catalog)
 }

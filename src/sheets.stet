@@ -5,7 +5,7 @@ import ./label { Created }
 import ./pattern { Pattern }
 
 // A row of the catalog. `blocks` is the total of all the file's sections.
-pub data Listing { file: Pattern, blocks: Int }
+pub data Listing { file: Pattern, blocks: Int } where file.created is not none
 
 pub data Mistake { line: Int, message: Text }
 
