@@ -1,0 +1,94 @@
+// Words the inventory.
+import unicode
+import ./chain { Chain, Problem }
+import ./inventory { Entry, Status }
+import ./shelf { Placed }
+
+const columns: List<Text> = [
+  "status", "name", "date", "generation", "revision", "set", "sequence", "blocks", "catalog",
+  "tapes",
+]
+
+// Returns a table with a row for each entry, and what's wrong with it on the lines below.
+pub fn as_text(entries: [Entry]) -> Text {
+  var rows: List<List<Text>> = [columns.map(column => column.upper_ascii())]
+  for entry in entries { rows.push(cells(entry)) }
+  aligned = unicode.format_table(rows, [:left, :left, :left, :right, :right, :left, :right, :right])
+  lines = aligned.lines()
+
+  var text = "{lines[0]}\n"
+  for index, entry in entries {
+    text.add("{lines[index + 1]}\n")
+    for reason in reasons(entry) { text.add("  - {reason}\n") }
+  }
+
+  counts = Status.all.map(status => {
+    "{entries.count(entry => entry.status() == status)} {status.name}"
+  })
+
+  text + "\n{counts.join(", ")}\n"
+}
+
+fn cells(entry: Entry) -> List<Text> {
+  file = entry.file
+  [
+    entry.status().name,
+    file.name,
+    file.created.map(created => created.text()) else "",
+    number_cell(file.generation),
+    number_cell(file.revision),
+    file.set else "",
+    number_cell(file.sequence),
+    number_cell(entry.blocks()),
+    catalog_cell(entry),
+    if entry.chain is some(found) { tapes_cell(found) } else { "" },
+  ]
+}
+
+fn number_cell(number: Int?) -> Text { number.map(given => "{given}") else "" }
+
+fn catalog_cell(entry: Entry) -> Text {
+  if entry.listed_blocks.is_empty() { return "not listed" }
+  blocks = entry.blocks() else return "listed"
+  if entry.listed_blocks.has(blocks) { "agrees" } else { "differs" }
+}
+
+fn tapes_cell(found: Chain) -> Text {
+  links = found.links.map(link => "{link.section.number}:{tape_name(link)}").join(" ")
+  if found.spares.is_empty() { links } else { "{links} (also on {found.spares.join(" ")})" }
+}
+
+fn tape_name(link: Placed) -> Str { link.place.serial() else "?" }
+
+// Says why an entry isn't complete.
+pub fn reasons(entry: Entry) -> List<Text> {
+  if entry.status() == :complete { return [] }
+
+  listed = entry.listed_blocks.map(blocks => "{blocks}").join(" or ")
+  found = entry.chain
+    else return ["it's in the catalog, with a block count of {listed}, but not on the tapes"]
+  if found.blocks() is some(blocks) {
+    return ["the block count is {blocks} on the tapes, but {listed} in the catalog"]
+  }
+
+  Set.of(found.problems).keys().map(problem => describe(problem, found))
+}
+
+fn describe(problem: Problem, found: Chain) -> Text {
+  match problem {
+    :gap(first, last) if first == last => "section {first} is missing"
+    :gap(first, last) => "sections {first} to {last} are missing"
+    :repeated(number) => {
+      rivals = found.links.filter(link => link.section.number == number).map(describe_rival)
+      "section {number} was found more than once: {rivals.join(", ")}"
+    }
+    :faulty(number, fault) => "section {number} {fault.message}"
+    :ends_early(number) => "section {number} ends the file, but there are later sections"
+    :unfinished(number) => "section {number} continues on a tape that wasn't found"
+  }
+}
+
+fn describe_rival(link: Placed) -> Text {
+  end = link.section.end else return "on {tape_name(link)}"
+  "{end.blocks.with_noun("block")} on {tape_name(link)}"
+}
