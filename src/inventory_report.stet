@@ -1,4 +1,5 @@
 // Words the inventory.
+import csv
 import unicode
 import ./chain { Chain, Problem }
 import ./inventory { Entry, Status }
@@ -27,6 +28,19 @@ pub fn as_text(entries: [Entry]) -> Text {
   })
 
   text + "\n{counts.join(", ")}\n"
+}
+
+// Returns the same table for a spreadsheet, with what's wrong in a column of its own.
+pub fn as_csv(entries: [Entry]) -> Text {
+  // This keeps a spreadsheet from running a name as a formula, or dropping the zeros of a set.
+  formats = columns.map(column => {
+    if column == "name" or column == "set" { csv.ColumnFormat.words } else { :general }
+  })
+
+  var sheet = csv.Writer.for_people(',', formats, line_ending: :lf)
+  sheet.write_row(columns + ["problems"])
+  for entry in entries { sheet.write_row(cells(entry) + [reasons(entry).join("; ")]) }
+  sheet.take_text()
 }
 
 fn cells(entry: Entry) -> List<Text> {

@@ -19,6 +19,7 @@ type DumpNames = List<cli.File> where it.size > 0
 
 data InventoryOptions {
   catalog: cli.File,  // a CSV file with the columns name, date and blocks
+  csv: Bool,          // write the inventory as CSV
 }
 
 Options is cli.Cli { command as "COMMAND" }
@@ -31,7 +32,11 @@ fn take_inventory(names: [cli.File], options: InventoryOptions) -> Outcome {
   dumps = inputs.read_dumps(names)
   entries = inventory.compare(chain.chain_sections(shelf.place_sections(dumps.tapes)), catalog)
   Outcome {
-    output: inventory_report.as_text(entries),
+    output: if options.csv {
+      inventory_report.as_csv(entries)
+    } else {
+      inventory_report.as_text(entries)
+    },
     is_all_well: dumps.damage.is_empty() and entries.all(entry => entry.status() == :complete),
     warnings: dumps.damage,
   }

@@ -61,6 +61,21 @@ test "an inventory says what's wrong with each file" with scenarios {
   })
 }
 
+test "an inventory as CSV is safe to open in a spreadsheet" with scenarios {
+  stdout = """
+    status,name,date,generation,revision,set,sequence,blocks,catalog,tapes,problems
+    "broken","'=A1","undated","1","0","'000123","1","","not listed","2:T3","section 1 is missing; section 2 has no header"
+    complete,CALIB,1987-03-14,1,0,SET,2,7,not listed,1:T1 (also on T4),
+    complete,RUN,1987-03-14,1,0,SET,1,120,agrees,1:T2 2:T1,
+
+    """
+  odd = Sample { name: "=A1", set: "000123", date: " 00000" }
+  with_archive(() => {
+    write_file("dumps/c", tape("T3", odd.record("EOF1", 2, 1)) + tape("T4", calibration.last(1, 7)))
+    expect run_command("inventory dumps -c catalog --csv").stdout == stdout
+  })
+}
+
 test "damage alone makes the inventory exit with 1" with scenarios {
   with_archive(() => {
     write_file("dumps/empty", "")
