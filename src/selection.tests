@@ -1,0 +1,67 @@
+import time
+import ./samples { Sample, read_inventory, tape }
+
+const first = Sample { set: "FIRST" }
+const second = Sample { set: "SECOND", date: " 87074" }
+const any_run = Pattern { name: "RUN" }
+
+// Puts each text on a tape of its own, and describes the answer by the sets that it names.
+fn ask(request: Pattern, labels: [Text], catalog: [Str] = []) -> Text {
+  var text = ""
+  for index, each_tape in labels { text.add(tape("T{index}", each_tape)) }
+  match answer_all([request], read_inventory(text, catalog))[0] {
+    :recover(entry) => "recover {entry.file.set else "?"}"
+    :unusable(entry) => "{entry.status().name} {entry.file.set else "?"}"
+    :ambiguous(rivals) => rivals.map(entry => entry.file.set else "?").join(" or ")
+    :not_found => "not found"
+  }
+}
+
+test "a bare name gets the newest version" {
+  expect ask(any_run, [second.last(1, 5), first.last(1, 5)]) == "recover SECOND"
+  expect ask(any_run, [Sample { ..first, generation: 9 }.last(1, 5), second.last(1, 5)])
+    == "recover SECOND"
+  expect ask(any_run, [first.last(1, 5), Sample { ..second, date: "000001" }.last(1, 5)])
+    == "recover SECOND"
+}
+
+test "within a day, the generation decides, and then the revision" {
+  later = each(Sample { generation: 2 }, Sample { revision: 2 })
+  expect ask(any_run, [Sample { ..first, revision: 1 }.last(1, 5), later.last(1, 5)])
+    == "recover SET"
+}
+
+test "an older version never stands in for a newer one that's broken or missing" {
+  expect ask(any_run, [first.last(1, 5), second.continued(1, 5)]) == "broken SECOND"
+  expect ask(any_run, [first.last(1, 5), second.last(1, 5)], ["RUN,1987-03-15,6,"])
+    == "broken SECOND"
+  expect ask(any_run, [first.last(1, 5)], ["RUN,1987-03-15,5,"]) == "missing ?"
+}
+
+test "a request can pick out an older version" {
+  request = each(
+    Pattern { name: "RUN", created: :on(time.Date { year: 1987, month: 3, day: 14 }) },
+    Pattern { name: "RUN", set: "FIRST" },
+    Pattern { name: "RUN", generation: 1 },
+    Pattern { name: "RUN", revision: 0 },
+    Pattern { name: "RUN", sequence: 1 },
+  )
+  newer = Sample { ..second, generation: 2, revision: 1, sequence: 2 }
+  expect ask(request, [first.last(1, 5), newer.last(1, 5)]) == "recover FIRST"
+}
+
+test "versions that can't be put in order are refused" {
+  rival = each(Sample {}, Sample { date: " 00000" })
+  expect ask(any_run, [first.last(1, 5), rival.last(1, 5)]) == "FIRST or SET"
+  expect ask(any_run, [first.last(1, 5), Sample { generation: 0 }.last(1, 5)]) == "SET or FIRST"
+}
+
+test "a tie between older versions doesn't matter" {
+  expect ask(any_run, [first.last(1, 5), Sample {}.last(1, 5), second.last(1, 5)])
+    == "recover SECOND"
+}
+
+test "a request that covers nothing" {
+  request = each(Pattern { name: "run" }, Pattern { name: "RUN", set: "OTHER" })
+  expect ask(request, [first.last(1, 5)]) == "not found"
+}
