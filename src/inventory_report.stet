@@ -3,16 +3,13 @@ import csv
 import unicode
 import ./chain { Chain, Problem }
 import ./inventory { Entry, Status }
+import ./sheets { inventory_columns }
 import ./shelf { Placed }
-
-const columns: List<Text> = [
-  "status", "name", "date", "generation", "revision", "set", "sequence", "blocks", "catalog",
-  "tapes",
-]
 
 // Returns a table with a row for each entry, and what's wrong with it on the lines below.
 pub fn as_text(entries: [Entry]) -> Text {
-  var rows: List<List<Text>> = [columns.map(column => column.upper_ascii())]
+  headings = inventory_columns.filter(column => column != "problems")
+  var rows: List<List<Text>> = [headings.map(heading => heading.upper_ascii())]
   for entry in entries { rows.push(cells(entry)) }
   aligned = unicode.format_table(rows, [:left, :left, :left, :right, :right, :left, :right, :right])
   lines = aligned.lines()
@@ -33,12 +30,12 @@ pub fn as_text(entries: [Entry]) -> Text {
 // Returns the same table for a spreadsheet, with what's wrong in a column of its own.
 pub fn as_csv(entries: [Entry]) -> Text {
   // This keeps a spreadsheet from running a name as a formula, or dropping the zeros of a set.
-  formats = columns.map(column => {
+  formats = inventory_columns.map(column => {
     if column == "name" or column == "set" { csv.ColumnFormat.words } else { :general }
   })
 
   var sheet = csv.Writer.for_people(',', formats, line_ending: :lf)
-  sheet.write_row(columns + ["problems"])
+  sheet.write_row(inventory_columns)
   for entry in entries { sheet.write_row(cells(entry) + [reasons(entry).join("; ")]) }
   sheet.take_text()
 }

@@ -4,6 +4,11 @@ import time
 import ./label { Created }
 import ./pattern { Pattern }
 
+pub const inventory_columns: List<Text> = [
+  "status", "name", "date", "generation", "revision", "set", "sequence", "blocks", "catalog",
+  "tapes", "problems",
+]
+
 // A row of the catalog. `blocks` is the total of all the file's sections.
 pub data Listing { file: Pattern, blocks: Int } where file.created is not none
 
@@ -20,6 +25,21 @@ pub fn read_catalog(text: Str) -> List<Listing> {
   }
 
   listings
+}
+
+// Rows that were copied from a CSV inventory can be used as they are. Any other column is refused,
+// since a misspelled date column would otherwise turn every row into a request for the newest.
+pub fn read_requests(text: Str) -> List<Pattern> {
+  var rows = open(text, required: ["name"]), requests = List<Pattern>()
+  for column in rows.names {
+    if not inventory_columns.has(column) {
+      fail mistake(rows, "there's an unknown column, \"{column}\"")
+    }
+  }
+
+  while next_row(edit rows) { requests.push(read_pattern(rows)) }
+  if requests.is_empty() { fail Mistake { line: 1, message: "there are no requests" } }
+  requests
 }
 
 fn open(text: Str, required: [Str]) -> csv.Reader {

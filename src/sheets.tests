@@ -49,3 +49,21 @@ test "the catalog can name a file whose label has blanks" {
   expect catalog_mistake("name,date,blocks,set\n{label.blank_name},undated,1,{label.blank_set}")
     == "none"
 }
+
+fn request_mistake(text: Str) -> Text {
+  _ = read_requests(text) catch e { return "{e.line}: {e.message}" }
+  "none"
+}
+
+test "a request needs only a name" {
+  expect read_requests("name\nRUN\n") == [Pattern { name: "RUN" }]
+  expect read_requests("name,date,status\nA,,broken\nB,1987-03-14,\n")
+    == [Pattern { name: "A" }, Pattern { name: "B", created: pi_day }]
+}
+
+test "a mistake in the requests is refused" {
+  expect request_mistake("name,dtae\nRUN,1987-03-14\n") == "1: there's an unknown column, \"dtae\""
+  expect request_mistake("RUN\n") == "1: there's no column called name"
+  expect request_mistake("name\n") == "1: there are no requests"
+  expect request_mistake("name,date\nRUN,87073\n") == "2: the date isn't YYYY-MM-DD or undated"
+}
