@@ -2,6 +2,7 @@
 import cli
 import io
 import ./dump { Tape }
+import ./pattern { Pattern }
 import ./sheets { Listing }
 
 // An input that can't be used at all.
@@ -40,9 +41,16 @@ fn Dumps.read(edit self, path: Path, name: Str) {
 
 pub fn read_catalog(file: cli.File) -> List<Listing> {
   text = io.read_text(file.path())
-  sheets.read_catalog(text) catch e {
-    fail BadInput { message: at_line(file.text(), e.line, e.message) }
-  }
+  sheets.read_catalog(text) catch e { fail bad_sheet(file, e) }
+}
+
+pub fn read_requests(file: cli.File) -> List<Pattern> {
+  text = io.read_text(file.path())
+  sheets.read_requests(text) catch e { fail bad_sheet(file, e) }
+}
+
+fn bad_sheet(file: cli.File, mistake: sheets.Mistake) -> BadInput {
+  BadInput { message: at_line(file.text(), mistake.line, mistake.message) }
 }
 
 fn at_line(name: Str, line: Int, message: Str) -> Text { "{name}:{line}: {message}" }

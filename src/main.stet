@@ -4,8 +4,12 @@ import io
 import system
 import ./chain
 import ./inputs { BadInput }
-import ./inventory
+import ./inventory { Entry }
 import ./inventory_report
+import ./mounting
+import ./mounting_report
+import ./pattern { Pattern }
+import ./selection
 import ./shelf
 
 // Chains the sections of files in dumps of tape labels, and checks them against the catalog.
@@ -13,6 +17,7 @@ data Options { command: Command }
 
 type Command =
   | inventory(dumps: DumpNames, InventoryOptions)  // list complete, broken and missing files
+  | mount(dumps: DumpNames, MountOptions)          // list the tapes to mount to recover some files
 
 // A dump is a text file of labels, or a folder of such files.
 type DumpNames = List<cli.File> where it.size > 0
@@ -22,29 +27,74 @@ data InventoryOptions {
   csv: Bool,          // write the inventory as CSV
 }
 
+data MountOptions {
+  catalog: cli.File,    // a CSV file with the columns name, date and blocks
+  names: List<Text>,    // recover the newest version of this file
+  requests: cli.File?,  // a CSV file of files to recover, with the column name and perhaps date
+}
+  where not names.is_empty() or requests is not none,
+    "say what to recover, with --name or --requests"
+
 Options is cli.Cli { command as "COMMAND" }
 InventoryOptions is cli.Cli { catalog as "-c --catalog FILE" }
 
+MountOptions is cli.Cli {
+  catalog as "-c --catalog FILE", names as "-n --name NAME", requests as "-r --requests FILE"
+}
+
 data Outcome { output: Text, warnings: List<Text>, is_all_well: Bool }
 
-fn take_inventory(names: [cli.File], options: InventoryOptions) -> Outcome {
-  catalog = inputs.read_catalog(options.catalog)
+// Returns the inventory, and the damage that was found in the dumps.
+fn survey(names: [cli.File], catalog_file: cli.File) -> (List<Entry>, List<Text>) {
+  catalog = inputs.read_catalog(catalog_file)
   dumps = inputs.read_dumps(names)
-  entries = inventory.compare(chain.chain_sections(shelf.place_sections(dumps.tapes)), catalog)
+  chains = chain.chain_sections(shelf.place_sections(dumps.tapes))
+  (inventory.compare(chains, catalog), dumps.damage)
+}
+
+fn take_inventory(names: [cli.File], options: InventoryOptions) -> Outcome {
+  (entries, damage) = survey(names, options.catalog)
   Outcome {
     output: if options.csv {
       inventory_report.as_csv(entries)
     } else {
       inventory_report.as_text(entries)
     },
-    is_all_well: dumps.damage.is_empty() and entries.all(entry => entry.status() == :complete),
-    warnings: dumps.damage,
+    is_all_well: damage.is_empty() and entries.all(entry => entry.status() == :complete),
+    warnings: damage,
   }
+}
+
+fn list_mounts(names: [cli.File], options: MountOptions) -> Outcome {
+  var requests = options.names.map(name => Pattern { name })
+  if options.requests is some(file) { requests.append(inputs.read_requests(file)) }
+
+  (entries, damage) = survey(names, options.catalog)
+  var files = List<chain.Chain>(), warnings = List<Text>()
+  for index, answer in selection.answer_all(requests, entries) {
+    if answer is :recover(entry) {
+      files.push(entry.chain else panic("a complete file has a chain"))
+    }
+
+    if mounting_report.warning(requests[index], answer) is some(warning) { warnings.push(warning) }
+  }
+
+  // An old archive always has some damage, which would bury the warnings about these requests.
+  if not damage.is_empty() {
+    warnings.push(
+      "the dumps are damaged in {damage.size.with_noun("place")}, which could hide a newer version; "
+        + "the inventory command says where"
+    )
+  }
+
+  output = mounting_report.as_text(mounting.plan(files), files, requests.size)
+  Outcome { output, warnings, is_all_well: files.size == requests.size }
 }
 
 fn run(command: Command) -> Outcome {
   match command {
     :inventory(names, options) => take_inventory(names, options)
+    :mount(names, options) => list_mounts(names, options)
   }
 }
 

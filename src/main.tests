@@ -85,6 +85,70 @@ test "damage alone makes the inventory exit with 1" with scenarios {
   })
 }
 
+const mounting_list = """
+  MOUNT  TAPE  SEQUENCE  NAME   DATE        GENERATION  REVISION  SET  SECTION  BLOCKS
+      1  T2           1  RUN    1987-03-14           1         0  SET  1 of 2      100
+      2  T1           1  RUN    1987-03-14           1         0  SET  2 of 2       20
+                      2  CALIB  1987-03-14           1         0  SET  1 of 1        7
+
+  2 tapes to mount, for 2 of 2 requests
+
+  """
+
+test "a mounting list, from names, from a file of requests or from an inventory" with scenarios {
+  stderr = "tapechain: CALIB (date 1987-03-14, generation 1, revision 0, set SET, sequence 2) "
+    + "isn't in the catalog, so its total of blocks wasn't checked\n"
+  with_archive(() => {
+    write_file("run.csv", "name,date\nRUN,1987-03-14\n")
+    write_file("all.csv", run_command("inventory dumps -c catalog --csv").stdout)
+    for requests in ["--name CALIB --name RUN", "-n CALIB --requests run.csv", "-r all.csv"] {
+      expect run_command("mount dumps -c catalog {requests}")
+        == CommandResult { stdout: mounting_list, stderr }
+    }
+  })
+}
+
+test "each refusal has its reason, and the other requests are still met" with scenarios {
+  stdout = """
+    MOUNT  TAPE  SEQUENCE  NAME  DATE        GENERATION  REVISION  SET  SECTION  BLOCKS
+        1  T2           1  RUN   1987-03-14           1         0  SET  1 of 2      100
+        2  T1           1  RUN   1987-03-14           1         0  SET  2 of 2       20
+
+    2 tapes to mount, for 1 of 4 requests
+
+    """
+  stderr = """
+    tapechain: can't recover RUN: the newest match is broken
+      RUN (date 1988-01-01, generation 1, revision 0, set SET, sequence 1)
+      section 1 continues on a tape that wasn't found
+    tapechain: can't recover CALIB: nothing shows which of these is newest, so ask for one of them
+      CALIB (date 1987-03-14, generation 1, revision 0, set OTHER, sequence 2), which is complete
+      CALIB (date 1987-03-14, generation 1, revision 0, set SET, sequence 2), which is complete
+    tapechain: can't recover RUN (date 1986-01-01): it's neither on the tapes nor in the catalog
+
+    """
+  with_archive(() => {
+    write_file("dumps/c", tape("T3", Sample { date: " 88001" }.continued(1, 100)))
+    write_file("dumps/d", tape("T4", Sample { ..calibration, set: "OTHER" }.last(1, 7)))
+    write_file("wanted", "name,date\nRUN,\nCALIB,\nRUN,1986-01-01\nRUN,1987-03-14\n")
+    expect run_command("mount dumps -c catalog -r wanted")
+      == CommandResult { exit_code: 1, stdout, stderr }
+    expect run_command("mount dumps -c catalog -n RUN").stdout
+      == "0 tapes to mount, for 0 of 1 request\n"
+  })
+}
+
+test "damage elsewhere gets one warning, and doesn't stop a recovery" with scenarios {
+  with_archive(() => {
+    write_file("dumps/c", "VOL1T3\nHDR1\nEOF1\n")
+    result = run_command("mount dumps -c catalog -n RUN")
+    expect result.exit_code == 0
+    expect result.stderr
+      == "tapechain: the dumps are damaged in 2 places, which could hide a newer "
+        + "version; the inventory command says where\n"
+  })
+}
+
 fn refused(message: Str) -> CommandResult {
   CommandResult { exit_code: 2, stderr: "tapechain: {message}\n" }
 }
@@ -99,6 +163,17 @@ test "input that can't be used gives no inventory" with scenarios {
     write_file("catalog", "name,date,blocks\nRUN,1987-03-14,\n")
     expect run_command("inventory dumps -c catalog")
       == refused("catalog:2: the block count is empty")
+  })
+}
+
+test "requests that can't be used give no mounting list" with scenarios {
+  with_archive(() => {
+    result = run_command("mount dumps -c catalog")
+    expect result.exit_code == 2 and result.stderr.contains("say what to recover")
+
+    write_file("wanted", "name,date\nRUN,yesterday\n")
+    expect run_command("mount dumps -c catalog -r wanted")
+      == refused("wanted:2: the date isn't YYYY-MM-DD or undated")
   })
 }
 
