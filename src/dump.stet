@@ -17,7 +17,7 @@ pub type Reader {
   line: Int = 0,
   open: OpenHeader? = none,
   previous: Section? = none,    // The last section that began on the current tape.
-  may_have_lost: Bool = false,  // Damage since then may have been a volume label.
+  may_have_lost: Bool = false,  // Damage since then may hide a change of tape.
 }
 
 data OpenHeader { label: FileLabel, line: Int }
@@ -50,7 +50,9 @@ pub fn Reader.finish(take self) -> Dump {
 fn Reader.skip(edit self, kind: label.Kind) {
   match kind {
     :volume => @start_tape(none)
-    :header | :end_of_file | :end_of_volume => @abandon_header()
+    :end_of_volume => @start_tape(none)  // Nothing follows it on the same tape.
+    :header => @abandon_header()
+    :end_of_file => if @open is none { @may_have_lost = true } else { @abandon_header() }
     :other | :unknown => @may_have_lost = true
   }
 }
@@ -86,8 +88,19 @@ fn Reader.add_trailer(edit self, trailer: Trailer) {
   // One of the two is garbled, or the lines between them were lost, so each stands by itself.
   @abandon_header()
   @report(@line, "this trailer doesn't match the header before it")
-  @keep(alone)
-  @may_have_lost = true
+  if is_same_slot(open.label, trailer.label) {
+    @keep(alone)
+  } else {
+    @begin_section(trailer.label)
+    @end_section(alone)
+  }
+}
+
+// Such labels are about the same place on a tape, even if a name or a date is garbled.
+fn is_same_slot(a: FileLabel, b: FileLabel) -> Bool {
+  a.version.set == b.version.set
+    and a.version.sequence == b.version.sequence
+    and a.section == b.section
 }
 
 fn Reader.abandon_header(edit self) {
@@ -112,13 +125,17 @@ fn Reader.begin_section(edit self, next: FileLabel) {
 }
 
 // Only a tape's first section can continue a file, only its last can be continued, and sequence
-// numbers go up. After damage, the file set has to be the same too.
+// numbers go up. If damage may hide a change of tape, the last file has to have ended, and this one
+// has to be the very next in its set.
 fn can_follow(previous: Section?, next: FileLabel, may_have_lost: Bool) -> Bool {
   before = previous else return not may_have_lost
-  next.section == 1
-    and before.end?.ending != :end_of_volume
-    and next.version.sequence > before.version.sequence
-    and (next.version.set == before.version.set or not may_have_lost)
+  ending = before.end?.ending
+  if next.section != 1 or ending == :end_of_volume { return false }
+  if not may_have_lost { return next.version.sequence > before.version.sequence }
+
+  ending == :end_of_file
+    and next.version.set == before.version.set
+    and next.version.sequence == before.version.sequence + 1
 }
 
 fn Reader.end_section(edit self, take section: Section) {

@@ -43,17 +43,27 @@ test "a trailer is never paired with a header on another tape" {
   expect damage(text) == ["2: this header has no trailer", "4: this trailer has no header"]
 }
 
-test "a trailer is never paired with the header of another version or section" {
-  other = each(
-    Sample { ..a, date: " 87074" },
-    Sample { ..a, generation: 2 },
-    Sample { ..a, revision: 1 },
-    Sample { ..a, set: "OTHER" },
-    Sample { ..a, sequence: 2 },
-  )
+test "a trailer is never paired with the header of another version" {
+  other =
+    each(Sample { ..a, date: " 87074" }, Sample { ..a, generation: 2 }, Sample { ..a, revision: 1 })
   header = a.record("HDR1", 1, 0)
   expect layout(tape("T1", header + other.record("EOF1", 1, 5) + b.last(1, 5))) == "T1: A1> <A1 B1"
-  expect layout(tape("T1", header + a.record("EOF1", 2, 5))) == "T1: A1> <A2"
+}
+
+test "a trailer from another place in the set may be on another tape" {
+  header = a.record("HDR1", 1, 0)
+  expect layout(tape("T1", header + a.record("EOF1", 2, 5) + b.last(1, 5))) == "T1: A1>, ?: <A2 B1"
+  expect layout(
+    tape("T1", header + Sample { ..a, set: "OTHER" }.record("EOF1", 1, 5) + b.last(1, 5))
+  ) == "T1: A1>, ?: <A1 B1"
+  expect layout(tape("T1", header + Sample { ..a, sequence: 2 }.record("EOF1", 1, 5)))
+    == "T1: A1> <A1"
+}
+
+test "noise over the end of one tape and the start of the next" {
+  rest = each("", a.record("EOF1", 2, 5))
+  text = tape("T1", a.record("HDR1", 1, 0) + "noise\n".repeat(3) + rest + b.last(1, 5))
+  expect layout(text) == if rest.is_empty() { "T1: A1>, ?: B1" } else { "T1: A1>, ?: <A2 B1" }
 }
 
 test "an unreadable label costs only its own section" {
@@ -78,6 +88,12 @@ test "after a line of noise, a section stays on the tape only if it carries on t
   expect layout(tape("T1", "V0L1T2\n" + a.last(1, 5))) == "T1:, ?: A1"
   expect damage(tape("T1", "V0L1T2\n" + a.last(1, 5)))
     == ["2: this isn't a label record", "3: {lost_volume}"]
+}
+
+test "damage over a whole file may hide a change of tape" {
+  lost = each("noise\n".repeat(5), "HDR1\nEOV1\nHDR1\nEOF1\n", "HDR1\nEOF1\n")
+  expect layout(tape("T1", a.last(1, 5) + lost + Sample { name: "C", sequence: 3 }.last(1, 5)))
+    == "T1: A1, ?: C1"
 }
 
 test "a file without labels is reported" {

@@ -42,8 +42,12 @@ pub fn read_chains(text: Str) -> List<chain.Chain> {
   chain.chain_sections(shelf.place_sections(read_dump(text).tapes))
 }
 
-// Each row of the catalog is name,date,blocks,set.
-pub fn read_inventory(text: Str, rows: [Str]) -> List<inventory.Entry> {
-  catalog = sheets.read_catalog("name,date,blocks,set\n{rows.join("\n")}")
+// `rows` and `columns` are the catalog's.
+pub fn read_inventory(
+  text: Str,
+  rows: [Str],
+  columns: Str = "name,date,blocks,set",
+) -> List<inventory.Entry> {
+  catalog = sheets.read_catalog("{columns}\n{rows.join("\n")}")
   inventory.compare(read_chains(text), catalog)
 }

@@ -1,0 +1,173 @@
+// Plays out a laboratory's history of writing tapes, and checks what the program makes of their
+// labels against what really happened.
+import ./inventory { Entry }
+import ./mounting
+import ./pattern { Pattern }
+import ./samples { Sample, read_inventory }
+import ./selection
+
+// There are few names and days, so that files are often rewritten, even on the same day.
+type Name = run | calib
+type Day = Int where 1 <= it <= 3
+type SectionBlocks = List<u8> where 1 <= it.size <= 3
+type Cataloged = rightly | wrongly | not_at_all
+
+data Writing {
+  name: Name,
+  day: Day,
+  sections: SectionBlocks,
+  starts_a_set: Bool,  // Otherwise it's added to the last tape.
+  cataloged: Cataloged,
+}
+
+type History = List<Writing> where it.size <= 6
+
+data Reel { serial: Text, lines: List<Text> }
+data Written { writing: Writing, sample: Sample, serials: List<Text> }
+data Archive { reels: List<Reel> = [], files: List<Written> = [], catalog: List<Text> = [] }
+
+// Serials go down, so that their order is no guide to the order of a file's sections.
+fn Archive.load_reel(edit self) {
+  serial = "T{99 - @reels.size}"
+  @reels.push(Reel { serial, lines: ["VOL1{serial}\n"] })
+}
+
+fn play(history: [Writing]) -> Archive {
+  var archive = Archive {}, set = "", sequence = 0
+  for index, writing in history {
+    if index == 0 or writing.starts_a_set {
+      archive.load_reel()
+      set = "S{index}"
+      sequence = 0
+    }
+
+    sequence += 1
+    sample = Sample { name: writing.name.name, set, sequence, date: " 8700{writing.day}" }
+    var serials = List<Text>()
+    for at, blocks in writing.sections {
+      if at > 0 { archive.load_reel() }
+      edit reel = archive.reels[archive.reels.size - 1]
+      kind = if at == writing.sections.size - 1 { "EOF1" } else { "EOV1" }
+      reel.lines.extend([sample.record("HDR1", at + 1, 0), sample.record(kind, at + 1, blocks)])
+      serials.push(reel.serial)
+    }
+
+    archive.files.push(Written { writing, sample, serials })
+    if writing.cataloged != :not_at_all {
+      total = writing.sections.sum(blocks => Int(blocks))
+      listed = if writing.cataloged == :rightly { total } else { total + 1000 }
+      archive.catalog.push("{sample.name},1987-01-0{writing.day},{listed},{set},{sequence}")
+    }
+  }
+
+  archive
+}
+
+fn Archive.take_inventory(self, lines: [Text]) -> List<Entry> {
+  read_inventory(lines.join(""), @catalog.map(row => row[..]), "name,date,blocks,set,sequence")
+}
+
+fn Written.request(self) -> Pattern {
+  Pattern { name: @sample.name, set: @sample.set, sequence: @sample.sequence }
+}
+
+// Asks for every file, and returns those that are recovered. The list has to name each tape once,
+// and read each of those files from the tapes that it was written on, one after another.
+fn check_recovery(archive: Archive, entries: [Entry]) -> List<Written> {
+  answers = selection.answer_all(archive.files.map(file => file.request()), entries)
+  chains = answers.filter_map(answer => if answer is :recover(entry) { entry.chain } else { none })
+  mounts = mounting.plan(chains)
+
+  var recovered = List<Written>()
+  for index, file in archive.files {
+    var turns = List<Int>(), reads = List<(Text, Int?)>()
+    for turn, mount in mounts {
+      for link in mount.reads {
+        version = link.section.version
+        if version.set != file.sample.set or version.sequence != file.sample.sequence { continue }
+        turns.push(turn)
+        reads.push((mount.serial, link.section.end.map(end => Int(end.blocks))))
+      }
+    }
+
+    if answers[index] is not :recover(_) {
+      expect reads.is_empty()
+      continue
+    }
+
+    recovered.push(file)
+    expect reads.size == file.serials.size
+    for at, read in reads {
+      expect read == (file.serials[at], some(Int(file.writing.sections[at])))
+      expect turns[at] == turns[0] + at
+    }
+  }
+
+  needed = Set.of(recovered.flat_map(file => file.serials)).keys()
+  expect mounts.map(mount => mount.serial).sorted() == needed.sorted()
+  recovered
+}
+
+test "a file is recovered just when all its tapes survive and the catalog agrees" (
+  history: History,
+  losses: List<u8>,
+  is_reversed: Bool,
+  is_dumped_twice: Bool,
+) {
+  archive = play(history)
+  lost = losses.first_items(2).map(loss => "T{99 - loss % 8}")
+  var reels = archive.reels.filter(reel => not lost.has(reel.serial))
+  if is_reversed { reels.reverse() }
+  if is_dumped_twice { reels = reels + reels }
+
+  entries = archive.take_inventory(reels.flat_map(reel => reel.lines))
+  is_good = archive.files.filter(file => {
+    file.writing.cataloged != :wrongly and not file.serials.any(serial => lost.has(serial))
+  })
+
+  expect check_recovery(archive, entries) == is_good
+  expect entries.count(entry => entry.status() == :complete) == is_good.size
+
+  // Any file that left a trace is in the inventory, and a bare name gets the last day's only one.
+  known = archive.files.filter(file => {
+    file.writing.cataloged != :not_at_all or file.serials.any(serial => not lost.has(serial))
+  })
+
+  expect entries.size == known.size
+  for name in Name.all {
+    named = known.filter(file => file.writing.name == name)
+    last = named.filter(file => named.all(other => other.writing.day <= file.writing.day))
+    answer = selection.answer_all([Pattern { name: name.name }], entries)[0]
+    if last is [only] and is_good.has(only) {
+      expect answer is :recover(entry) and only.request().covers(entry.file)
+    } else {
+      expect answer is not :recover(_)
+    }
+  }
+}
+
+// Some lines in a row are turned to noise, or cut short.
+type BurstLength = Int where 1 <= it <= 6
+data Burst { start: u8, length: BurstLength, keeps_kind: Bool }
+
+test "damage never sends anyone to the wrong tape" (
+  history: History,
+  bursts: List<Burst>,
+  dropped_line: u8?,
+  is_reversed: Bool,
+) {
+  archive = play(history)
+  reels = if is_reversed { archive.reels.reversed() } else { archive.reels }
+  var lines = reels.flat_map(reel => reel.lines)
+  if lines.is_empty() { return }
+
+  for burst in bursts.first_items(2) {
+    start = Int(burst.start) % lines.size
+    for edit line in lines[start..min(start + burst.length, lines.size)] {
+      line = if burst.keeps_kind { "{line[..4]}\n" } else { "noise\n" }
+    }
+  }
+
+  if dropped_line is some(at) { _ = lines.remove(Int(at) % lines.size) }
+  _ = check_recovery(archive, archive.take_inventory(lines))
+}
