@@ -21,7 +21,7 @@ pub fn as_text(entries: [Entry]) -> Text {
   }
 
   counts = Status.all.map(status => {
-    "{entries.count(entry => entry.status() == status)} {status.name}"
+    "{entries.count(entry => entry.status() == status).with_commas()} {status.name}"
   })
 
   text + "\n{counts.join(", ")}\n"

@@ -15,7 +15,7 @@ const headings: List<Text> = [
 // Returns a table with a row for each section to read. A tape is named on the first of its rows.
 // `files` has one item for each request that's met.
 pub fn as_text(mounts: [Mount], files: [Chain], requests: Int) -> Text {
-  summary = "{mounts.size.with_noun("tape")} to mount, for {files.size} of {requests.with_noun("request")}\n"
+  summary = "{mounts.size.with_noun("tape")} to mount, for {files.size.with_commas()} of {requests.with_noun("request")}\n"
   if mounts.is_empty() { return summary }
 
   section_counts = Map.of(files, file => (file.version, file.links.size))

@@ -1,0 +1,62 @@
+#!/usr/bin/env python3
+# Runs the built program, $PROGRAM, on 20,000 dumps with some 200,000 files. One file has the most
+# sections that a label can number, and one name is rewritten on every day for 27 years.
+import csv
+import datetime
+import os
+import subprocess
+
+SETS = 5000
+FILES_IN_A_SET = 40
+LONGEST = 9999
+
+
+def labels(ending, name, file_set, section, sequence, date, blocks):
+    fields = f"{name:17}{file_set:6}{section:04}{sequence:04}000100 {date:%y%j} 00000 "
+    return f"HDR1{fields}{0:06}\nHDR2\n{ending}1{fields}{blocks:06}\n{ending}2\n"
+
+
+def write_tape(serial, text):
+    with open(f"dumps/{serial}.txt", "w") as dump:
+        dump.write(f"VOL1{serial}\n{text}")
+
+
+def run(*arguments):
+    command = [os.environ["PROGRAM"], *arguments, "dumps", "--catalog", "catalog.csv"]
+    result = subprocess.run(command, capture_output=True, text=True)
+    assert (result.returncode, result.stderr) == (0, ""), (result.returncode, result.stderr[:999])
+    return result.stdout.splitlines()
+
+
+os.mkdir("dumps")
+start = datetime.date(1970, 1, 1)
+catalog = [("LONGEST", start, LONGEST * 999_999)]
+tapes = [f"L{LONGEST - index:05}" for index in range(LONGEST)]
+for index, serial in enumerate(tapes):
+    ending = "EOF" if index == LONGEST - 1 else "EOV"
+    write_tape(serial, labels(ending, "LONGEST", tapes[0], index + 1, 1, start, 999_999))
+
+for number in range(SETS):
+    first, second = f"S{number:04}B", f"S{number:04}A"
+    day, next_day = (start + datetime.timedelta(2 * number + offset) for offset in (0, 1))
+    text = ""
+    for sequence in range(1, FILES_IN_A_SET):
+        name = "DAILY" if sequence == 1 else f"RUN{number}.{sequence}"
+        text += labels("EOF", name, first, 1, sequence, day, sequence)
+        catalog.append((name, day, sequence))
+
+    write_tape(first, text + labels("EOV", "DAILY", first, 1, FILES_IN_A_SET, next_day, 30))
+    write_tape(second, labels("EOF", "DAILY", first, 2, FILES_IN_A_SET, next_day, 12))
+    catalog.append(("DAILY", next_day, 42))
+    tapes += [first, second]
+
+with open("catalog.csv", "w", newline="") as file:
+    csv.writer(file).writerows([("name", "date", "blocks"), *catalog])
+
+assert run("inventory")[-1] == f"{len(catalog):,} complete, 0 broken, 0 missing"
+assert len(run("inventory", "--csv")) == len(catalog) + 1
+
+# A catalog is also a request for every file in it.
+lines = run("mount", "--requests", "catalog.csv")
+assert lines[-1] == f"{len(tapes):,} tapes to mount, for {len(catalog):,} of {len(catalog):,} requests"
+assert [line.split()[1] for line in lines[1:-2] if not line[:5].isspace()] == tapes
