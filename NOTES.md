@@ -18,3 +18,26 @@ SPEC.md is a short brief, and came with no sample data. These are the answers th
 5. A mounting list has every section of each file that it recovers, under the tape that holds it, and no tape that isn't needed.
 6. I never get an older version, or a broken one, in place of the one that I asked for.
 7. Nothing drops out unseen: every version on the tapes is in the inventory, and every request is either recovered or refused with a reason.
+
+## Other rules
+**Dumps**
+- Hidden files and folders inside a folder of dumps are passed over. A dump that can't be opened stops the command.
+- A line that can't be read, or is wider than 80 columns, is reported as damage, and reading goes on. So is a file with no labels.
+- A header and a trailer that differ in version or section number count as two sections, each lacking a label.
+- A section's tape is unknown, as is that of all up to the next VOL1, if it can't follow the section before it: it isn't a section 1, its sequence number isn't higher, or the one before was continued. After damage that could hide a change of tape, it also has to be the very next file in the same set, after one that ended. A line of noise before a tape's first label has the same effect. Mend or comment out the line to get those files back.
+- Identical dumps of a tape count once. If they differ, only the sections before the first difference can be used, until the stale dump is left out.
+- A blank name shows as `(blank file identifier)` and a blank set as `(blank)`, and they're asked for that way. A blank generation or revision is 0. A date of zeros or blanks is `undated`.
+- IBM's header of zeros on an unused tape isn't a file.
+
+**Inventory**
+- A file of one section may be on several tapes. It's read from the sound copy with the lowest serial, even if another copy is on a tape that's mounted anyway. If the copies' counts differ, it's broken.
+- Names are compared exactly, including case. A name or a set that's too long for a label is a mistake in the catalog or the requests.
+- If several rows of the catalog match a version, one with the same total is enough. A row is missing unless it matches a version that has its total or is broken.
+- The catalog's other columns are ignored. Requests may only have the inventory's columns.
+- In a CSV inventory, a cell that a spreadsheet would run or change has a `'` before it, which is dropped when the row is read back.
+
+**Mounting**
+- The newest version has the latest date, then the highest generation, then the highest revision. An undated version can't be ordered against a dated one, nor generation 0 against another from the same day.
+- A missing row of the catalog competes with the versions on the tapes, if it has every field that the request gives.
+- Tapes are in order of their serials, except that a tape that continues a requested file comes right after the one before it.
+- A recovered file that the catalog doesn't list, and damage in the dumps, each get a warning, and don't change the exit code.
