@@ -28,3 +28,9 @@ test "a file that only the longer dump has is disputed, whichever dump is read f
 test "tapes without serials aren't taken for the same tape" {
   expect places(tape("", a) + tape("", a + b)) == [:unknown, :unknown, :unknown]
 }
+
+test "one short dump disputes the rest of the tape, wherever it comes among the others" {
+  var dumps = List.filled(3, tape("T1", a + b + c))
+  dumps[each(0..3)] = tape("T1", a)
+  expect places(dumps.join("")) == [:on("T1"), :disputed("T1"), :disputed("T1")]
+}
