@@ -1,4 +1,5 @@
 // Separates the sections into versions, and chains each version's sections together.
+import ./dump { End }
 import ./label { SectionNumber, Version }
 import ./shelf { Placed }
 
@@ -73,7 +74,7 @@ fn chain_version(version: Version, found: [Placed]) -> Chain {
   claim every link in result.links { found.has(link) }
 
   sorted = found.sorted_by(placed => (placed.section.number, placed.place.serial() else ""))
-  if are_copies(sorted) and sorted.first_where(is_usable) is some(chosen) {
+  if sorted.first_where(is_usable) is some(chosen) and are_copies_of(chosen, sorted) {
     links: List<Placed> = [chosen]
     others = sorted.filter(placed => is_usable(placed) and placed.place != chosen.place)
     spares = others.filter_map(placed => placed.place.serial().map(serial => "{serial}"))
@@ -85,10 +86,15 @@ fn chain_version(version: Version, found: [Placed]) -> Chain {
 
 // A file that fits on one tape can be read from any copy. With several sections, a second copy of
 // one may be left over from a rewrite on the same day, and choosing could mix the two writings.
-fn are_copies(found: [Placed]) -> Bool {
-  ends = found.filter_map(placed => placed.section.end)
-  found.all(placed => placed.section.number == 1)
-    and ends.all(end => end.ending == :end_of_file and end.blocks == ends[0].blocks)
+fn are_copies_of(chosen: Placed, found: [Placed]) -> Bool {
+  chosen_end = chosen.section.end else return false
+  whole_file = End { ending: :end_of_file, blocks: chosen_end.blocks }
+  found.all(placed => {
+    in_header = placed.section.header_blocks else 0
+    placed.section.number == 1
+      and (in_header == 0 or in_header == whole_file.blocks)
+      and (placed.section.end is none or placed.section.end == whole_file)
+  })
 }
 
 fn is_usable(placed: Placed) -> Bool { fault_of(placed) is none }

@@ -81,3 +81,11 @@ test "copies whose block counts differ are broken" {
   expect problems([run.last(1, 5), run.record("EOF1", 1, 6)])
     == [:repeated(1), :faulty(1, :no_header)]
 }
+
+test "a count in the header of a faulty copy has to agree too" {
+  expect problems([run.last(1, 5), run.record("HDR1", 1, 6)])
+    == [:repeated(1), :faulty(1, :no_trailer)]
+  expect problems([run.last(1, 5), run.record("HDR1", 1, 6) + run.record("EOF1", 1, 5)])
+    == [:repeated(1), :faulty(1, :counts_differ)]
+  expect problems([run.last(1, 5), run.record("HDR1", 1, 5)]).is_empty()
+}
