@@ -1,7 +1,7 @@
 // Compares the chains with the catalog.
 import ./chain { Chain }
 import ./label { Created }
-import ./pattern { Pattern }
+import ./pattern { Pattern, describes }
 import ./sheets { Listing }
 
 // A version that's on the tapes, or a row of the catalog that isn't.
@@ -22,10 +22,9 @@ pub fn Entry.status(self) -> Status {
 
 // Either the catalog says nothing of this version, or one of its rows has the same total.
 spec fn agrees_with(catalog: [Listing], found: Chain) -> Bool {
-  file = pattern.exactly(found.version)
   total = found.links.sum(link => link.section.end?.blocks else 0)
-  (every row in catalog { not row.file.covers(file) })
-    or any row in catalog { row.file.covers(file) and row.blocks == total }
+  (every row in catalog { not describes(row.file, found.version) })
+    or any row in catalog { describes(row.file, found.version) and row.blocks == total }
 }
 
 spec fn is_judged_rightly(entry: Entry, catalog: [Listing]) -> Bool {

@@ -11,8 +11,40 @@ pub data Pattern {
   sequence: Int? = none,
 }
 
+// The claims use these two in place of `covers` and `exactly`, so that a slip in those is caught.
+// The version has the name, and each other value that the pattern gives.
+pub spec fn describes(pattern: Pattern, version: Version) -> Bool {
+  pattern.name == version.name
+    and allows(pattern.created, version.created)
+    and allows(pattern.generation, version.generation)
+    and allows(pattern.revision, version.revision)
+    and allows(pattern.set, version.set)
+    and allows(pattern.sequence, version.sequence)
+}
+
+// The file is known by the name, and gives each other value that the request gives.
+pub spec fn matches(request: Pattern, file: Pattern) -> Bool {
+  request.name == file.name
+    and is_repeated(request.created, file.created)
+    and is_repeated(request.generation, file.generation)
+    and is_repeated(request.revision, file.revision)
+    and is_repeated(request.set, file.set)
+    and is_repeated(request.sequence, file.sequence)
+}
+
+spec fn allows<T: Exact>(wanted: T?, actual: T) -> Bool {
+  if wanted is some(value) { value == actual }
+}
+
+spec fn is_repeated<T: Exact>(wanted: T?, known: T?) -> Bool {
+  if wanted is some(value) { known is some(actual) and value == actual }
+}
+
 // Returns the pattern that covers this version and no other.
 pub fn exactly(version: Version) -> Pattern {
+  claim every request: Pattern { matches(request, result) == describes(request, version) }
+  claim every other: Version { describes(result, other) == (other == version) }
+
   Pattern {
     name: version.name,
     created: version.created,
@@ -25,6 +57,8 @@ pub fn exactly(version: Version) -> Pattern {
 
 // Returns true if `other` says all that this pattern says.
 pub fn Pattern.covers(self, other: Pattern) -> Bool {
+  claim result == matches(self, other)
+
   @name == other.name
     and (@created is none or @created == other.created)
     and (@generation is none or @generation == other.generation)

@@ -65,3 +65,9 @@ test "a request that covers nothing" {
   request = each(Pattern { name: "run" }, Pattern { name: "RUN", set: "OTHER" })
   expect ask(request, [first.last(1, 5)]) == "not found"
 }
+
+test "a higher revision doesn't outrank a higher generation, or order generation 0" {
+  revised = Sample { ..first, generation: each(1, 9), revision: 9 }
+  expect ask(any_run, [revised.last(1, 5), Sample { generation: 10 }.last(1, 5)]) == "recover SET"
+  expect ask(any_run, [revised.last(1, 5), Sample { generation: 0 }.last(1, 5)]) == "SET or FIRST"
+}
