@@ -1,3 +1,4 @@
+import ./inventory_report
 import ./samples { Sample, read_inventory, tape }
 
 const run = Sample {}
@@ -43,4 +44,21 @@ test "entries are in order of name and date" {
     + tape("T3", Sample { name: "A", date: "005001" }.last(1, 3))
   expect read_inventory(text, ["RUN,2000-01-01,4,"]).map(entry => entry.blocks())
     == [some(3), some(2), none, some(1)]
+}
+
+test "rows that give different fields can cover the same version" {
+  expect statuses(two_tapes, ["RUN,1987-03-14,7,", "RUN,1987-03-14,120,SET"])
+    == [:missing, :complete]
+  expect statuses(two_tapes, ["RUN,1987-03-14,120,", "RUN,1987-03-14,120,SET"]) == [:complete]
+}
+
+fn reason(rows: [Text]) -> List<Text> {
+  inventory_report.reasons(read_inventory(two_tapes, rows.map(row => row[..]))[0])
+}
+
+test "only the first ten totals that differ are named" {
+  rows = List.filled_by(12, i => "RUN,1987-03-14,{i},{if i < 7 { "" } else { "SET" }}")
+  start = "the block count is 120 on the tapes, but 0 or 1 or 2 or 3 or 4 or 5 or 6 or 7 or 8 or 9"
+  expect reason(rows[..10]) == ["{start} in the catalog"]
+  expect reason(rows) == ["{start} (and 2 more rows) in the catalog"]
 }

@@ -1,6 +1,7 @@
 // Words the inventory.
 import csv
 import unicode
+import ./catalog { Totals }
 import ./chain { Chain, Problem }
 import ./inventory { Entry, Status }
 import ./sheets { inventory_columns }
@@ -59,9 +60,11 @@ fn cells(entry: Entry) -> List<Text> {
 fn number_cell(number: Int?) -> Text { number.map(given => "{given}") else "" }
 
 fn catalog_cell(entry: Entry) -> Text {
-  if entry.listed_blocks.is_empty() { return "not listed" }
-  blocks = entry.blocks() else return "listed"
-  if entry.listed_blocks.has(blocks) { "agrees" } else { "differs" }
+  match entry.verdict {
+    :not_listed => "not listed"
+    :agrees => "agrees"
+    :listed(_) => if entry.blocks() is none { "listed" } else { "differs" }
+  }
 }
 
 fn tapes_cell(found: Chain) -> Text {
@@ -73,16 +76,22 @@ fn tape_name(link: Placed) -> Str { link.place.serial() else "?" }
 
 // Says why an entry isn't complete.
 pub fn reasons(entry: Entry) -> List<Text> {
-  if entry.status() == :complete { return [] }
-
-  listed = entry.listed_blocks.map(blocks => "{blocks}").join(" or ")
-  found = entry.chain
-    else return ["it's in the catalog, with a block count of {listed}, but not on the tapes"]
-  if found.blocks() is some(blocks) {
-    return ["the block count is {blocks} on the tapes, but {listed} in the catalog"]
+  if entry.chain is some(found) and not found.problems.is_empty() {
+    return Set.of(found.problems).keys().map(problem => describe(problem, found))
   }
 
-  Set.of(found.problems).keys().map(problem => describe(problem, found))
+  :listed(totals) = entry.verdict else return []
+  listed = describe_totals(totals)
+  match entry.blocks() {
+    some(blocks) => ["the block count is {blocks} on the tapes, but {listed} in the catalog"]
+    none => ["it's in the catalog, with a block count of {listed}, but not on the tapes"]
+  }
+}
+
+fn describe_totals(totals: Totals) -> Text {
+  first = totals.first.map(blocks => "{blocks}").join(" or ")
+  more = totals.rows - totals.first.size
+  if more == 0 { first } else { "{first} (and {more.with_noun("more row")})" }
 }
 
 fn describe(problem: Problem, found: Chain) -> Text {

@@ -62,7 +62,7 @@ fn section_cells(link: Placed, section_counts: Map<Version, Int>) -> List<Text> 
 pub fn warning(request: Pattern, answer: Answer) -> Text? {
   refusal = "can't recover {describe(request)}"
   match answer {
-    :recover(entry) if entry.listed_blocks.is_empty() =>
+    :recover(entry) if entry.verdict is :not_listed =>
       "{describe(entry.file)} isn't in the catalog, so its total of blocks wasn't checked"
     :recover(_) => none
     :unusable(newest) => "{refusal}: the newest match is {newest.status().name}"

@@ -1,0 +1,40 @@
+#!/usr/bin/env python3
+# Runs the built program, $PROGRAM, on many versions that share a name and a day, one to a tape.
+# Each row of the catalog covers all of them, so work that grows with their square takes too long.
+import os
+import subprocess
+
+VERSIONS = 50_000
+SECONDS = 60  # Each command needs less than one.
+
+
+def write_catalog(totals):
+    with open("catalog.csv", "w") as catalog:
+        catalog.write("name,date,blocks\n")
+        catalog.writelines(f"RUN,1987-03-14,{total}\n" for total in totals)
+
+
+def run(exit_code, *arguments):
+    command = [os.environ["PROGRAM"], *arguments, "dump.txt", "--catalog", "catalog.csv"]
+    result = subprocess.run(command, capture_output=True, text=True, timeout=SECONDS)
+    assert result.returncode == exit_code, (result.returncode, result.stderr[:999])
+    return result.stdout.splitlines(), result.stderr.splitlines()
+
+
+# Version n is on tape n, which starts a set of its own, and it has n blocks.
+with open("dump.txt", "w") as dump:
+    for n in range(VERSIONS):
+        fields = f"{'RUN':17}T{n:05}00010001000100 87073 00000 "
+        dump.write(f"VOL1T{n:05}\nHDR1{fields}{0:06}\nEOF1{fields}{n:06}\n")
+
+write_catalog(range(VERSIONS, 2 * VERSIONS))
+lines, _ = run(1, "inventory")
+assert lines[-1] == f"0 complete, {VERSIONS:,} broken, 0 missing"
+
+write_catalog(range(2 * VERSIONS))
+lines, _ = run(1, "inventory")
+assert lines[-1] == f"{VERSIONS:,} complete, 0 broken, {VERSIONS:,} missing"
+
+write_catalog(range(VERSIONS))
+lines, _ = run(0, "inventory")
+assert lines[-1] == f"{VERSIONS:,} complete, 0 broken, 0 missing"
