@@ -62,3 +62,9 @@ test "only the first ten totals that differ are named" {
   expect reason(rows[..10]) == ["{start} in the catalog"]
   expect reason(rows) == ["{start} (and 2 more rows) in the catalog"]
 }
+
+test "a broken version stands for any row that covers it, and for no other" {
+  half = tape("T1", run.continued(1, 100))
+  expect statuses(half, ["RUN,1987-03-14,7,", "RUN,1987-03-14,8,SET"]) == [:broken]
+  expect statuses(half, ["RUN,1987-03-14,7,Z"]) == [:missing, :broken]
+}

@@ -67,9 +67,15 @@ pub fn warning(request: Pattern, answer: Answer) -> Text? {
     :recover(_) => none
     :unusable(newest) => "{refusal}: the newest match is {newest.status().name}"
       + indented([describe(newest.file)] + inventory_report.reasons(newest))
-    :ambiguous(rivals) =>
-      "{refusal}: nothing shows which of these is newest, so ask for one of them"
-        + indented(rivals.map(entry => "{describe(entry.file)}, which is {entry.status().name}"))
+    :ambiguous(
+      rivals, more,
+    ) => "{refusal}: nothing shows which of these is newest, so ask for one of them"
+      + indented(rivals.map(entry => "{describe(entry.file)}, which is {entry.status().name}"))
+      + if more == 0 {
+        ""
+      } else {
+        "\n  and {more.with_commas()} more, which the inventory lists"
+      }
     :not_found => "{refusal}: it's neither on the tapes nor in the catalog"
   }
 }

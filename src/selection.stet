@@ -1,11 +1,15 @@
 // Decides which version of a file each request gets.
 import ./inventory { Entry }
 import ./pattern { Pattern, matches }
+import ./pattern_index { PatternIndex }
+
+// A refusal names at most this many of the versions that tie.
+const max_rivals_shown = 10
 
 pub type Answer =
   | recover(Entry)
   | unusable(newest: Entry)  // It's broken or missing, and an older one isn't what was asked for.
-  | ambiguous(rivals: List<Entry>)  // Nothing shows which of these is the newest.
+  | ambiguous(rivals: List<Entry>, more: Int)  // Nothing shows which of these is the newest.
   | not_found
 
 // The rule in NOTES.md, which the claims use in place of `is_newer`: the latest date, then the
@@ -39,7 +43,7 @@ pub spec fn is_right(answer: Answer, request: Pattern, entries: [Entry]) -> Bool
   match answer {
     :recover(entry) => is_newest(entry, request, entries) and entry.status() == :complete
     :unusable(entry) => is_newest(entry, request, entries) and entry.status() != :complete
-    :ambiguous(rivals) => rivals.size > 1
+    :ambiguous(rivals, _) => rivals.size > 1
       and (every rival in rivals { entries.has(rival) and matches(request, rival.file) })
       and every entry in entries { not is_newest(entry, request, entries) }
     :not_found => every entry in entries { not matches(request, entry.file) }
@@ -58,39 +62,98 @@ pub fn answer_all(requests: [Pattern], entries: [Entry]) -> List<Answer> {
   claim result.size == requests.size
   claim every i in 0..requests.size { is_right(result[i], requests[i], entries) }
 
-  by_name = entries.group_by(entry => entry.file.name)
-  var answers = List<Answer>()
+  // Many requests may be the same, and match many entries, so each is only worked out once.
+  matching = find_matches(requests, entries)
+  var answers = List<Answer>(), answered_at = Map<Pattern, Size>()
   for at, request in requests {
     invariant answers.size == at
+    invariant every i in 0..at { is_right(answers[i], requests[i], entries) }
+    invariant every asked, earlier in answered_at { earlier < at and requests[earlier] == asked }
 
-    named = entries_named(by_name, request.name)
-    prove every entry in entries {
-      if matches(request, entry.file) { named.has(entry) }
+    if answered_at.get(request) is some(earlier) {
+      answers.push(answers[earlier])
+      continue
     }
 
-    prove every entry in named { entries.has(entry) }
-    given = answer(request, named)
+    matched = positions_for(matching, request).map(position => entries[position])
+    prove every entry in entries {
+      if matches(request, entry.file) { matched.has(entry) }
+    }
+
+    prove every entry in matched { entries.has(entry) and matches(request, entry.file) }
+    given = answer(request, matched)
     prove is_right(given, request, entries)
     answers.push(given)
+    answered_at[request] = at
   }
 
   answers
 }
 
-fn entries_named(by_name: Map<Text, List<Entry>>, name: Str) -> [Entry] {
-  if by_name.get(name) is some(entries) { entries } else { [] }
+// Returns the positions of the entries that each request matches.
+fn find_matches(requests: [Pattern], entries: [Entry]) -> Map<Pattern, List<Size>> {
+  claim every request in requests {
+    every i: Size {
+      positions_for(result, request).has(i)
+        == (i < entries.size and matches(request, entries[i].file))
+    }
+  }
+
+  index = PatternIndex.of(requests)
+  var matching = Map<Pattern, List<Size>>()
+  for at, entry in entries {
+    invariant every request in requests {
+      every i: Size {
+        positions_for(matching, request).has(i) == (i < at and matches(request, entries[i].file))
+      }
+    }
+
+    add_position(edit matching, index.covering(entry.file), at)
+  }
+
+  matching
 }
 
-fn answer(request: Pattern, entries: [Entry]) -> Answer {
-  claim is_right(result, request, entries)
+fn add_position(edit matching: Map<Pattern, List<Size>>, requests: [Pattern], position: Size) {
+  claim every request: Pattern {
+    every i: Size {
+      positions_for(matching, request).has(i)
+        == (positions_for(old matching, request).has(i)
+          or (i == position and requests.has(request)))
+    }
+  }
 
-  covered = entries.filter(entry => request.covers(entry.file))
-  if covered.is_empty() { return :not_found }
+  for at, request in requests {
+    invariant every other: Pattern {
+      every i: Size {
+        positions_for(matching, other).has(i)
+          == (positions_for(old matching, other).has(i)
+            or (i == position and requests[..at].has(other)))
+      }
+    }
 
-  newest = covered[find_newest(covered)]
-  rivals = covered.filter(entry => not is_newer(newest.file, entry.file))
-  if rivals.any(entry => entry != newest) { return :ambiguous(rivals) }
-  if newest.status() == :complete { :recover(newest) } else { :unusable(newest) }
+    matching.get_or_insert(request, []).push(position)
+  }
+}
+
+fn positions_for(matching: Map<Pattern, List<Size>>, request: Pattern) -> [Size] {
+  if matching.get(request) is some(positions) { positions } else { [] }
+}
+
+fn answer(request: Pattern, matched: [Entry]) -> Answer {
+  proved require every entry in matched { matches(request, entry.file) }
+  claim is_right(result, request, matched)
+
+  if matched.is_empty() { return :not_found }
+
+  newest = matched[find_newest(matched)]
+  if matched.all(entry => entry == newest or is_newer(newest.file, entry.file)) {
+    return if newest.status() == :complete { :recover(newest) } else { :unusable(newest) }
+  }
+
+  rivals = matched.filter(entry => not is_newer(newest.file, entry.file))
+  shown = rivals.first_items(max_rivals_shown)
+  :ambiguous(shown, rivals.size - shown.size)
 }
 
 // Returns the position of an entry that no other is newer than.

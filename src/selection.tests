@@ -12,7 +12,7 @@ fn ask(request: Pattern, labels: [Text], catalog: [Str] = []) -> Text {
   match answer_all([request], read_inventory(text, catalog))[0] {
     :recover(entry) => "recover {entry.file.set else "?"}"
     :unusable(entry) => "{entry.status().name} {entry.file.set else "?"}"
-    :ambiguous(rivals) => rivals.map(entry => entry.file.set else "?").join(" or ")
+    :ambiguous(rivals, _) => rivals.map(entry => entry.file.set else "?").join(" or ")
     :not_found => "not found"
   }
 }
@@ -70,4 +70,12 @@ test "a higher revision doesn't outrank a higher generation, or order generation
   revised = Sample { ..first, generation: each(1, 9), revision: 9 }
   expect ask(any_run, [revised.last(1, 5), Sample { generation: 10 }.last(1, 5)]) == "recover SET"
   expect ask(any_run, [revised.last(1, 5), Sample { generation: 0 }.last(1, 5)]) == "SET or FIRST"
+}
+
+test "each request gets its own answer, even if it repeats or overlaps another" {
+  entries = read_inventory(tape("T1", first.last(1, 5)) + tape("T2", second.last(1, 5)), [])
+  older = Pattern { name: "RUN", set: "FIRST" }
+  sets = answer_all([older, any_run, Pattern { name: "X" }, any_run, older], entries)
+    .map(given => if given is :recover(entry) { entry.file.set else "?" } else { "refused" })
+  expect sets == ["FIRST", "SECOND", "refused", "SECOND", "FIRST"]
 }

@@ -38,3 +38,16 @@ assert lines[-1] == f"{VERSIONS:,} complete, 0 broken, {VERSIONS:,} missing"
 write_catalog(range(VERSIONS))
 lines, _ = run(0, "inventory")
 assert lines[-1] == f"{VERSIONS:,} complete, 0 broken, 0 missing"
+
+# A row of the inventory asks for its own version alone.
+lines, _ = run(0, "inventory", "--csv")
+with open("requests.csv", "w") as requests:
+    requests.writelines(f"{line}\n" for line in lines)
+lines, _ = run(0, "mount", "--requests", "requests.csv")
+assert [line.split()[1] for line in lines[1:-2]] == [f"T{n:05}" for n in range(VERSIONS)]
+
+# A row of the catalog asks for them all, so each is refused, in twelve lines.
+lines, warnings = run(1, "mount", "--requests", "catalog.csv")
+assert lines == [f"0 tapes to mount, for 0 of {VERSIONS:,} requests"]
+assert warnings == warnings[:12] * VERSIONS
+assert warnings[11] == f"  and {VERSIONS - 10:,} more, which the inventory lists"
