@@ -7,7 +7,30 @@ pub data Section { version: Version, number: SectionNumber, header_blocks: Block
 pub data End { ending: Ending, blocks: Blocks }
 
 // The serial is none if the volume label was lost.
-pub data Tape { serial: Text?, sections: List<Section> = [] }
+pub type Tape { pub readonly serial: Text?, pub readonly sections: List<Section> = [] }
+  // However damaged its dump is, a known tape's sections are in an order that could be written.
+  claim @serial is none or every j in 0..@sections.size {
+    if is_paired(@sections[j]) {
+      every i in 0..j {
+        if is_paired(@sections[i]) { precedes(@sections[i], @sections[j]) }
+      }
+    }
+  }
+
+pub spec fn is_paired(section: Section) -> Bool {
+  section.header_blocks is not none and section.end is not none
+}
+
+// Sequence numbers go up, only a tape's last section is continued, and only its first continues.
+pub spec fn precedes(a: Section, b: Section) -> Bool { leaves_room(a, b.version, b.number) }
+
+spec fn leaves_room(before: Section, version: Version, number: Int) -> Bool {
+  before.version.sequence < version.sequence and not is_continued(before) and number == 1
+}
+
+pub spec fn is_continued(section: Section) -> Bool {
+  section.end is some(end) and end.ending == :end_of_volume
+}
 
 pub data Damage { line: Int, message: Text }
 pub data Dump { tapes: List<Tape> = [], damage: List<Damage> = [] }
@@ -19,8 +42,25 @@ pub type Reader {
   previous: Section? = none,    // The last section that began on the current tape.
   may_have_lost: Bool = false,  // Damage since then may hide a change of tape.
 }
+  claim if @open is some(open) { has_room(@dump, open.label.version, open.label.section) }
+  // What can follow the previous section can follow all the others.
+  claim every section in paired_so_far(@dump) {
+    @previous is some(previous)
+      and section.version.sequence <= previous.version.sequence
+      and (not is_continued(section) or is_continued(previous))
+  }
 
 data OpenHeader { label: FileLabel, line: Int }
+
+// The sections of the current tape that have both their labels, if that tape is known.
+spec fn paired_so_far(dump: Dump) -> [Section] {
+  tape = dump.tapes.last() else return []
+  if tape.serial is none { [] } else { tape.sections.filter(section => is_paired(section)) }
+}
+
+spec fn has_room(dump: Dump, version: Version, number: Int) -> Bool {
+  every section in paired_so_far(dump) { leaves_room(section, version, number) }
+}
 
 pub fn Reader.new() -> Reader { Reader {} }
 
@@ -111,6 +151,8 @@ fn Reader.abandon_header(edit self) {
 
 // If a volume label is lost, the next tape's files must not be credited to the tape before it.
 fn Reader.begin_section(edit self, next: FileLabel) {
+  claim has_room(@dump, next.version, next.section)
+
   is_lost = match @dump.tapes.last() {
     none => true
     some(tape) => tape.serial is not none and not can_follow(@previous, next, @may_have_lost)
@@ -139,12 +181,18 @@ fn can_follow(previous: Section?, next: FileLabel, may_have_lost: Bool) -> Bool 
 }
 
 fn Reader.end_section(edit self, take section: Section) {
+  proved require has_room(@dump, section.version, section.number)
+
   @open = none
   @previous = section
   @keep(section)
 }
 
 fn Reader.keep(edit self, take section: Section) {
+  proved require if is_paired(section) {
+    @open is none and @previous == section and has_room(@dump, section.version, section.number)
+  }
+
   edit tape = @dump.tapes.last() else panic("begin_section has started a tape")
   tape.sections.push(section)
 }

@@ -1,6 +1,6 @@
 // Puts the dumps together. A tape may have been dumped more than once, and may have been written
 // over in between.
-import ./dump { Section, Tape }
+import ./dump { Section, Tape, is_paired, precedes }
 
 pub type Place =
   | on(serial: Text)
@@ -57,6 +57,22 @@ pub spec fn is_dumped(placed: Placed, tapes: [Tape]) -> Bool {
 pub proof fn is_on_a_tape_that_holds_it(placed: Placed, tapes: [Tape]) {
   require is_dumped(placed, tapes)
   claim if placed.place is :on(serial) { is_held(placed.section, serial, tapes) }
+}
+
+// If these are different sections on the same tape, one of them could be written after the other.
+pub spec fn fit_together(a: Placed, b: Placed) -> Bool {
+  if a.place is :on(_) and a.place == b.place and is_paired(a.section) and is_paired(b.section) {
+    a == b or precedes(a.section, b.section) or precedes(b.section, a.section)
+  }
+}
+
+// Both are in the same dump, and the reader keeps each dump in order.
+pub proof fn dumped_sections_fit(a: Placed, b: Placed, tapes: [Tape]) {
+  require is_dumped(a, tapes), is_dumped(b, tapes)
+  claim fit_together(a, b)
+
+  is_on_a_tape_that_holds_it(a, tapes)
+  is_on_a_tape_that_holds_it(b, tapes)
 }
 
 // Returns every section in the dumps. One that all the dumps of a tape agree on is listed once.
