@@ -10,7 +10,7 @@ import ./mounting
 import ./mounting_report
 import ./pattern { Pattern }
 import ./selection
-import ./shelf
+import ./survey
 
 // Chains the sections of files in dumps of tape labels, and checks them against the catalog.
 data Options { command: Command }
@@ -45,15 +45,14 @@ MountOptions is cli.Cli {
 data Outcome { output: Text, warnings: List<Text>, is_all_well: Bool }
 
 // Returns the inventory, and the damage that was found in the dumps.
-fn survey(names: [cli.File], catalog_file: cli.File) -> (List<Entry>, List<Text>) {
+fn read_survey(names: [cli.File], catalog_file: cli.File) -> (List<Entry>, List<Text>) {
   catalog = inputs.read_catalog(catalog_file)
   dumps = inputs.read_dumps(names)
-  chains = chain.chain_sections(shelf.place_sections(dumps.tapes))
-  (inventory.compare(chains, catalog), dumps.damage)
+  (survey.inventory_of(dumps.tapes, catalog), dumps.damage)
 }
 
 fn take_inventory(names: [cli.File], options: InventoryOptions) -> Outcome {
-  (entries, damage) = survey(names, options.catalog)
+  (entries, damage) = read_survey(names, options.catalog)
   Outcome {
     output: if options.csv {
       inventory_report.as_csv(entries)
@@ -69,9 +68,13 @@ fn list_mounts(names: [cli.File], options: MountOptions) -> Outcome {
   var requests = options.names.map(name => Pattern { name })
   if options.requests is some(file) { requests.append(inputs.read_requests(file)) }
 
-  (entries, damage) = survey(names, options.catalog)
+  (entries, damage) = read_survey(names, options.catalog)
   var files = List<chain.Chain>(), warnings = List<Text>()
   for index, answer in selection.answer_all(requests, entries) {
+    invariant every file in files {
+      file.problems.is_empty() and any entry in entries { entry.chain == file }
+    }
+
     if answer is :recover(entry) {
       files.push(entry.chain else panic("a complete file has a chain"))
     }

@@ -1,13 +1,42 @@
 // Lists the tapes to mount to recover some files.
 import ./chain { Chain }
-import ./shelf { Placed }
+import ./runs { keeps_runs, never_merge, starts_run }
+import ./shelf { Placed, fit_together }
+
+part proofs/mounting
 
 // A tape, and the sections to read from it, in the order in which they pass the head.
 pub data Mount { serial: Text, reads: List<Placed> }
 
+// They're the same file or different versions, and could be on their tapes at the same time.
+pub spec fn go_together(one: Chain, other: Chain) -> Bool {
+  (one.version != other.version or one == other) and every a in one.links {
+    every b in other.links { fit_together(a, b) }
+  }
+}
+
+// This is what keeps runs of tapes from forking or looping.
+pub spec fn can_be_planned(files: [Chain]) -> Bool {
+  every file in files {
+    file.problems.is_empty() and every other in files { go_together(file, other) }
+  }
+}
+
+// The tape of each of the file's sections comes right after that of the section before.
+pub spec fn is_unbroken_run(file: Chain, mounts: [Mount]) -> Bool {
+  every i in 1..file.links.size {
+    any turn in 1..mounts.size {
+      file.links[i - 1].place == :on(mounts[turn - 1].serial)
+        and file.links[i].place == :on(mounts[turn].serial)
+    }
+  }
+}
+
 // Each chain has to be whole. The tapes of a file come one after another, in order of its sections.
 pub fn plan(files: [Chain]) -> List<Mount> {
   require every file in files { file.problems.is_empty() }
+  proved require can_be_planned(files)
+  claim terminates
 
   // Each tape appears once.
   claim result.all_distinct(mount => mount.serial)
@@ -30,9 +59,28 @@ pub fn plan(files: [Chain]) -> List<Mount> {
     mount.reads.size > 0 and every link in mount.reads { link.place == :on(mount.serial) }
   }
 
-  var mounts = group_by_tape(needed_sections(files))
-  turns = choose_turns(files, mounts)
-  mounts.sort_by(mount => turns.get(mount.serial) else panic("every tape has a turn"))
+  claim every file in files { is_unbroken_run(file, result) }
+
+  by_tape = group_by_tape(needed_sections(files))
+  next = next_tapes(files)
+  serials = by_tape.keys()
+  prove every serial: Text { serials.has(serial) == is_needed(serial, files) }
+  proof runs_never_merge(files, next)
+  order = runs.in_order(serials, next)
+  proof runs_never_loop(files, next, order)
+  mounts = order.map(serial => Mount {
+    serial,
+    reads: by_tape.get(serial) else panic("runs only has these tapes"),
+  })
+
+  prove mounts.size == order.size and every i in 0..order.size {
+    mounts[i].serial == order[i] and by_tape.get(order[i]) == mounts[i].reads
+  }
+
+  prove every file in files { is_unbroken_run(file, mounts) } by {
+    file_is_a_run(file, files, next, order, mounts)
+  }
+
   mounts
 }
 
@@ -51,18 +99,16 @@ fn needed_sections(files: [Chain]) -> List<Placed> {
   needed.keys().sorted_by(link => link.section.version.sequence)
 }
 
-fn group_by_tape(links: [Placed]) -> List<Mount> {
-  claim result.all_distinct(mount => mount.serial)
+fn group_by_tape(links: [Placed]) -> Map<Text, List<Placed>> {
   claim every link in links {
-    any mount in result { mount.reads.has(link) }
+    link.place is :on(serial) and result.get(serial) is some(reads) and reads.has(link)
   }
 
-  claim every mount in result {
-    mount.reads.size > 0
-      and every link in mount.reads { links.has(link) and link.place == :on(mount.serial) }
+  claim every serial, reads in result {
+    reads.size > 0 and every link in reads { links.has(link) and link.place == :on(serial) }
   }
 
-  links.group_by(serial_of).map((serial, reads) => Mount { serial, reads })
+  links.group_by(serial_of)
 }
 
 fn serial_of(link: Placed) -> Text {
@@ -70,27 +116,23 @@ fn serial_of(link: Placed) -> Text {
   serial
 }
 
-// Numbers the tapes in order of their serials, except that a tape that continues a file comes right
-// after the tape before it. Only a tape's first section can continue a file, only its last can be
-// continued, and sequence numbers go up (dump.can_follow), so these runs never fork or loop.
-fn choose_turns(files: [Chain], mounts: [Mount]) -> Map<Text, Int> {
+// Returns the tape on which each tape's last file continues, if it's one of these files.
+fn next_tapes(files: [Chain]) -> Map<Text, Text> {
+  claim is_next_map(result, files)
+
   var next = Map<Text, Text>()
-  for file in files {
+  for at, file in files {
+    invariant every from, to in next { is_handover(from, to, files) }
+    invariant every f in 0..at { has_all_but_last(next, files[f], files[f].links.size) }
+
     for i in 1..file.links.size {
+      invariant every from, to in next { is_handover(from, to, files) }
+      invariant every f in 0..at { has_all_but_last(next, files[f], files[f].links.size) }
+      invariant has_all_but_last(next, file, i)
+
       next[serial_of(file.links[i - 1])] = serial_of(file.links[i])
     }
   }
 
-  continuations = Set.of(next.values())
-  starts = mounts.map(mount => mount.serial).filter(serial => not continuations.has(serial))
-  var turns = Map<Text, Int>()
-  for start in starts.sorted() {
-    var serial = start
-    loop {
-      turns[serial] = turns.size
-      serial = next.get(serial) else break
-    }
-  }
-
-  turns
+  next
 }

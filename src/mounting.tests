@@ -38,3 +38,19 @@ test "another tape never comes between the tapes of a file" {
 test "a file that's asked for twice is read once" { expect plan_for("BB") == "T1: B1" }
 
 test "nothing is mounted for no files" { expect plan_for("") == "" }
+
+test "labels that would make tapes loop or fork leave a file broken, and not a plan that hangs" {
+  loops =
+    tape("T1", b.last(2, 5) + a.continued(1, 5)) + tape("T2", a.last(2, 5) + b.continued(1, 5))
+  forks = tape("T1", a.continued(1, 5) + b.continued(1, 5))
+    + tape("T2", a.last(2, 5))
+    + tape("T3", b.last(2, 5))
+  merges = tape("T1", a.continued(1, 5))
+    + tape("T2", b.continued(1, 5))
+    + tape("T3", a.last(2, 5) + b.last(2, 5))
+  for text, serials in Map.of_pairs([(loops, "T2 T1"), (forks, "T1 T2"), (merges, "T1 T3")]) {
+    whole = read_chains(text).filter(found => found.problems.is_empty())
+    expect whole.size == 1
+    expect plan(whole).map(mount => mount.serial).join(" ") == serials
+  }
+}

@@ -4,6 +4,7 @@ import ./dump
 import ./inventory
 import ./sheets
 import ./shelf
+import ./survey
 
 // The fields that tell one writing of a file from another, as they appear on a label.
 pub data Sample {
@@ -49,5 +50,5 @@ pub fn read_inventory(
   columns: Str = "name,date,blocks,set",
 ) -> List<inventory.Entry> {
   catalog = sheets.read_catalog("{columns}\n{rows.join("\n")}")
-  inventory.compare(read_chains(text), catalog)
+  survey.inventory_of(read_dump(text).tapes, catalog)
 }
