@@ -32,11 +32,21 @@ pub spec fn is_unbroken_run(file: Chain, mounts: [Mount]) -> Bool {
   }
 }
 
+pub spec fn is_in_tape_order(links: [Placed]) -> Bool {
+  every j in 0..links.size {
+    every i in 0..j {
+      links[i] != links[j]
+        and links[i].section.version.sequence <= links[j].section.version.sequence
+    }
+  }
+}
+
 // Each chain has to be whole. The tapes of a file come one after another, in order of its sections.
 pub fn plan(files: [Chain]) -> List<Mount> {
   require every file in files { file.problems.is_empty() }
   proved require can_be_planned(files)
   claim terminates
+  claim never panics
 
   // Each tape appears once.
   claim result.all_distinct(mount => mount.serial)
@@ -59,7 +69,9 @@ pub fn plan(files: [Chain]) -> List<Mount> {
     mount.reads.size > 0 and every link in mount.reads { link.place == :on(mount.serial) }
   }
 
+  // No tape has to be mounted again or wound back, and no section is read twice.
   claim every file in files { is_unbroken_run(file, result) }
+  claim every mount in result { is_in_tape_order(mount.reads) }
 
   by_tape = group_by_tape(needed_sections(files))
   next = next_tapes(files)
@@ -94,6 +106,8 @@ fn needed_sections(files: [Chain]) -> List<Placed> {
     any file in files { file.links.has(link) }
   }
 
+  claim is_in_tape_order(result)
+
   var needed = Set<Placed>()
   for file in files { needed.extend(file.links) }
   needed.keys().sorted_by(link => link.section.version.sequence)
@@ -106,6 +120,10 @@ fn group_by_tape(links: [Placed]) -> Map<Text, List<Placed>> {
 
   claim every serial, reads in result {
     reads.size > 0 and every link in reads { links.has(link) and link.place == :on(serial) }
+  }
+
+  claim if is_in_tape_order(links) {
+    every _, reads in result { is_in_tape_order(reads) }
   }
 
   links.group_by(serial_of)
