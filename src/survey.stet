@@ -1,10 +1,11 @@
 // Joins the steps from the dumps and the catalog to the inventory.
 import ./chain { Chain }
-import ./dump { Tape }
+import ./dump { Section, Tape }
 import ./inventory { Entry }
 import ./mounting
+import ./pattern { matches }
 import ./sheets { Listing }
-import ./shelf { fit_together, is_dumped }
+import ./shelf { Placed, fit_together, is_dumped, is_held, place_of }
 
 // No two entries have different chains for one version, and all their sections could be on their
 // tapes at once.
@@ -16,10 +17,73 @@ pub spec fn is_consistent(entries: [Entry]) -> Bool {
   }
 }
 
+// The file's chain is whole and agrees with the catalog. Each of its sections is in every dump of
+// its tape, and no dump has a section of this version that says otherwise.
+pub spec fn is_recoverable(file: Chain, tapes: [Tape], rows: [Listing]) -> Bool {
+  inventory.is_complete(file, rows)
+    and (every link in file.links {
+      link.place is :on(serial) and is_held(link.section, serial, tapes)
+    })
+    and every tape in tapes {
+      every section in tape.sections {
+        if section.version == file.version { bears_out(section, file) }
+      }
+    }
+}
+
+// The chain has a section with this number, and any trailer or count here is the same as that
+// one's.
+pub spec fn bears_out(section: Section, file: Chain) -> Bool {
+  file.links.get(section.number - 1) is some(link)
+    and link.section.end is some(end)
+    and (section.end is none or section.end == end)
+    and if section.header_blocks is some(blocks) { blocks == 0 or blocks == end.blocks }
+}
+
+pub spec fn lists_version(entries: [Entry], section: Section) -> Bool {
+  any entry in entries {
+    entry.chain is some(found) and found.version == section.version
+  }
+}
+
 pub fn inventory_of(tapes: [Tape], rows: [Listing]) -> List<Entry> {
   claim is_consistent(result)
+  claim every entry in result { inventory.is_judged_rightly(entry, rows) }
 
-  chains = chain.chain_sections(shelf.place_sections(tapes))
+  // No file is called complete if anything in the dumps or the catalog speaks against it.
+  claim every entry in result {
+    if entry.status() == :complete {
+      entry.chain is some(file) and is_recoverable(file, tapes, rows)
+    }
+  }
+
+  // Nothing that's in a dump or in the catalog drops out.
+  claim every tape in tapes {
+    every section in tape.sections { lists_version(result, section) }
+  }
+
+  claim every row in rows {
+    any entry in result { matches(row.file, entry.file) }
+  }
+
+  placed = shelf.place_sections(tapes)
+  prove every tape in tapes {
+    every at, section in tape.sections {
+      any item in placed { item.section == section }
+    }
+  } by {
+    prove placed.has(Placed { section, place: place_of(tape, at, tapes) })
+  }
+
+  chains = chain.chain_sections(placed)
+  prove every file in chains {
+    if inventory.is_complete(file, rows) { is_recoverable(file, tapes, rows) }
+  } by {
+    prove every item in placed {
+      if item.section.version == file.version { bears_out(item.section, file) }
+    }
+  }
+
   prove every found in chains {
     every link in found.links { is_dumped(link, tapes) }
   }
