@@ -2,14 +2,12 @@
 import cli
 import io
 import system
-import ./chain
 import ./inputs { BadInput }
 import ./inventory { Entry }
 import ./inventory_report
-import ./mounting
 import ./mounting_report
 import ./pattern { Pattern }
-import ./selection
+import ./recovery { Recovery }
 import ./survey
 
 // Chains the sections of files in dumps of tape labels, and checks them against the catalog.
@@ -44,15 +42,8 @@ MountOptions is cli.Cli {
 
 data Outcome { output: Text, warnings: List<Text>, is_all_well: Bool }
 
-// Returns the inventory, and the damage that was found in the dumps.
-fn read_survey(names: [cli.File], catalog_file: cli.File) -> (List<Entry>, List<Text>) {
-  catalog = inputs.read_catalog(catalog_file)
-  dumps = inputs.read_dumps(names)
-  (survey.inventory_of(dumps.tapes, catalog), dumps.damage)
-}
-
 fn take_inventory(names: [cli.File], options: InventoryOptions) -> Outcome {
-  (entries, damage) = read_survey(names, options.catalog)
+  (entries, damage) = read_inventory(names, options.catalog)
   Outcome {
     output: if options.csv {
       inventory_report.as_csv(entries)
@@ -64,23 +55,29 @@ fn take_inventory(names: [cli.File], options: InventoryOptions) -> Outcome {
   }
 }
 
+// This and read_recovery also return the damage. They let go of the inputs before a report is made.
+fn read_inventory(names: [cli.File], catalog_file: cli.File) -> (List<Entry>, List<Text>) {
+  catalog = inputs.read_catalog(catalog_file)
+  dumps = inputs.read_dumps(names)
+  (survey.inventory_of(dumps.tapes, catalog), dumps.damage)
+}
+
+fn read_recovery(
+  requests: [Pattern],
+  names: [cli.File],
+  catalog_file: cli.File,
+) -> (Recovery, List<Text>) {
+  catalog = inputs.read_catalog(catalog_file)
+  dumps = inputs.read_dumps(names)
+  (Recovery.of(requests, dumps.tapes, catalog), dumps.damage)
+}
+
 fn list_mounts(names: [cli.File], options: MountOptions) -> Outcome {
   var requests = options.names.map(name => Pattern { name })
   if options.requests is some(file) { requests.append(inputs.read_requests(file)) }
 
-  (entries, damage) = read_survey(names, options.catalog)
-  var files = List<chain.Chain>(), warnings = List<Text>()
-  for index, answer in selection.answer_all(requests, entries) {
-    invariant every file in files {
-      file.problems.is_empty() and any entry in entries { entry.chain == file }
-    }
-
-    if answer is :recover(entry) {
-      files.push(entry.chain else panic("a complete file has a chain"))
-    }
-
-    if mounting_report.warning(requests[index], answer) is some(warning) { warnings.push(warning) }
-  }
+  (planned, damage) = read_recovery(requests, names, options.catalog)
+  var warnings = mounting_report.warnings(requests, planned.answers)
 
   // An old archive always has some damage, which would bury the warnings about these requests.
   if not damage.is_empty() {
@@ -90,8 +87,8 @@ fn list_mounts(names: [cli.File], options: MountOptions) -> Outcome {
     )
   }
 
-  output = mounting_report.as_text(mounting.plan(files), files, requests.size)
-  Outcome { output, warnings, is_all_well: files.size == requests.size }
+  output = mounting_report.as_text(planned)
+  Outcome { output, warnings, is_all_well: planned.meets_every_request() }
 }
 
 fn run(command: Command) -> Outcome {

@@ -41,37 +41,43 @@ pub spec fn is_in_tape_order(links: [Placed]) -> Bool {
   }
 }
 
-// Each chain has to be whole. The tapes of a file come one after another, in order of its sections.
-pub fn plan(files: [Chain]) -> List<Mount> {
-  require every file in files { file.problems.is_empty() }
-  proved require can_be_planned(files)
-  claim terminates
-  claim never panics
-
-  // Each tape appears once.
-  claim result.all_distinct(mount => mount.serial)
-
-  // Every section of every file is read, and nothing else is.
-  claim every file in files {
+pub spec fn is_plan_for(mounts: [Mount], files: [Chain]) -> Bool {
+  has_each_tape_once = mounts.all_distinct(mount => mount.serial)
+  reads_every_section = every file in files {
     every link in file.links {
-      any mount in result { mount.reads.has(link) }
+      any mount in mounts { mount.reads.has(link) }
     }
   }
 
-  claim every mount in result {
+  reads_nothing_else = every mount in mounts {
     every link in mount.reads {
       any file in files { file.links.has(link) }
     }
   }
 
   // Every tape is needed, and holds what's to be read from it.
-  claim every mount in result {
+  has_the_right_tapes = every mount in mounts {
     mount.reads.size > 0 and every link in mount.reads { link.place == :on(mount.serial) }
   }
 
-  // No tape has to be mounted again or wound back, and no section is read twice.
-  claim every file in files { is_unbroken_run(file, result) }
-  claim every mount in result { is_in_tape_order(mount.reads) }
+  // No tape has to be put aside or wound back, and no section is read twice.
+  is_in_order = (every file in files { is_unbroken_run(file, mounts) })
+    and every mount in mounts { is_in_tape_order(mount.reads) }
+
+  has_each_tape_once
+    and reads_every_section
+    and reads_nothing_else
+    and has_the_right_tapes
+    and is_in_order
+}
+
+// Each chain has to be whole. The tapes of a file come one after another, in order of its sections.
+pub fn plan(files: [Chain]) -> List<Mount> {
+  require every file in files { file.problems.is_empty() }
+  proved require can_be_planned(files)
+  claim terminates
+  claim never panics
+  claim is_plan_for(result, files)
 
   by_tape = group_by_tape(needed_sections(files))
   next = next_tapes(files)

@@ -1,10 +1,9 @@
 // Words the mounting list, and the requests that aren't on it.
 import unicode
-import ./chain { Chain }
 import ./inventory_report
 import ./label { Version }
-import ./mounting { Mount }
 import ./pattern { Pattern }
+import ./recovery { Recovery }
 import ./selection { Answer }
 import ./shelf { Placed }
 
@@ -13,8 +12,10 @@ const headings: List<Text> = [
 ]
 
 // Returns a table with a row for each section to read. A tape is named on the first of its rows.
-// `files` has one item for each request that's met.
-pub fn as_text(mounts: [Mount], files: [Chain], requests: Int) -> Text {
+pub fn as_text(planned: Recovery) -> Text {
+  mounts = planned.mounts
+  files = planned.files
+  requests = planned.answers.size
   summary = "{mounts.size.with_noun("tape")} to mount, for {files.size.with_commas()} of {requests.with_noun("request")}\n"
   if mounts.is_empty() { return summary }
 
@@ -58,8 +59,25 @@ fn section_cells(link: Placed, section_counts: Map<Version, Int>) -> List<Text> 
   ]
 }
 
+pub fn warnings(requests: [Pattern], answers: [Answer]) -> List<Text> {
+  // No request is refused in silence.
+  claim every i in 0..answers.size {
+    answers[i] is :recover(_)
+      or (i < requests.size and warning(requests[i], answers[i]) is some(text) and result.has(text))
+  }
+
+  var texts = List<Text>()
+  for index, answer in answers {
+    if warning(requests[index], answer) is some(text) { texts.push(text) }
+  }
+
+  texts
+}
+
 // Returns what the person who asked has to know about an answer, if anything.
-pub fn warning(request: Pattern, answer: Answer) -> Text? {
+fn warning(request: Pattern, answer: Answer) -> Text? {
+  claim result is not none or answer is :recover(_)
+
   refusal = "can't recover {describe(request)}"
   match answer {
     :recover(entry) if entry.verdict is :not_listed =>
@@ -67,15 +85,14 @@ pub fn warning(request: Pattern, answer: Answer) -> Text? {
     :recover(_) => none
     :unusable(newest) => "{refusal}: the newest match is {newest.status().name}"
       + indented([describe(newest.file)] + inventory_report.reasons(newest))
-    :ambiguous(
-      rivals, more,
-    ) => "{refusal}: nothing shows which of these is newest, so ask for one of them"
-      + indented(rivals.map(entry => "{describe(entry.file)}, which is {entry.status().name}"))
-      + if more == 0 {
-        ""
-      } else {
-        "\n  and {more.with_commas()} more, which the inventory lists"
+    :ambiguous(rivals, more) => {
+      var lines = rivals.map(entry => "{describe(entry.file)}, which is {entry.status().name}")
+      if more > 0 {
+        lines.push("and {more.with_commas()} more, which the inventory lists")
       }
+
+      "{refusal}: nothing shows which of these is newest, so ask for one of them" + indented(lines)
+    }
     :not_found => "{refusal}: it's neither on the tapes nor in the catalog"
   }
 }

@@ -1,0 +1,129 @@
+// Joins the steps from the requests to the tapes to mount.
+import ./chain { Chain }
+import ./dump { Tape }
+import ./inventory { Entry }
+import ./mounting { Mount }
+import ./pattern { Pattern, describes, exactly, matches }
+import ./selection { Answer, is_later_day, supersedes }
+import ./sheets { Listing }
+import ./survey
+
+pub type Recovery {
+  pub readonly answers: List<Answer>,  // One for each request.
+  pub readonly files: List<Chain>,     // One for each request that's met.
+  pub readonly mounts: List<Mount>,
+}
+  // The files are the ones that the answers give.
+  claim @files.size == @answers.count(answer => answer is :recover(_))
+  claim every answer in @answers {
+    if answer is :recover(entry) { entry.chain is some(file) and @files.has(file) }
+  }
+
+  claim every file in @files {
+    any answer in @answers { answer is :recover(entry) and entry.chain == file }
+  }
+
+  claim mounting.is_plan_for(@mounts, @files)
+
+// The file is one that was asked for, and it's newer than any other such version in any dump. No
+// row of the catalog that the request matches has a later date.
+pub spec fn is_latest(file: Chain, request: Pattern, tapes: [Tape], rows: [Listing]) -> Bool {
+  describes(request, file.version)
+    and (every tape in tapes {
+      every section in tape.sections {
+        if describes(request, section.version) and section.version != file.version {
+          supersedes(exactly(file.version), exactly(section.version))
+        }
+      }
+    })
+    and every row in rows {
+      if matches(request, row.file) { not is_later_day(row.file, exactly(file.version)) }
+    }
+}
+
+pub fn Recovery.of(requests: [Pattern], tapes: [Tape], rows: [Listing]) -> Recovery {
+  // Each request gets the answer that the inventory calls for.
+  claim result.answers.size == requests.size
+  claim every i in 0..requests.size {
+    selection.is_right(result.answers[i], requests[i], survey.inventory_of(tapes, rows))
+  }
+
+  // Nobody gets an older version, or a broken one, in place of the one that they asked for.
+  claim every i in 0..requests.size {
+    if result.answers[i] is :recover(entry) {
+      entry.chain is some(file)
+        and survey.is_recoverable(file, tapes, rows)
+        and is_latest(file, requests[i], tapes, rows)
+    }
+  }
+
+  entries = survey.inventory_of(tapes, rows)
+  answers = selection.answer_all(requests, entries)
+  files = recovered_files(answers)
+  prove every answer in answers {
+    if answer is :recover(entry) { entries.has(entry) and entry.status() == :complete }
+  }
+
+  prove every file in files {
+    file.problems.is_empty() and any entry in entries { entry.chain == file }
+  }
+
+  prove every i in 0..requests.size {
+    if answers[i] is :recover(entry) and entry.chain is some(file) {
+      is_latest(file, requests[i], tapes, rows)
+    }
+  } by {
+    if answers[i] is :recover(given) and given.chain is some(found) {
+      newest_is_latest(given, found, requests[i], entries, tapes, rows)
+    }
+  }
+
+  Recovery { mounts: mounting.plan(files), answers, files }
+}
+
+fn recovered_files(answers: [Answer]) -> List<Chain> {
+  claim result.size == answers.count(answer => answer is :recover(_))
+  claim every answer in answers {
+    if answer is :recover(entry) { entry.chain is some(file) and result.has(file) }
+  }
+
+  claim every file in result {
+    any answer in answers { answer is :recover(entry) and entry.chain == file }
+  }
+
+  var files = List<Chain>()
+  for answer in answers {
+    if answer is :recover(entry) {
+      files.push(entry.chain else panic("a complete file has a chain"))
+    }
+  }
+
+  files
+}
+
+pub fn Recovery.meets_every_request(self) -> Bool {
+  claim result == every answer in @answers { answer is :recover(_) }
+
+  @answers.all(answer => answer is :recover(_))
+}
+
+proof fn newest_is_latest(
+  entry: Entry,
+  file: Chain,
+  request: Pattern,
+  entries: [Entry],
+  tapes: [Tape],
+  rows: [Listing],
+) {
+  require selection.is_newest(entry, request, entries), entry.chain == file
+  require every other in entries { inventory.is_judged_rightly(other, rows) }
+  require every tape in tapes {
+    every section in tape.sections { survey.lists_version(entries, section) }
+  }
+
+  require every row in rows {
+    any other in entries { matches(row.file, other.file) }
+  }
+
+  claim is_latest(file, request, tapes, rows)
+}
