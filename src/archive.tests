@@ -1,10 +1,12 @@
 // Plays out a laboratory's history of writing tapes, and checks what the program makes of their
 // labels against what really happened.
 import ./inventory { Entry }
-import ./mounting
+import ./mounting_report
 import ./pattern { Pattern }
-import ./samples { Sample, read_inventory }
+import ./recovery { Recovery }
+import ./samples { Sample, read_dump, read_inventory }
 import ./selection
+import ./sheets
 
 // There are few names and days, so that files are often rewritten, even on the same day.
 type Name = run | calib
@@ -63,34 +65,53 @@ fn play(history: [Writing]) -> Archive {
   archive
 }
 
+const columns = "name,date,blocks,set,sequence"
+
 fn Archive.take_inventory(self, lines: [Text]) -> List<Entry> {
-  read_inventory(lines.join(""), @catalog.map(row => row[..]), "name,date,blocks,set,sequence")
+  read_inventory(lines.join(""), @catalog.map(row => row[..]), columns)
 }
 
 fn Written.request(self) -> Pattern {
   Pattern { name: @sample.name, set: @sample.set, sequence: @sample.sequence }
 }
 
+// A row of the printed list, as the person who mounts the tapes would read it.
+data PrintedRead { turn: Int, serial: Text, set: Text, sequence: Text, blocks: Int? }
+
+// Returns the tapes that a printed list names, and its rows.
+fn read_list(text: Str) -> (List<Text>, List<PrintedRead>) {
+  var serials = List<Text>(), reads = List<PrintedRead>()
+  lines = text.lines()
+  for at in 1..lines.size - 2 {
+    words = lines[at].words().list()
+    if words.size == 12 {
+      serials.push(words[1])
+      expect words[0] == "{serials.size}"
+    }
+
+    [sequence, _, _, _, _, set, _, "of", _, blocks] = words.last_items(10) else panic("not a row")
+    serial = serials[serials.size - 1]
+    reads.push(PrintedRead { turn: serials.size, serial, set, sequence, blocks: blocks.to_int() })
+  }
+
+  (serials, reads)
+}
+
 // Asks for every file, and returns those that are recovered. The list has to name each tape once,
 // and read each of those files from the tapes that it was written on, one after another.
-fn check_recovery(archive: Archive, entries: [Entry]) -> List<Written> {
-  answers = selection.answer_all(archive.files.map(file => file.request()), entries)
-  chains = answers.filter_map(answer => if answer is :recover(entry) { entry.chain } else { none })
-  mounts = mounting.plan(chains)
+fn check_recovery(archive: Archive, lines: [Text]) -> List<Written> {
+  requests = archive.files.map(file => file.request())
+  catalog = sheets.read_catalog("{columns}\n{archive.catalog.join("\n")}")
+  planned = Recovery.of(requests, read_dump(lines.join("")).tapes, catalog)
+  (serials, printed) = read_list(mounting_report.as_text(planned))
 
   var recovered = List<Written>()
   for index, file in archive.files {
-    var turns = List<Int>(), reads = List<(Text, Int?)>()
-    for turn, mount in mounts {
-      for link in mount.reads {
-        version = link.section.version
-        if version.set != file.sample.set or version.sequence != file.sample.sequence { continue }
-        turns.push(turn)
-        reads.push((mount.serial, link.section.end.map(end => Int(end.blocks))))
-      }
-    }
+    reads = printed.filter(read => {
+      read.set == file.sample.set and read.sequence == "{file.sample.sequence}"
+    })
 
-    if answers[index] is not :recover(_) {
+    if planned.answers[index] is not :recover(_) {
       expect reads.is_empty()
       continue
     }
@@ -98,13 +119,13 @@ fn check_recovery(archive: Archive, entries: [Entry]) -> List<Written> {
     recovered.push(file)
     expect reads.size == file.serials.size
     for at, read in reads {
-      expect read == (file.serials[at], some(Int(file.writing.sections[at])))
-      expect turns[at] == turns[0] + at
+      expect read.serial == file.serials[at] and read.blocks == Int(file.writing.sections[at])
+      expect read.turn == reads[0].turn + at
     }
   }
 
   needed = Set.of(recovered.flat_map(file => file.serials)).keys()
-  expect mounts.map(mount => mount.serial).sorted() == needed.sorted()
+  expect serials.sorted() == needed.sorted()
   recovered
 }
 
@@ -120,12 +141,13 @@ test "a file is recovered just when all its tapes survive and the catalog agrees
   if is_reversed { reels.reverse() }
   if is_dumped_twice { reels = reels + reels }
 
-  entries = archive.take_inventory(reels.flat_map(reel => reel.lines))
+  lines = reels.flat_map(reel => reel.lines)
+  entries = archive.take_inventory(lines)
   is_good = archive.files.filter(file => {
     file.writing.cataloged != :wrongly and not file.serials.any(serial => lost.has(serial))
   })
 
-  expect check_recovery(archive, entries) == is_good
+  expect check_recovery(archive, lines) == is_good
   expect entries.count(entry => entry.status() == :complete) == is_good.size
 
   // Any file that left a trace is in the inventory, and a bare name gets the last day's only one.
@@ -169,5 +191,5 @@ test "damage never sends anyone to the wrong tape" (
   }
 
   if dropped_line is some(at) { _ = lines.remove(Int(at) % lines.size) }
-  _ = check_recovery(archive, archive.take_inventory(lines))
+  _ = check_recovery(archive, lines)
 }

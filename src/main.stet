@@ -73,6 +73,17 @@ fn read_recovery(
 }
 
 fn list_mounts(names: [cli.File], options: MountOptions) -> Outcome {
+  // The output is the list of the recovery that was planned, and all is well only if it's all
+  // there.
+  claim if succeeds {
+    any Recovery.of(_, _, _) returned planned {
+      result.is_all_well == planned.meets_every_request()
+        and any mounting_report.as_text(listed) returned text {
+          listed == planned and result.output == text
+        }
+    }
+  }
+
   var requests = options.names.map(name => Pattern { name })
   if options.requests is some(file) { requests.append(inputs.read_requests(file)) }
 
@@ -99,6 +110,13 @@ fn run(command: Command) -> Outcome {
 }
 
 fn main() -> u8 {
+  // Unless it reports a failure, it has printed the command's output, and nothing else.
+  claim if result <= 1 and run called {
+    any run(_) returned outcome {
+      io.printed() == outcome.output and (result == 0) == outcome.is_all_well
+    }
+  }
+
   options = cli.read<Options>("tapechain") catch e { return cli.report(e) }
   outcome = run(options.command) catch e {
     return match e {

@@ -1,7 +1,9 @@
 // Words the mounting list, and the requests that aren't on it.
 import unicode
+import ./chain { Chain }
 import ./inventory_report
 import ./label { Version }
+import ./mounting { Mount }
 import ./pattern { Pattern }
 import ./recovery { Recovery }
 import ./selection { Answer }
@@ -11,36 +13,138 @@ const headings: List<Text> = [
   "MOUNT", "TAPE", "SEQUENCE", "NAME", "DATE", "GENERATION", "REVISION", "SET", "SECTION", "BLOCKS",
 ]
 
-// Returns a table with a row for each section to read. A tape is named on the first of its rows.
-pub fn as_text(planned: Recovery) -> Text {
-  mounts = planned.mounts
-  files = planned.files
-  requests = planned.answers.size
-  summary = "{mounts.size.with_noun("tape")} to mount, for {files.size.with_commas()} of {requests.with_noun("request")}\n"
-  if mounts.is_empty() { return summary }
-
-  section_counts = Map.of(files, file => (file.version, file.links.size))
-  var rows: List<List<Text>> = [headings]
-  for turn, mount in mounts {
-    for index, link in mount.reads {
-      tape: List<Text> = if index == 0 { ["{turn + 1}", mount.serial] } else { ["", ""] }
-      rows.push(tape + section_cells(link, section_counts))
+// After the headings, the table has a row for each section to read from each tape in turn.
+spec fn is_table_of(rows: [List<Text>], planned: Recovery) -> Bool {
+  rows.size == first_row(planned.mounts, planned.mounts.size)
+    and every turn, mount in planned.mounts {
+      every index, link in mount.reads {
+        rows.get(first_row(planned.mounts, turn) + index) is some(row)
+          and names_tape(row, turn, mount, index)
+          and names_section(row, link, planned.files)
+      }
     }
+}
+
+spec fn first_row(mounts: [Mount], turn: Int) -> Int {
+  1 + mounts[..turn.clamp(0, mounts.size)].sum(mount => mount.reads.size)
+}
+
+// A tape is named on the first of its rows.
+spec fn names_tape(row: [Text], turn: Int, mount: Mount, index: Int) -> Bool {
+  row.size == 10
+    and if index == 0 {
+      row[0] == "{turn + 1}" and row[1] == mount.serial
+    } else {
+      row[0].is_empty() and row[1].is_empty()
+    }
+}
+
+spec fn names_section(row: [Text], link: Placed, files: [Chain]) -> Bool {
+  version = link.section.version
+  row.size == 10
+    and row[2] == "{version.sequence}"
+    and row[3] == version.name
+    and row[4] == version.created.text()
+    and row[5] == "{version.generation}"
+    and row[6] == "{version.revision}"
+    and row[7] == version.set
+    and (any file in files {
+      file.version == version and row[8] == "{link.section.number} of {file.links.size}"
+    })
+    and link.section.end is some(end)
+    and row[9] == "{end.blocks}"
+}
+
+spec fn names_each_tape_once(rows: [List<Text>]) -> Bool {
+  every j in 1..rows.size {
+    rows[j].size > 1 and every i in 1..j { rows[j][1].is_empty() or rows[i].get(1) != rows[j][1] }
+  }
+}
+
+const alignments: List<unicode.Align> = [
+  :right,
+  :left,
+  :right,
+  :left,
+  :left,
+  :right,
+  :right,
+  :left,
+  :left,
+  :right,
+]
+
+pub fn as_text(planned: Recovery) -> Text {
+  // The list starts with the plan's table. Lining up its columns is only tested.
+  claim before unicode.format_table(rows, _) {
+    is_table_of(rows, planned) and names_each_tape_once(rows)
   }
 
-  aligned = unicode.format_table(rows, [
-    :right,
-    :left,
-    :right,
-    :left,
-    :left,
-    :right,
-    :right,
-    :left,
-    :left,
-    :right,
-  ])
-  "{aligned}\n{summary}"
+  claim planned.mounts.is_empty()
+    or any unicode.format_table(_, _) returned aligned { result.starts_with(aligned) }
+
+  tapes = planned.mounts.size.with_noun("tape")
+  requests = planned.answers.size.with_noun("request")
+  summary = "{tapes} to mount, for {planned.files.size.with_commas()} of {requests}\n"
+  if planned.mounts.is_empty() { return summary }
+
+  "{unicode.format_table(table_rows(planned), alignments)}\n{summary}"
+}
+
+fn table_rows(planned: Recovery) -> List<List<Text>> {
+  claim is_table_of(result, planned)
+  claim names_each_tape_once(result)
+
+  section_counts = Map.of(planned.files, file => (file.version, file.links.size))
+  var rows: List<List<Text>> = [headings]
+  for turn, mount in planned.mounts {
+    invariant rows.size == first_row(planned.mounts, turn)
+    invariant every done in 0..turn {
+      every index, link in planned.mounts[done].reads {
+        rows.get(first_row(planned.mounts, done) + index) is some(row)
+          and names_tape(row, done, planned.mounts[done], index)
+          and names_section(row, link, planned.files)
+      }
+    }
+
+    invariant names_each_tape_once(rows)
+    invariant every i in 1..rows.size {
+      rows[i][1].is_empty() or any done in 0..turn { rows[i][1] == planned.mounts[done].serial }
+    }
+
+    rows.append(tape_rows(turn, mount, section_counts, proof_only(planned.files)))
+  }
+
+  rows
+}
+
+fn tape_rows(
+  turn: Size,
+  mount: Mount,
+  section_counts: Map<Version, Int>,
+  files: ProofOnly<List<Chain>>,
+) -> List<List<Text>> {
+  proved require every version, count in section_counts {
+    any file in files { file.version == version and file.links.size == count }
+  }
+
+  claim result.size == mount.reads.size
+  claim every index, link in mount.reads {
+    names_tape(result[index], turn, mount, index) and names_section(result[index], link, files)
+  }
+
+  var rows = List<List<Text>>()
+  for index, link in mount.reads {
+    invariant rows.size == index
+    invariant every i in 0..index {
+      names_tape(rows[i], turn, mount, i) and names_section(rows[i], mount.reads[i], files)
+    }
+
+    tape: List<Text> = if index == 0 { ["{turn + 1}", mount.serial] } else { ["", ""] }
+    rows.push(tape + section_cells(link, section_counts))
+  }
+
+  rows
 }
 
 fn section_cells(link: Placed, section_counts: Map<Version, Int>) -> List<Text> {
