@@ -130,6 +130,7 @@ fn Reader.add_trailer(edit self, trailer: Trailer) {
   @report(@line, "this trailer doesn't match the header before it")
   if is_same_slot(open.label, trailer.label) {
     @keep(alone)
+    if trailer.ending == :end_of_volume { @may_have_lost = true }  // Nothing can follow it.
   } else {
     @begin_section(trailer.label)
     @end_section(alone)

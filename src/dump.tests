@@ -60,6 +60,11 @@ test "a trailer from another place in the set may be on another tape" {
     == "T1: A1> <A1"
 }
 
+test "a garbled trailer still ends its tape, if it says that the file continues" {
+  labels = a.record("HDR1", 1, 0) + Sample { name: "X" }.record("EOV1", 1, 5)
+  expect layout(tape("T1", labels + b.last(1, 5))) == "T1: A1> <X1, ?: B1"
+}
+
 test "noise over the end of one tape and the start of the next" {
   rest = each("", a.record("EOF1", 2, 5))
   text = tape("T1", a.record("HDR1", 1, 0) + "noise\n".repeat(3) + rest + b.last(1, 5))
@@ -98,4 +103,82 @@ test "damage over a whole file may hide a change of tape" {
 
 test "a file without labels is reported" {
   expect damage(each("", "# nothing\n")) == ["1: this file has no tape labels"]
+}
+
+// Few values, so that labels often match, or differ in just one field.
+type Few = Int where 1 <= it <= 3
+data Fields { is_b: Bool, sequence: Few, is_second: Bool }
+type Line = volume(Few) | header(Fields) | trailer(Fields, Ending) | noise | cut_short(label.Kind)
+
+// A step is one line, or a header and a trailer for the same place in a set.
+type Step = one(Line) | pair(Fields, Ending, is_garbled: Bool)
+type Steps = List<Step> where it.size <= 12
+
+fn lines_of(step: Step) -> List<Line> {
+  match step {
+    :one(line) => [line]
+    :pair(fields, ending, is_garbled) => [
+      :header(fields),
+      :trailer(Fields { ..fields, is_b: fields.is_b != is_garbled }, ending),
+    ]
+  }
+}
+
+fn Fields.record(self, kind: Str, blocks: Int) -> Text {
+  sample = Sample { name: if @is_b { "B" } else { "A" }, sequence: @sequence }
+  sample.record(kind, if @is_second { 2 } else { 1 }, blocks)
+}
+
+// A label's block count is its position, so each section shows which lines it was made from.
+fn Line.text(self, at: Int) -> Text {
+  match self {
+    :volume(number) => "VOL1T{number}\n"
+    :header(fields) => fields.record("HDR1", at)
+    :trailer(fields, :end_of_file) => fields.record("EOF1", at)
+    :trailer(fields, :end_of_volume) => fields.record("EOV1", at)
+    :noise | :cut_short(:other | :unknown) => "noise\n"
+    :cut_short(:volume) => "VOL1\n"
+    :cut_short(:header) => "HDR1\n"
+    :cut_short(:end_of_file) => "EOF1\n"
+    :cut_short(:end_of_volume) => "EOV1\n"
+  }
+}
+
+fn Line.starts_tape(self) -> Bool { self is :volume(_) | :cut_short(:volume) }
+
+fn Line.ends_tape(self) -> Bool {
+  self is :trailer(_, :end_of_volume) | :cut_short(:end_of_volume)
+}
+
+test "each label is in one section, with its own partner, and never on another tape" (
+  steps: Steps,
+) {
+  lines = [Line.volume(1)] + steps.flat_map(lines_of)
+  texts = List.filled_by(lines.size, at => lines[at].text(at))
+  var used = List<Int>()
+  for each_tape in read_dump(texts.join("")).tapes {
+    for section in each_tape.sections {
+      from = [section.header_blocks, section.end?.blocks].filter_map(at => at.map(n => Int(n)))
+      used.extend(from)
+      for at in from {
+        (:header(read) | :trailer(Trailer { label: read, .. })) =
+          label.parse(texts[at]) else panic("only headers and trailers have counts")
+        expect read.version == section.version and read.section == section.number
+      }
+
+      if from is [header, trailer] {
+        expect lines[header + 1..trailer].all(line => line.text(0) == "noise\n")
+      }
+
+      // The tape is that of the last volume label, and no label since has said that it was full.
+      serial = each_tape.serial else continue
+      start = lines[..from[0]].find_last_where(line => line.starts_tape()) else 0
+      expect texts[start] == "VOL1{serial}\n"
+      expect not lines[start..from[0]].any(line => line.ends_tape())
+    }
+  }
+
+  readable =
+    List.filled_by(lines.size, at => at).filter(at => lines[at] is :header(_) | :trailer(_, _))
+  expect used == readable
 }
