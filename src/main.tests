@@ -184,3 +184,27 @@ test "a reader that goes away ends the tool with 141" with scenarios {
     expect process.wait_for_exit(1m) == 141
   })
 }
+
+test "a newer file that's only in the catalog stops an older one from being mounted"
+    with scenarios {
+  stderr = """
+    tapechain: can't recover RUN: the newest match is missing
+      RUN (date 2199-12-31)
+      it's in the catalog, with a block count of 9, but not on the tapes
+
+    """
+  with_archive(() => {
+    write_file("catalog", "name,date,blocks\nRUN,2199-12-31,9\nRUN,1987-03-14,120\n")
+    expect run_command("mount dumps -c catalog -n RUN")
+      == CommandResult { exit_code: 1, stdout: "0 tapes to mount, for 0 of 1 request\n", stderr }
+  })
+}
+
+test "a rival that lost its trailer is named, though it has no count" with scenarios {
+  with_archive(() => {
+    write_file("dumps/c", tape("T3", run_file.record("HDR1", 2, 0)))
+    result = run_command("mount dumps -c catalog -n RUN")
+    expect result.exit_code == 1
+    expect result.stderr.contains("section 2 was found more than once: 20 blocks on T1, on T3\n")
+  })
+}

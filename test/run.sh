@@ -34,3 +34,9 @@ expect_text err 'no such file or folder'
 
 expect_exit 0 "$PROGRAM" --help
 expect_text out usage
+
+# Output that can't be written isn't taken for success.
+if [ -c /dev/full ]; then
+  expect_exit 3 sh -c '"$PROGRAM" mount dumps --catalog catalog.csv --name RUN0042.RAW > /dev/full'
+  expect_text err 'the output is incomplete'
+fi
