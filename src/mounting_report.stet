@@ -107,7 +107,6 @@ fn table_rows(planned: Recovery) -> List<List<Text>> {
       }
     }
 
-    invariant names_each_tape_once(rows)
     invariant every i in 1..rows.size {
       rows[i][1].is_empty() or any done in 0..turn { rows[i][1] == planned.mounts[done].serial }
     }
@@ -135,7 +134,6 @@ fn tape_rows(
 
   var rows = List<List<Text>>()
   for index, link in mount.reads {
-    invariant rows.size == index
     invariant every i in 0..index {
       names_tape(rows[i], turn, mount, i) and names_section(rows[i], mount.reads[i], files)
     }

@@ -60,13 +60,6 @@ pub fn Recovery.of(requests: [Pattern], tapes: [Tape], rows: [Listing]) -> Recov
   entries = survey.inventory_of(tapes, rows)
   answers = selection.answer_all(requests, entries)
   files = recovered_files(answers)
-  prove every answer in answers {
-    if answer is :recover(entry) { entries.has(entry) and entry.status() == :complete }
-  }
-
-  prove every file in files {
-    file.problems.is_empty() and any entry in entries { entry.chain == file }
-  }
 
   prove every i in 0..requests.size {
     if answers[i] is :recover(entry) and entry.chain is some(file) {

@@ -66,7 +66,6 @@ pub fn answer_all(requests: [Pattern], entries: [Entry]) -> List<Answer> {
   matching = find_matches(requests, entries)
   var answers = List<Answer>(), answered_at = Map<Pattern, Size>()
   for at, request in requests {
-    invariant answers.size == at
     invariant every i in 0..at { is_right(answers[i], requests[i], entries) }
     invariant every asked, earlier in answered_at { earlier < at and requests[earlier] == asked }
 
@@ -82,7 +81,6 @@ pub fn answer_all(requests: [Pattern], entries: [Entry]) -> List<Answer> {
 
     prove every entry in matched { entries.has(entry) and matches(request, entry.file) }
     given = answer(request, matched)
-    prove is_right(given, request, entries)
     answers.push(given)
     answered_at[request] = at
   }

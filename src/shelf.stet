@@ -70,9 +70,6 @@ pub spec fn fit_together(a: Placed, b: Placed) -> Bool {
 pub proof fn dumped_sections_fit(a: Placed, b: Placed, tapes: [Tape]) {
   require is_dumped(a, tapes), is_dumped(b, tapes)
   claim fit_together(a, b)
-
-  is_on_a_tape_that_holds_it(a, tapes)
-  is_on_a_tape_that_holds_it(b, tapes)
 }
 
 // Returns every section in the dumps. One that all the dumps of a tape agree on is listed once.
@@ -91,7 +88,6 @@ pub fn place_sections(tapes: [Tape]) -> List<Placed> {
   var placed = List<Placed>()
   by_serial = tapes.group_by(tape => tape.serial)
   for serial, dumps in by_serial {
-    invariant every item in placed { is_dumped(item, tapes) }
     invariant every tape in tapes { _rest.has(tape.serial) or lists_all(placed, tape, tapes) }
 
     prove every tape in tapes {

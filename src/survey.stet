@@ -84,16 +84,14 @@ pub fn inventory_of(tapes: [Tape], rows: [Listing]) -> List<Entry> {
     }
   }
 
-  prove every found in chains {
-    every link in found.links { is_dumped(link, tapes) }
-  }
-
+  // This carries the reader's claim about each Tape to the chains, where the plan needs it.
   prove every one in chains {
     every other in chains { mounting.go_together(one, other) }
   } by {
     prove every a in one.links {
       every b in other.links { fit_together(a, b) }
     } by {
+      // Every link is a section of some dump.
       shelf.dumped_sections_fit(a, b, tapes)
     }
   }

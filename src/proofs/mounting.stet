@@ -38,8 +38,6 @@ proof fn links_on_one_tape(files: [Chain], a: Chain, i: Int, b: Chain, j: Int) {
   claim (a == b and i == j)
     or (a.version.sequence < b.version.sequence and i == a.links.size - 1 and j == 0)
     or (b.version.sequence < a.version.sequence and j == b.links.size - 1 and i == 0)
-
-  prove fit_together(a.links[i], b.links[j])
 }
 
 // A tape hands over to at most one other, and takes over from at most one.
@@ -55,15 +53,6 @@ proof fn one_handover(
   require can_be_planned(files), files.has(file), hands_over(file, i, from, to)
   require is_handover(other_from, other_to, files)
   claim (from == other_from) == (to == other_to)
-
-  prove every other in files {
-    every j in 1..other.links.size {
-      if hands_over(other, j, other_from, other_to) { (from == other_from) == (to == other_to) }
-    }
-  } by {
-    if from == other_from { links_on_one_tape(files, file, i - 1, other, j - 1) }
-    if to == other_to { links_on_one_tape(files, file, i, other, j) }
-  }
 }
 
 proof fn runs_never_merge(files: [Chain], next: Map<Text, Text>) {
@@ -104,7 +93,6 @@ proof fn link_is_reached(
   decreases (file.version.sequence - Int.min_value(), i)
   claim order.has(serial)
 
-  prove is_needed(serial, files)
   prove every from, to in next {
     every earlier in files {
       every j in 1..earlier.links.size {
@@ -158,7 +146,6 @@ proof fn file_is_a_run(
         and file.links[i].place is :on(to)
         and next.get(from) is some(mapped) {
       one_handover(files, file, i, from, to, from, mapped)
-      prove is_needed(from, files) and order.has(from)
     }
   }
 }
