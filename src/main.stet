@@ -73,8 +73,7 @@ fn read_recovery(
 }
 
 fn list_mounts(names: [cli.File], options: MountOptions) -> Outcome {
-  // The output is the list of the recovery that was planned, and all is well only if it's all
-  // there.
+  // The output lists the recovery that was planned, and all is well only if every request is met.
   claim if succeeds {
     any Recovery.of(_, _, _) returned planned {
       result.is_all_well == planned.meets_every_request()

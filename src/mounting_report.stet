@@ -75,20 +75,25 @@ const alignments: List<unicode.Align> = [
 ]
 
 pub fn as_text(planned: Recovery) -> Text {
-  // The list starts with the plan's table. Lining up its columns is only tested.
+  // The list is the plan's table and a summary. Lining up its columns is only tested.
   claim before unicode.format_table(rows, _) {
     is_table_of(rows, planned) and names_each_tape_once(rows)
   }
 
-  claim planned.mounts.is_empty()
-    or any unicode.format_table(_, _) returned aligned { result.starts_with(aligned) }
+  claim if planned.mounts.is_empty() {
+    result == summary(planned)
+  } else {
+    any unicode.format_table(_, _) returned aligned { result == "{aligned}\n{summary(planned)}" }
+  }
 
+  if planned.mounts.is_empty() { return summary(planned) }
+  "{unicode.format_table(table_rows(planned), alignments)}\n{summary(planned)}"
+}
+
+fn summary(planned: Recovery) -> Text {
   tapes = planned.mounts.size.with_noun("tape")
   requests = planned.answers.size.with_noun("request")
-  summary = "{tapes} to mount, for {planned.files.size.with_commas()} of {requests}\n"
-  if planned.mounts.is_empty() { return summary }
-
-  "{unicode.format_table(table_rows(planned), alignments)}\n{summary}"
+  "{tapes} to mount, for {planned.files.size.with_commas()} of {requests}\n"
 }
 
 fn table_rows(planned: Recovery) -> List<List<Text>> {

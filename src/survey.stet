@@ -47,6 +47,8 @@ pub spec fn lists_version(entries: [Entry], section: Section) -> Bool {
 }
 
 pub fn inventory_of(tapes: [Tape], rows: [Listing]) -> List<Entry> {
+  // So all that the three steps claim is true of the inventory.
+  claim result == inventory.compare(chain.chain_sections(shelf.place_sections(tapes)), rows)
   claim is_consistent(result)
   claim every entry in result { inventory.is_judged_rightly(entry, rows) }
 
