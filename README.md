@@ -45,17 +45,34 @@ The exit code is 0 if all is well, and 1 if `inventory` found damage or a file t
 NOTES.md has the finer rules, and the questions that are open.
 
 ## What's proved, and what's tested
-Proved, for any sections, catalog and requests, once they've been read:
-- Every version that has a section gets a chain, and every chain is in the inventory. A chain holds only sections that were read, and never mixes versions.
+The proofs start from the tapes and sections that the reader has made of the dumps, and from the rows of the catalog and the requests. They hold for any of those.
+
+**The inventory** (src/survey.stet, and the modules that it joins):
+- Every version in any dump is in the inventory, with one chain. A chain holds only sections that were read, and never mixes versions.
+- No section of a version is left out of its chain, unless the file fits on one tape and that section is another copy, with no count that differs.
+- A section is taken to be on a tape exactly when all the dumps of that tape are the same up to and including it. So every one of them holds it.
 - A file is complete exactly when its chain runs from section 1 without a gap to an end-of-file trailer, each section is on a known tape and has a header and a trailer whose counts agree, and, if the catalog lists the file, a row there has the same total.
-- A request is met exactly when one matching version is newer than all the others and is complete, and it gets that version. Of two different dates, the later is the newer.
-- The plan for a mounting list has each tape once. It has every section of the chosen files under that section's tape, and nothing else.
+- A row of the catalog is missing exactly when no version that it describes is broken or has its total. The inventory has nothing but the versions and the missing rows.
+
+**Requests** (src/selection.stet and src/recovery.stet):
+- A request is met exactly when one match is newer than all the others and is complete, and it gets that one. The claims have their own definitions of a match and of newer, by date, generation and revision.
+- The version that it gets is newer than every other match in any dump, and no row of the catalog that has the request's values has a later date. A row that leaves out a field that the request gives doesn't count (question 7 in NOTES.md).
+- Any other request gets the right kind of refusal, and a warning is made for it.
+
+**The mounting list** (src/mounting.stet and src/mounting_report.stet):
+- It has each tape once. It has every section of the files that the requests get, once and under that section's tape, and nothing else.
+- A file's tapes come one right after another, and each tape's files are in order of their sequence numbers.
+- Working out that plan always ends, and never panics. This rests on the reader, which is proved to keep each known tape's sections, of those that have both labels, in an order that could have been written.
+- The cells of the table are those of the plan, and name each tape once. The command's output is that table and a last line, and all of it has been printed if the exit code is 0 or 1.
 
 Only tested:
-- Reading labels and CSV, pairing headers with trailers, and deciding which tape a section is on after damage or repeated dumps.
-- That no section is left out of its chain, apart from spare copies, and that the counts of copies agree.
-- Matching a row that leaves fields out, and ordering versions within a day. The proofs above take both as they're written.
-- Finding the catalog's missing files.
-- The order of the tapes, how the commands join these steps, and all that's printed.
+- Finding and reading the files, and parsing labels and CSV.
+- Pairing headers with trailers, that every label ends up in a section, and deciding which tape a section is on after damage. Several lines that were lost across a change of tape, without a trace, can go unseen.
+- That main passes the inputs that it read to these steps, and runs the command that was asked for.
+- Which of several sound copies is read, which problems a broken file is said to have, that the inventory is in order and repeats no entry, and the order of tapes that no file links.
+- Lining up the mounting list's columns, and its last line. The inventory's text and CSV, and the wording and printing of warnings.
+- Speed and memory.
 
-The tests include generated histories of tapes that are written, lost and garbled, and a run on 20,000 dumps with 200,000 files, where each command takes about 2 seconds or less, and 500 MB. None of them uses a real laboratory's dumps.
+Outside the plan, the proofs are about runs that finish. Indexes, sums and a few lookups are checked at run time, and a failed check stops the command with exit code 101.
+
+The tests include generated histories of tapes that are written, lost and garbled, which are checked against the printed list. Scripts run the built program on 20,000 dumps with 200,000 files, where each command takes about 2 seconds or less, and 500 MB, and on 50,000 versions that share a name and a day. None of them uses a real laboratory's dumps.
