@@ -110,7 +110,7 @@ fn run(command: Command) -> Outcome {
 
 fn main() -> u8 {
   // Unless it reports a failure, it has printed the command's output, and nothing else.
-  claim if result <= 1 and run called {
+  claim if result <= 1 and cli.read never failed {
     any run(_) returned outcome {
       io.printed() == outcome.output and (result == 0) == outcome.is_all_well
     }
