@@ -177,6 +177,22 @@ test "requests that can't be used give no mounting list" with scenarios {
   })
 }
 
+test "a second catalog or file of requests is refused, and doesn't replace the first"
+    with scenarios {
+  with_archive(() => {
+    write_file("first", "name,date,blocks\nCALIB,1987-03-14,8\n")
+    result = run_command(
+      each(
+        "mount dumps -c catalog -r first -r catalog",
+        "mount dumps -c first -c catalog -n CALIB",
+        "inventory dumps -c first --catalog catalog",
+      )
+    )
+    expect result.exit_code == 2 and result.stdout == ""
+    expect result.stderr.contains("was given twice")
+  })
+}
+
 test "a reader that goes away ends the tool with 141" with scenarios {
   with_archive(() => {
     process = start_command("inventory dumps -c catalog")
