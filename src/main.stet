@@ -116,7 +116,7 @@ fn main() -> u8 {
     }
   }
 
-  options = cli.read<Options>("tapechain") catch e { return cli.report(e) }
+  options = cli.read<Options>("tapechain", reject_repeats: true) catch e { return cli.report(e) }
   outcome = run(options.command) catch e {
     return match e {
       BadInput(bad) => io.report(2, "tapechain: {system.unquoted_line(bad.message)}")
