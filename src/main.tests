@@ -138,6 +138,27 @@ test "each refusal has its reason, and the other requests are still met" with sc
   })
 }
 
+test "a request that gives a block count never gets a file with another" with scenarios {
+  stdout = """
+    MOUNT  TAPE  SEQUENCE  NAME  DATE        GENERATION  REVISION  SET  SECTION  BLOCKS
+        1  T3           1  RUN   1987-03-14           2         0  SET  1 of 1        9
+
+    1 tape to mount, for 1 of 2 requests
+
+    """
+  stderr = """
+    tapechain: can't recover RUN (date 1987-03-14): the newest match has 9 blocks, not 120
+      RUN (date 1987-03-14, generation 2, revision 0, set SET, sequence 1)
+
+    """
+  with_archive(() => {
+    write_file("dumps/c", tape("T3", Sample { generation: 2 }.last(1, 9)))
+    write_file("catalog", "name,date,blocks\nRUN,1987-03-14,120\nRUN,1987-03-14,9\n")
+    expect run_command("mount dumps -c catalog -r catalog")
+      == CommandResult { exit_code: 1, stdout, stderr }
+  })
+}
+
 test "damage elsewhere gets one warning, and doesn't stop a recovery" with scenarios {
   with_archive(() => {
     write_file("dumps/c", "VOL1T3\nHDR1\nEOF1\n")
