@@ -6,7 +6,7 @@ import ./pattern { Pattern }
 import ./recovery { Recovery }
 import ./samples { Sample, read_dump, read_inventory }
 import ./selection
-import ./sheets
+import ./sheets { Request }
 
 // There are few names and days, so that files are often rewritten, even on the same day.
 type Name = run | calib
@@ -100,7 +100,7 @@ fn read_list(text: Str) -> (List<Text>, List<PrintedRead>) {
 // Asks for every file, and returns those that are recovered. The list has to name each tape once,
 // and read each of those files from the tapes that it was written on, one after another.
 fn check_recovery(archive: Archive, lines: [Text]) -> List<Written> {
-  requests = archive.files.map(file => file.request())
+  requests = archive.files.map(file => Request { file: file.request() })
   catalog = sheets.read_catalog("{columns}\n{archive.catalog.join("\n")}")
   planned = Recovery.of(requests, read_dump(lines.join("")).tapes, catalog)
   (serials, printed) = read_list(mounting_report.as_text(planned))

@@ -2,8 +2,7 @@
 import cli
 import io
 import ./dump { Tape }
-import ./pattern { Pattern }
-import ./sheets { Listing }
+import ./sheets { Listing, Request }
 
 // An input that can't be used at all.
 pub data BadInput { message: Text }
@@ -44,7 +43,7 @@ pub fn read_catalog(file: cli.File) -> List<Listing> {
   sheets.read_catalog(text) catch e { fail bad_sheet(file, e) }
 }
 
-pub fn read_requests(file: cli.File) -> List<Pattern> {
+pub fn read_requests(file: cli.File) -> List<Request> {
   text = io.read_text(file.path())
   sheets.read_requests(text) catch e { fail bad_sheet(file, e) }
 }

@@ -8,6 +8,7 @@ import ./inventory_report
 import ./mounting_report
 import ./pattern { Pattern }
 import ./recovery { Recovery }
+import ./sheets { Request }
 import ./survey
 
 // Chains the sections of files in dumps of tape labels, and checks them against the catalog.
@@ -63,7 +64,7 @@ fn read_inventory(names: [cli.File], catalog_file: cli.File) -> (List<Entry>, Li
 }
 
 fn read_recovery(
-  requests: [Pattern],
+  requests: [Request],
   names: [cli.File],
   catalog_file: cli.File,
 ) -> (Recovery, List<Text>) {
@@ -83,7 +84,7 @@ fn list_mounts(names: [cli.File], options: MountOptions) -> Outcome {
     }
   }
 
-  var requests = options.names.map(name => Pattern { name })
+  var requests = options.names.map(name => Request { file: Pattern { name } })
   if options.requests is some(file) { requests.append(inputs.read_requests(file)) }
 
   (planned, damage) = read_recovery(requests, names, options.catalog)

@@ -7,6 +7,7 @@ import ./mounting { Mount }
 import ./pattern { Pattern }
 import ./recovery { Recovery }
 import ./selection { Answer }
+import ./sheets { Request }
 import ./shelf { Placed }
 
 const headings: List<Text> = [
@@ -166,7 +167,7 @@ fn section_cells(link: Placed, section_counts: Map<Version, Int>) -> List<Text> 
   ]
 }
 
-pub fn warnings(requests: [Pattern], answers: [Answer]) -> List<Text> {
+pub fn warnings(requests: [Request], answers: [Answer]) -> List<Text> {
   // No request is refused in silence.
   claim every i in 0..answers.size {
     answers[i] is :recover(_)
@@ -182,10 +183,10 @@ pub fn warnings(requests: [Pattern], answers: [Answer]) -> List<Text> {
 }
 
 // Returns what the person who asked has to know about an answer, if anything.
-fn warning(request: Pattern, answer: Answer) -> Text? {
+fn warning(request: Request, answer: Answer) -> Text? {
   claim result is not none or answer is :recover(_)
 
-  refusal = "can't recover {describe(request)}"
+  refusal = "can't recover {describe(request.file)}"
   match answer {
     :recover(entry) if entry.verdict is :not_listed =>
       "{describe(entry.file)} isn't in the catalog, so its total of blocks wasn't checked"

@@ -5,7 +5,7 @@ import ./inventory { Entry }
 import ./mounting { Mount }
 import ./pattern { Pattern, describes, exactly, matches }
 import ./selection { Answer, is_later_day, supersedes }
-import ./sheets { Listing }
+import ./sheets { Listing, Request }
 import ./survey
 
 pub type Recovery {
@@ -41,11 +41,11 @@ pub spec fn is_latest(file: Chain, request: Pattern, tapes: [Tape], rows: [Listi
     }
 }
 
-pub fn Recovery.of(requests: [Pattern], tapes: [Tape], rows: [Listing]) -> Recovery {
+pub fn Recovery.of(requests: [Request], tapes: [Tape], rows: [Listing]) -> Recovery {
   // Each request gets the answer that the inventory calls for.
   claim result.answers.size == requests.size
   claim every i in 0..requests.size {
-    selection.is_right(result.answers[i], requests[i], survey.inventory_of(tapes, rows))
+    selection.is_right(result.answers[i], requests[i].file, survey.inventory_of(tapes, rows))
   }
 
   // Nobody gets an older version, or a broken one, in place of the one that they asked for.
@@ -53,21 +53,28 @@ pub fn Recovery.of(requests: [Pattern], tapes: [Tape], rows: [Listing]) -> Recov
     if result.answers[i] is :recover(entry) {
       entry.chain is some(file)
         and survey.is_recoverable(file, tapes, rows)
-        and is_latest(file, requests[i], tapes, rows)
+        and is_latest(file, requests[i].file, tapes, rows)
+    }
+  }
+
+  // Nor do they get a file of another size than the one that they gave.
+  claim every i in 0..requests.size {
+    if result.answers[i] is :recover(entry) and requests[i].blocks is some(blocks) {
+      entry.chain is some(file) and inventory.total_of(file) == blocks
     }
   }
 
   entries = survey.inventory_of(tapes, rows)
-  answers = selection.answer_all(requests, entries)
+  answers = selection.answer_all(requests.map(request => request.file), entries)
   files = recovered_files(answers)
 
   prove every i in 0..requests.size {
     if answers[i] is :recover(entry) and entry.chain is some(file) {
-      is_latest(file, requests[i], tapes, rows)
+      is_latest(file, requests[i].file, tapes, rows)
     }
   } by {
     if answers[i] is :recover(given) and given.chain is some(found) {
-      newest_is_latest(given, found, requests[i], entries, tapes, rows)
+      newest_is_latest(given, found, requests[i].file, entries, tapes, rows)
     }
   }
 

@@ -12,6 +12,8 @@ pub const inventory_columns: List<Text> = [
 // A row of the catalog. `blocks` is the total of all the file's sections.
 pub data Listing { file: Pattern, blocks: Int } where file.created is not none
 
+pub data Request { file: Pattern, blocks: Int? = none }
+
 pub data Mistake { line: Int, message: Text }
 
 // Columns that aren't known are ignored, since a catalog has uses of its own.
@@ -29,15 +31,18 @@ pub fn read_catalog(text: Str) -> List<Listing> {
 
 // Rows that were copied from a CSV inventory can be used as they are. Any other column is refused,
 // since a misspelled date column would otherwise turn every row into a request for the newest.
-pub fn read_requests(text: Str) -> List<Pattern> {
-  var rows = open(text, required: ["name"]), requests = List<Pattern>()
+pub fn read_requests(text: Str) -> List<Request> {
+  var rows = open(text, required: ["name"]), requests = List<Request>()
   for column in rows.names {
     if not inventory_columns.has(column) {
       fail mistake(rows, "there's an unknown column, \"{column}\"")
     }
   }
 
-  while next_row(edit rows) { requests.push(read_pattern(rows)) }
+  while next_row(edit rows) {
+    requests.push(Request { file: read_pattern(rows), blocks: number(rows, "blocks") })
+  }
+
   if requests.is_empty() { fail Mistake { line: 1, message: "there are no requests" } }
   requests
 }

@@ -56,14 +56,17 @@ fn request_mistake(text: Str) -> Text {
 }
 
 test "a request needs only a name" {
-  expect read_requests("name\nRUN\n") == [Pattern { name: "RUN" }]
-  expect read_requests("name,date,status\nA,,broken\nB,1987-03-14,\n")
-    == [Pattern { name: "A" }, Pattern { name: "B", created: pi_day }]
+  expect read_requests("name\nRUN\n") == [Request { file: Pattern { name: "RUN" } }]
+  expect read_requests("name,date,status,blocks\nA,,broken,\nB,1987-03-14,,7\n") == [
+    Request { file: Pattern { name: "A" } },
+    Request { file: Pattern { name: "B", created: pi_day }, blocks: 7 },
+  ]
 }
 
 test "a mistake in the requests is refused" {
   expect request_mistake("name,dtae\nRUN,1987-03-14\n") == "1: there's an unknown column, \"dtae\""
   expect request_mistake("RUN\n") == "1: there's no column called name"
   expect request_mistake("name\n") == "1: there are no requests"
+  expect request_mistake("name,blocks\nRUN,x\n") == "2: the blocks column isn't a whole number"
   expect request_mistake("name,date\nRUN,87073\n") == "2: the date isn't YYYY-MM-DD or undated"
 }
