@@ -40,6 +40,7 @@ SPEC.md is a short brief, and came with no sample data. These are the answers th
 **Mounting**
 - The newest version has the latest date, then the highest generation, then the highest revision. An undated version can't be ordered against a dated one, nor generation 0 against another from the same day.
 - If nothing shows which version is newest, the refusal names the first ten that tie, and counts the rest.
+- A request's block count doesn't choose among versions. To get an older one from the same day, give its generation, revision, set or sequence.
 - A missing row of the catalog competes with the versions on the tapes, if it has every field that the request gives.
 - Tapes are in order of their serials, except that a tape that continues a requested file comes right after the one before it.
 - A recovered file that the catalog doesn't list, and damage in the dumps, each get a warning, and don't change the exit code.

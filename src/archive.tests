@@ -159,7 +159,7 @@ test "a file is recovered just when all its tapes survive and the catalog agrees
   for name in Name.all {
     named = known.filter(file => file.writing.name == name)
     last = named.filter(file => named.all(other => other.writing.day <= file.writing.day))
-    answer = selection.answer_all([Pattern { name: name.name }], entries)[0]
+    answer = selection.answer_all([Request { file: Pattern { name: name.name } }], entries)[0]
     if last is [only] and is_good.has(only) {
       expect answer is :recover(entry) and only.request().covers(entry.file)
     } else {

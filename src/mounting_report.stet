@@ -193,6 +193,12 @@ fn warning(request: Request, answer: Answer) -> Text? {
     :recover(_) => none
     :unusable(newest) => "{refusal}: the newest match is {newest.status().name}"
       + indented([describe(newest.file)] + inventory_report.reasons(newest))
+    :other_total(newest) => {
+      found = newest.blocks() else panic("a complete file has a total")
+      wanted = request.blocks else panic("only a request with a total is refused for it")
+      "{refusal}: the newest match has {found.with_noun("block")}, not {wanted.with_commas()}"
+        + indented([describe(newest.file)])
+    }
     :ambiguous(rivals, more) => {
       var lines = rivals.map(entry => "{describe(entry.file)}, which is {entry.status().name}")
       if more > 0 {

@@ -45,7 +45,7 @@ pub fn Recovery.of(requests: [Request], tapes: [Tape], rows: [Listing]) -> Recov
   // Each request gets the answer that the inventory calls for.
   claim result.answers.size == requests.size
   claim every i in 0..requests.size {
-    selection.is_right(result.answers[i], requests[i].file, survey.inventory_of(tapes, rows))
+    selection.is_right(result.answers[i], requests[i], survey.inventory_of(tapes, rows))
   }
 
   // Nobody gets an older version, or a broken one, in place of the one that they asked for.
@@ -65,7 +65,7 @@ pub fn Recovery.of(requests: [Request], tapes: [Tape], rows: [Listing]) -> Recov
   }
 
   entries = survey.inventory_of(tapes, rows)
-  answers = selection.answer_all(requests.map(request => request.file), entries)
+  answers = selection.answer_all(requests, entries)
   files = recovered_files(answers)
 
   prove every i in 0..requests.size {

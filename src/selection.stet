@@ -2,6 +2,7 @@
 import ./inventory { Entry }
 import ./pattern { Pattern, matches }
 import ./pattern_index { PatternIndex }
+import ./sheets { Request }
 
 // A refusal names at most this many of the versions that tie.
 const max_rivals_shown = 10
@@ -9,6 +10,7 @@ const max_rivals_shown = 10
 pub type Answer =
   | recover(Entry)
   | unusable(newest: Entry)  // It's broken or missing, and an older one isn't what was asked for.
+  | other_total(newest: Entry)  // It's complete, but the request gives another block count.
   | ambiguous(rivals: List<Entry>, more: Int)  // Nothing shows which of these is the newest.
   | not_found
 
@@ -38,35 +40,71 @@ pub spec fn is_newest(entry: Entry, request: Pattern, entries: [Entry]) -> Bool 
   }
 }
 
+// The request gives no block count, or it gives the total of this entry's sections.
+spec fn has_total(entry: Entry, request: Request) -> Bool {
+  if request.blocks is some(blocks) {
+    entry.chain is some(file) and inventory.total_of(file) == blocks
+  }
+}
+
 // A request is met if it can be, and a refusal gives the true reason.
-pub spec fn is_right(answer: Answer, request: Pattern, entries: [Entry]) -> Bool {
+pub spec fn is_right(answer: Answer, request: Request, entries: [Entry]) -> Bool {
+  wanted = request.file
   match answer {
-    :recover(entry) => is_newest(entry, request, entries) and entry.status() == :complete
-    :unusable(entry) => is_newest(entry, request, entries) and entry.status() != :complete
+    :recover(entry) => is_newest(entry, wanted, entries)
+      and entry.status() == :complete
+      and has_total(entry, request)
+    :other_total(entry) => is_newest(entry, wanted, entries)
+      and entry.status() == :complete
+      and not has_total(entry, request)
+    :unusable(entry) => is_newest(entry, wanted, entries) and entry.status() != :complete
     :ambiguous(rivals, _) => rivals.size > 1
-      and (every rival in rivals { entries.has(rival) and matches(request, rival.file) })
-      and every entry in entries { not is_newest(entry, request, entries) }
-    :not_found => every entry in entries { not matches(request, entry.file) }
+      and (every rival in rivals { entries.has(rival) and matches(wanted, rival.file) })
+      and every entry in entries { not is_newest(entry, wanted, entries) }
+    :not_found => every entry in entries { not matches(wanted, entry.file) }
   }
 }
 
 // At most one entry is the newest, so a request that could be met is never refused.
-pub proof fn is_met_if_it_can_be(answer: Answer, request: Pattern, entries: [Entry], entry: Entry) {
+pub proof fn is_met_if_it_can_be(answer: Answer, request: Request, entries: [Entry], entry: Entry) {
   require is_right(answer, request, entries)
   claim (answer is :recover(given) and given == entry)
-    == (is_newest(entry, request, entries) and entry.status() == :complete)
+    == (is_newest(entry, request.file, entries)
+      and entry.status() == :complete
+      and has_total(entry, request))
 }
 
 // Returns an answer for each request, in the same order.
-pub fn answer_all(requests: [Pattern], entries: [Entry]) -> List<Answer> {
+pub fn answer_all(requests: [Request], entries: [Entry]) -> List<Answer> {
   claim result.size == requests.size
   claim every i in 0..requests.size { is_right(result[i], requests[i], entries) }
+
+  unchecked = answer_any_total(requests.map(request => request.file), entries)
+  var answers = List<Answer>()
+  for at, given in take unchecked {
+    invariant every i in 0..at { is_right(answers[i], requests[i], entries) }
+
+    answers.push(check_total(given, requests[at]))
+  }
+
+  answers
+}
+
+fn check_total(take given: Answer, request: Request) -> Answer {
+  blocks = request.blocks else return given
+  if given is :recover(entry) and entry.blocks() != blocks { :other_total(entry) } else { given }
+}
+
+// Answers requests as if none gave a block count.
+fn answer_any_total(requests: [Pattern], entries: [Entry]) -> List<Answer> {
+  claim result.size == requests.size
+  claim every i in 0..requests.size { is_right(result[i], Request { file: requests[i] }, entries) }
 
   // Many requests may be the same, and match many entries, so each is only worked out once.
   matching = find_matches(requests, entries)
   var answers = List<Answer>(), answered_at = Map<Pattern, Size>()
   for at, request in requests {
-    invariant every i in 0..at { is_right(answers[i], requests[i], entries) }
+    invariant every i in 0..at { is_right(answers[i], Request { file: requests[i] }, entries) }
     invariant every asked, earlier in answered_at { earlier < at and requests[earlier] == asked }
 
     if answered_at.get(request) is some(earlier) {
@@ -140,7 +178,7 @@ fn positions_for(matching: Map<Pattern, List<Size>>, request: Pattern) -> [Size]
 
 fn answer(request: Pattern, matched: [Entry]) -> Answer {
   proved require every entry in matched { matches(request, entry.file) }
-  claim is_right(result, request, matched)
+  claim is_right(result, Request { file: request }, matched)
 
   if matched.is_empty() { return :not_found }
 

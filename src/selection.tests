@@ -9,9 +9,10 @@ const any_run = Pattern { name: "RUN" }
 fn ask(request: Pattern, labels: [Text], catalog: [Str] = []) -> Text {
   var text = ""
   for index, each_tape in labels { text.add(tape("T{index}", each_tape)) }
-  match answer_all([request], read_inventory(text, catalog))[0] {
+  match answer_all([Request { file: request }], read_inventory(text, catalog))[0] {
     :recover(entry) => "recover {entry.file.set else "?"}"
     :unusable(entry) => "{entry.status().name} {entry.file.set else "?"}"
+    :other_total(_) => panic("this request gives no total")
     :ambiguous(rivals, _) => rivals.map(entry => entry.file.set else "?").join(" or ")
     :not_found => "not found"
   }
@@ -75,7 +76,19 @@ test "a higher revision doesn't outrank a higher generation, or order generation
 test "each request gets its own answer, even if it repeats or overlaps another" {
   entries = read_inventory(tape("T1", first.last(1, 5)) + tape("T2", second.last(1, 5)), [])
   older = Pattern { name: "RUN", set: "FIRST" }
-  sets = answer_all([older, any_run, Pattern { name: "X" }, any_run, older], entries)
+  files = [older, any_run, Pattern { name: "X" }, any_run, older]
+  sets = answer_all(files.map(file => Request { file }), entries)
     .map(given => if given is :recover(entry) { entry.file.set else "?" } else { "refused" })
   expect sets == ["FIRST", "SECOND", "refused", "SECOND", "FIRST"]
+}
+
+test "a block count is that of the whole file, and is checked for each request that gives it" {
+  entries = read_inventory(tape("T1", first.continued(1, 5)) + tape("T2", first.last(2, 7)), [])
+  totals: List<Int?> = [7, 12, 0, none]
+  expect answer_all(totals.map(blocks => Request { file: any_run, blocks }), entries) == [
+    :other_total(entries[0]),
+    :recover(entries[0]),
+    :other_total(entries[0]),
+    :recover(entries[0]),
+  ]
 }
