@@ -101,6 +101,13 @@ test "damage over a whole file may hide a change of tape" {
     == "T1: A1, ?: C1"
 }
 
+test "a line that's too wide may hide a change of tape, whatever it starts with" {
+  hidden = tape("T2", a.last(2, 5)).replace("\n", "")
+  line = "{a.record(each("HDR1", "EOF1"), 1, 0).trim_end().pad_end(80)}{hidden}\n"
+  expect layout(tape("T1", line + b.last(1, 5))) == "T1:, ?: B1"
+  expect layout(tape("T1", a.record("HDR1", 1, 0) + line + b.last(1, 5))) == "T1: A1>, ?: B1"
+}
+
 test "a file without labels is reported" {
   expect damage(each("", "# nothing\n")) == ["1: this file has no tape labels"]
 }
