@@ -193,3 +193,27 @@ test "damage never sends anyone to the wrong tape" (
   if dropped_line is some(at) { _ = lines.remove(Int(at) % lines.size) }
   _ = check_recovery(archive, lines)
 }
+
+// Some lines in a row.
+data Stretch { start: u8, length: BurstLength }
+
+fn Stretch.ends(self, lines: [Text]) -> (Int, Int) {
+  start = Int(@start) % lines.size
+  (start, min(start + @length, lines.size))
+}
+
+test "lost line breaks never send anyone to the wrong tape" (
+  history: History,
+  stretches: List<Stretch>,
+) {
+  archive = play(history)
+  var lines = archive.reels.flat_map(reel => reel.lines)
+  if lines.is_empty() { return }
+
+  for stretch in stretches.first_items(2) {
+    (start, end) = stretch.ends(lines)
+    for edit line in lines[start..end] { line = line.trim_end().pad_end(80) }
+  }
+
+  _ = check_recovery(archive, lines)
+}
