@@ -69,6 +69,7 @@ pub fn Reader.add_line(edit self, line: [u8]) {
   record = label.parse(line) catch reason {
     @report(@line, reason.message)
     @skip(label.kind_of(line))
+    if reason == :too_wide { @may_have_lost = true }  // Any labels may follow the first.
     return
   }
 
