@@ -101,6 +101,14 @@ test "damage over a whole file may hide a change of tape" {
     == "T1: A1, ?: C1"
 }
 
+test "after a lost label, a section stays on the tape only if it's the next in the same set" {
+  stranger = each(Sample { ..b, set: "OTHER" }, Sample { ..b, sequence: 3 })
+  expect layout(tape("T1", a.record("HDR1", 1, 0) + stranger.last(1, 5))) == "T1: A1>, ?: B1"
+  expect layout(tape("T1", a.last(1, 5) + stranger.record("EOF1", 1, 5))) == "T1: A1, ?: <B1"
+  expect layout(tape("T1", a.last(1, 5) + "HDR1\n" + stranger.last(1, 5))) == "T1: A1, ?: B1"
+  expect layout(tape("T1", "HDR1\n" + stranger.last(1, 5))) == "T1:, ?: B1"
+}
+
 test "a line that's too wide may hide a change of tape, whatever it starts with" {
   hidden = tape("T2", a.last(2, 5)).replace("\n", "")
   line = "{a.record(each("HDR1", "EOF1"), 1, 0).trim_end().pad_end(80)}{hidden}\n"
