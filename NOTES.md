@@ -10,6 +10,7 @@ SPEC.md is a short brief, and came with no sample data. These are the answers th
 5. **Which version does a bare name ask for?** The newest. If that one is broken or missing, the request is refused.
 6. **What form do the catalog and the requests have?** CSV, with named columns.
 7. **Should a missing row of the catalog stop a request that gives more fields than the row does?** It doesn't. A request for RUN in set A gets set A's newest version, even if a later RUN is missing, when the catalog doesn't say which set that one was in.
+8. **Can a dump lose several lines in a row, including a VOL1?** A file is kept on the tape before if its sequence number is higher and there's no sign of damage, even if it's from another set. It's also kept there after a lost label, if it's the next in the same set. So after such a loss, a file can be listed under the wrong tape. The stricter choice is to call the rest of a tape unknown after any lost trailer, change of set or skipped number, which would refuse sound files more often.
 
 ## Rules that must always hold
 1. A file is called complete only if its sections run from 1, without a gap, to an end-of-file trailer.

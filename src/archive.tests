@@ -217,3 +217,21 @@ test "lost line breaks never send anyone to the wrong tape" (
 
   _ = check_recovery(archive, lines)
 }
+
+// Lines can also go without any sign of damage, which is question 8 in NOTES.md.
+test "lost lines that show as damage never put two sets on one tape" (
+  history: History,
+  stretch: Stretch,
+) {
+  var lines = play(history).reels.flat_map(reel => reel.lines)
+  if lines.is_empty() { return }
+
+  (start, end) = stretch.ends(lines)
+  lines.remove_range(start, end)
+  found = read_dump(lines.join(""))
+  if found.damage.is_empty() { return }
+
+  for known in found.tapes.filter(each_tape => each_tape.serial is not none) {
+    expect Set.of(known.sections.map(section => section.version.set)).size <= 1
+  }
+}
