@@ -39,8 +39,8 @@ pub type Reader {
   dump: Dump = Dump {},
   line: Int = 0,
   open: OpenHeader? = none,
-  previous: Section? = none,    // The last section that began on the current tape.
-  may_have_lost: Bool = false,  // Damage since then may hide a change of tape.
+  previous: Section? = none,  // The last section that began on the current tape.
+  doubt: Doubt = :clear,      // The worst that has been seen since then.
 }
   claim if @open is some(open) { has_room(@dump, open.label.version, open.label.section) }
   // What can follow the previous section can follow all the others.
@@ -51,6 +51,11 @@ pub type Reader {
   }
 
 data OpenHeader { label: FileLabel, line: Int }
+
+type Doubt =
+  | clear
+  | damaged        // A label is lost or garbled, and others may have gone with it.
+  | may_hide_tape  // Nothing accounts for a line, or it's a sign that the tape has ended.
 
 // The sections of the current tape that have both their labels, if that tape is known.
 spec fn paired_so_far(dump: Dump) -> [Section] {
@@ -69,7 +74,7 @@ pub fn Reader.add_line(edit self, line: [u8]) {
   record = label.parse(line) catch reason {
     @report(@line, reason.message)
     @skip(label.kind_of(line))
-    if reason == :too_wide { @may_have_lost = true }  // Any labels may follow the first.
+    if reason == :too_wide { @doubt = :may_hide_tape }  // Any labels may follow the first.
     return
   }
 
@@ -93,8 +98,8 @@ fn Reader.skip(edit self, kind: label.Kind) {
     :volume => @start_tape(none)
     :end_of_volume => @start_tape(none)  // Nothing follows it on the same tape.
     :header => @abandon_header()
-    :end_of_file => if @open is none { @may_have_lost = true } else { @abandon_header() }
-    :other | :unknown => @may_have_lost = true
+    :end_of_file => if @open is none { @doubt = :may_hide_tape } else { @abandon_header() }
+    :other | :unknown => @doubt = :may_hide_tape
   }
 }
 
@@ -102,11 +107,14 @@ fn Reader.start_tape(edit self, take serial: Text?) {
   @abandon_header()
   @dump.tapes.push(Tape { serial })
   @previous = none
-  @may_have_lost = false
+  @doubt = :clear
 }
 
 fn Reader.add_header(edit self, take header: FileLabel) {
   @abandon_header()
+
+  // The tape's first file was lost, so there's no set to compare this one's with.
+  if @previous is none and @doubt == :damaged { @doubt = :may_hide_tape }
   @begin_section(header)
   @open = OpenHeader { label: header, line: @line }
 }
@@ -131,7 +139,7 @@ fn Reader.add_trailer(edit self, trailer: Trailer) {
   @report(@line, "this trailer doesn't match the header before it")
   if is_same_slot(open.label, trailer.label) {
     @keep(alone)
-    if trailer.ending == :end_of_volume { @may_have_lost = true }  // Nothing can follow it.
+    if trailer.ending == :end_of_volume { @doubt = :may_hide_tape }  // Nothing can follow it.
   } else {
     @begin_section(trailer.label)
     @end_section(alone)
@@ -157,7 +165,7 @@ fn Reader.begin_section(edit self, next: FileLabel) {
 
   is_lost = match @dump.tapes.last() {
     none => true
-    some(tape) => tape.serial is not none and not can_follow(@previous, next, @may_have_lost)
+    some(tape) => tape.serial is not none and not can_follow(@previous, next, @doubt)
   }
 
   if is_lost {
@@ -165,21 +173,24 @@ fn Reader.begin_section(edit self, next: FileLabel) {
     @start_tape(none)
   }
 
-  @may_have_lost = false
+  @doubt = :clear
 }
 
 // Only a tape's first section can continue a file, only its last can be continued, and sequence
-// numbers go up. If damage may hide a change of tape, the last file has to have ended, and this one
-// has to be the very next in its set.
-fn can_follow(previous: Section?, next: FileLabel, may_have_lost: Bool) -> Bool {
-  before = previous else return not may_have_lost
+// numbers go up. After any damage, this file has to be the very next in its set. If that may hide a
+// change of tape, the last file has to have ended too.
+fn can_follow(previous: Section?, next: FileLabel, doubt: Doubt) -> Bool {
+  before = previous else return doubt != :may_hide_tape
   ending = before.end?.ending
   if next.section != 1 or ending == :end_of_volume { return false }
-  if not may_have_lost { return next.version.sequence > before.version.sequence }
 
-  ending == :end_of_file
-    and next.version.set == before.version.set
-    and next.version.sequence == before.version.sequence + 1
+  is_next_in_set =
+    next.version.set == before.version.set and next.version.sequence == before.version.sequence + 1
+  match doubt {
+    :clear => next.version.sequence > before.version.sequence
+    :damaged => is_next_in_set
+    :may_hide_tape => is_next_in_set and ending == :end_of_file
+  }
 }
 
 fn Reader.end_section(edit self, take section: Section) {
@@ -199,7 +210,10 @@ fn Reader.keep(edit self, take section: Section) {
   tape.sections.push(section)
 }
 
-fn Reader.report(edit self, line: Int, message: Str) { @dump.damage.push(Damage { line, message }) }
+fn Reader.report(edit self, line: Int, message: Str) {
+  @dump.damage.push(Damage { line, message })
+  if @doubt == :clear { @doubt = :damaged }
+}
 
 fn section_of(from: FileLabel, header_blocks: Blocks?, end: End?) -> Section {
   Section { version: from.version, number: from.section, header_blocks, end }
