@@ -1,4 +1,4 @@
-import ./samples { Sample, read_dump, tape }
+import ./samples { Sample, read_dump, tape, unused_tape }
 
 const a = Sample { name: "A" }
 const b = Sample { name: "B", sequence: 2 }
@@ -84,6 +84,13 @@ test "files after a lost volume label aren't credited to the tape before" {
   expect layout(tape("T1", a.last(1, 5)) + volume + b.last(2, 5)) == "T1: A1, ?: B2"
   expect layout(tape("T1", a.continued(1, 5)) + volume + b.last(1, 5)) == "T1: A1, ?: B1"
   expect layout(volume + a.last(1, 5) + tape("T3", b.last(1, 5))) == "?: A1, T3: B1"
+}
+
+test "a tape that's marked as unused holds no files" {
+  expect layout(unused_tape("T1") + a.last(1, 5)) == "T1:, ?: A1"
+  expect damage(unused_tape("T1") + a.last(1, 5)) == ["3: {lost_volume}"]
+  expect layout(unused_tape("T1") + tape("T2", a.last(1, 5))) == "T1:, T2: A1"
+  expect damage(unused_tape("T1") + tape("T2", a.last(1, 5))).is_empty()
 }
 
 test "after a line of noise, a section stays on the tape only if it carries on the same set" {
