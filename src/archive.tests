@@ -4,7 +4,7 @@ import ./inventory { Entry }
 import ./mounting_report
 import ./pattern { Pattern }
 import ./recovery { Recovery }
-import ./samples { Sample, read_dump, read_inventory }
+import ./samples { Sample, read_dump, read_inventory, unused_tape }
 import ./selection
 import ./sheets { Request }
 
@@ -177,10 +177,19 @@ test "damage never sends anyone to the wrong tape" (
   bursts: List<Burst>,
   dropped_line: u8?,
   is_reversed: Bool,
+  has_unused_tapes: Bool,
 ) {
   archive = play(history)
   reels = if is_reversed { archive.reels.reversed() } else { archive.reels }
-  var lines = reels.flat_map(reel => reel.lines)
+  var lines = List<Text>()
+  for reel in reels {
+    if has_unused_tapes {
+      lines.append(unused_tape("U{lines.size}").lines().map(x => "{x}\n"))
+    }
+
+    lines.extend(reel.lines)
+  }
+
   if lines.is_empty() { return }
 
   for burst in bursts.first_items(2) {
