@@ -29,7 +29,7 @@ SPEC.md is a short brief, and came with no sample data. These are the answers th
 - A section's tape is unknown, as is that of all up to the next VOL1, if it can't follow the section before it: it isn't a section 1, its sequence number isn't higher, or the one before was continued, even by a trailer that doesn't match its header. After any damage, it also has to be the very next file in the same set. After noise or a line that's too wide, the one before has to have ended too. Damage before a tape's first section makes the tape unknown, unless all that's wrong is that section's header. Mend or comment out the line to get those files back.
 - Identical dumps of a tape count once. If they differ, only the sections before the first difference can be used, until the stale dump is left out.
 - A blank name shows as `(blank file identifier)` and a blank set as `(blank)`, and they're asked for that way. A blank generation or revision is 0. A date of zeros or blanks is `undated`.
-- IBM's header of zeros on an unused tape isn't a file.
+- IBM's header of zeros marks an unused tape. It isn't a file, and files that follow it before a VOL1 are on an unknown tape.
 
 **Inventory**
 - A file of one section may be on several tapes. It's read from the sound copy with the lowest serial, even if another copy is on a tape that's mounted anyway. If the copies' counts differ, it's broken, even if the odd count is on a faulty copy, or in a header that doesn't say 0.

@@ -72,8 +72,8 @@ pub fn Reader.new() -> Reader { Reader {} }
 pub fn Reader.add_line(edit self, line: [u8]) {
   @line += 1
   record = label.parse(line) catch reason {
-    @report(@line, reason.message)
     @skip(label.kind_of(line))
+    @report(@line, reason.message)
     if reason == :too_wide { @doubt = :may_hide_tape }  // Any labels may follow the first.
     return
   }
@@ -82,6 +82,7 @@ pub fn Reader.add_line(edit self, line: [u8]) {
     :volume(serial) => @start_tape(serial)
     :header(header) => @add_header(header)
     :trailer(trailer) => @add_trailer(trailer)
+    :unused => @doubt = :may_hide_tape
     :other => {}
   }
 }
@@ -97,7 +98,7 @@ fn Reader.skip(edit self, kind: label.Kind) {
   match kind {
     :volume => @start_tape(none)
     :end_of_volume => @start_tape(none)  // Nothing follows it on the same tape.
-    :header => @abandon_header()
+    :header => @meet_header()
     :end_of_file => if @open is none { @doubt = :may_hide_tape } else { @abandon_header() }
     :other | :unknown => @doubt = :may_hide_tape
   }
@@ -110,11 +111,16 @@ fn Reader.start_tape(edit self, take serial: Text?) {
   @doubt = :clear
 }
 
-fn Reader.add_header(edit self, take header: FileLabel) {
+// Closes what came before a header, whether or not the header can be read.
+fn Reader.meet_header(edit self) {
   @abandon_header()
 
   // The tape's first file was lost, so there's no set to compare this one's with.
   if @previous is none and @doubt == :damaged { @doubt = :may_hide_tape }
+}
+
+fn Reader.add_header(edit self, take header: FileLabel) {
+  @meet_header()
   @begin_section(header)
   @open = OpenHeader { label: header, line: @line }
 }

@@ -93,6 +93,11 @@ test "a tape that's marked as unused holds no files" {
   expect damage(unused_tape("T1") + tape("T2", a.last(1, 5))).is_empty()
 }
 
+test "of two headers in a row that can't be read, the first may have marked an unused tape" {
+  expect layout(tape("T1", "HDR1\nHDR1\n" + a.record("EOF1", 1, 5) + b.last(1, 5)))
+    == "T1:, ?: <A1 B1"
+}
+
 test "after a line of noise, a section stays on the tape only if it carries on the same set" {
   stranger = Sample { ..b, set: "OTHER" }.last(1, 5)
   expect layout(tape("T1", a.last(1, 5) + stranger)) == "T1: A1 B1"

@@ -37,7 +37,8 @@ pub type Record =
   | volume(serial: Text)
   | header(FileLabel)
   | trailer(Trailer)
-  | other  // A blank line, a comment, or a label that says nothing about chains.
+  | unused  // The tape has no files.
+  | other   // A blank line, a comment, or a label that says nothing about chains.
 
 // What a record's first four columns say that it is.
 pub type Kind = volume | header | end_of_file | end_of_volume | other | unknown
@@ -84,7 +85,7 @@ pub fn parse(line: [u8]) -> Record {
 
   match kind_of(line) {
     :volume => :volume(serial(line))
-    :header => if is_placeholder(line) { :other } else { :header(file_label(line)) }
+    :header => if is_placeholder(line) { :unused } else { :header(file_label(line)) }
     :end_of_file => :trailer(Trailer { label: file_label(line), ending: :end_of_file })
     :end_of_volume => :trailer(Trailer { label: file_label(line), ending: :end_of_volume })
     :other => :other

@@ -64,9 +64,10 @@ test "a block count can pass a million" {
 test "records that say nothing about chains are passed over" {
   line = each("", "  ", "# reel 7", "* TAPE MARK", "HDR2F0320000080", "EOF2", "UHLA", "VOL2")
   expect parse(line) == :other
-  expect parse("HDR1{"0".repeat(76)}") == :other
   expect parse("#".repeat(200)) == :other
 }
+
+test "a header of zeros marks an unused tape" { expect parse("HDR1{"0".repeat(76)}") == :unused }
 
 test "damaged records are refused" {
   expect parse(each("V0L1A00017", " VOL1A00017", "HDR", "EOF0")) fails :not_a_label
