@@ -83,6 +83,10 @@ test "a record that's cut short before the end of its block count is refused" {
   expect parse(sample[..each(1..60)]) fails _
 }
 
+test "a record that's cut short in its millions of blocks is refused" {
+  expect parse(altered(77, "0012")[..79]) fails :bad_blocks
+}
+
 test "no damage makes the reader panic" (column: u8, byte: u8, size: u8) {
   var line = copy sample.pad_end(80).bytes
   line[Int(column) % 80] = byte
