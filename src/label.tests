@@ -87,6 +87,17 @@ test "a record that's cut short in its millions of blocks is refused" {
   expect parse(altered(77, "0012")[..79]) fails :bad_blocks
 }
 
+// A record that stops between its two counts looks like one whose blanks were dropped.
+test "a record that's cut short is refused, or says what the whole one does" (blocks: Blocks) {
+  digits = Int(blocks).zero_pad(10)
+  whole = altered(55, digits[4..])[..76] + digits[..4]
+  size = each(1..=80)
+  if 60 <= size <= 76 { return }
+
+  record = parse(whole[..size]) catch _ { return }
+  expect record == parse(whole) and fields(whole).blocks == blocks
+}
+
 test "no damage makes the reader panic" (column: u8, byte: u8, size: u8) {
   var line = copy sample.pad_end(80).bytes
   line[Int(column) % 80] = byte
