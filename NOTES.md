@@ -25,6 +25,7 @@ SPEC.md is a short brief, and came with no sample data. These are the answers th
 **Dumps**
 - Hidden files and folders inside a folder of dumps are passed over. A dump that can't be opened stops the command.
 - A line that can't be read, or is wider than 80 columns, is reported as damage, and reading goes on. So is a file with no labels.
+- Columns 77-80 count millions of blocks if they hold a number, which has to end in column 80. Any other text there is ignored.
 - A header and a trailer that differ in version or section number count as two sections, each lacking a label.
 - A section's tape is unknown, as is that of all up to the next VOL1, if it can't follow the section before it: it isn't a section 1, its sequence number isn't higher, or the one before was continued, even by a trailer that doesn't match its header. After any damage, it also has to be the very next file in the same set. After noise or a line that's too wide, the one before has to have ended too. Damage before a tape's first section makes the tape unknown, unless all that's wrong is that section's header. Mend or comment out the line to get those files back.
 - Identical dumps of a tape count once. If they differ, only the sections before the first difference can be used, until the stale dump is left out.

@@ -52,7 +52,7 @@ pub table Unreadable | message: Str {
   bad_sequence       | "columns 32-35 aren't a file sequence number"
   bad_generation     | "columns 36-41 aren't a generation and its version"
   bad_date           | "columns 42-47 aren't a date"
-  bad_blocks         | "columns 55-60 aren't a block count"
+  bad_blocks         | "columns 55-60 and 77-80 aren't a block count"
 }
 
 pub fn Created.text(self) -> Text {
@@ -138,10 +138,11 @@ fn creation_date(line: [u8]) -> Created? {
 }
 
 // IBM systems put the millions in columns 77-80. Other systems leave those blank, or use them for
-// text of their own.
+// text of their own. A number that stops before the last column may have been cut short.
 fn block_count(line: [u8]) -> Blocks? {
-  millions = columns(line, 77, 80).trim().parse_digits(10) else 0
-  Blocks.of(Int(millions) * 1_000_000 + try digits(line, 55, 60))
+  millions = columns(line, 77, 80).trim().parse_digits(10)
+  if millions is not none and line.trim_end().size < record_width { return none }
+  Blocks.of(Int(millions else 0) * 1_000_000 + try digits(line, 55, 60))
 }
 
 // Dumps often drop trailing blanks, so this returns just the part of the field that the line has.
