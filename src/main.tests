@@ -198,6 +198,17 @@ test "requests that can't be used give no mounting list" with scenarios {
   })
 }
 
+test "a name that no label can hold is a mistake, wherever it's given" with scenarios {
+  with_archive(() => {
+    expect run_command("mount dumps -c catalog -n RUN -n EIGHTEEN.LETTERS.X")
+      == refused("--name: the name is longer than the 17 characters on a label")
+
+    write_file("catalog", "name,date,blocks\nRUN,1987-03-14,120\nRUN\u{a0},1988-01-01,9\n")
+    expect run_command("mount dumps -c catalog -n RUN")
+      == refused("catalog:3: the name has a character that isn't printable ASCII")
+  })
+}
+
 test "a second catalog or file of requests is refused, and doesn't replace the first"
     with scenarios {
   with_archive(() => {
