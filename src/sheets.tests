@@ -1,3 +1,5 @@
+import ./samples { Sample }
+
 const pi_day = Created.on(time.Date { year: 1987, month: 3, day: 14 })
 
 fn catalog_mistake(text: Str) -> Text {
@@ -69,4 +71,20 @@ test "a mistake in the requests is refused" {
   expect request_mistake("name\n") == "1: there are no requests"
   expect request_mistake("name,blocks\nRUN,x\n") == "2: the blocks column isn't a whole number"
   expect request_mistake("name,date\nRUN,87073\n") == "2: the date isn't YYYY-MM-DD or undated"
+}
+
+test "a name or a set is accepted just if a label can hold it" (text: Text, is_set: Bool) {
+  given = text.trim()
+  if given.is_empty() or csv.unescape_formula(given) != given { return }
+  if given == if is_set { label.blank_set } else { label.blank_name } { return }
+
+  sample = if is_set { Sample { set: given } } else { Sample { name: given } }
+  record = label.parse(sample.record("HDR1", 1, 0)) catch _ { :other }
+  is_held =
+    record is :header(read) and read.version.name == sample.name and read.version.set == sample.set
+
+  cells = [sample.name, sample.set].map(cell => "\"{cell.replace("\"", "\"\"")}\"")
+  sheet = "name,set,date,blocks\n{cells[0]},{cells[1]},undated,1"
+  expect (catalog_mistake(sheet) == "none") == is_held
+  expect (request_mistake(sheet) == "none") == is_held
 }
