@@ -34,7 +34,7 @@ SPEC.md is a short brief, and came with no sample data. These are the answers th
 
 **Inventory**
 - A file of one section may be on several tapes. It's read from the sound copy with the lowest serial, even if another copy is on a tape that's mounted anyway. If the copies' counts differ, it's broken, even if the odd count is on a faulty copy, or in a header that doesn't say 0.
-- Names are compared exactly, including case. A name or a set that's too long for a label is a mistake in the catalog or the requests.
+- Names are compared exactly, including case. Blanks around them are dropped. A name or a set that's too long for a label, or isn't printable ASCII, is a mistake in the catalog, the requests or `--name`.
 - If several rows of the catalog match a version, one with the same total is enough. If none has it, the first ten totals are shown, and the other rows are counted. A row is missing unless it matches a version that has its total or is broken.
 - The catalog's other columns are ignored. Requests may only have the inventory's columns.
 - In a CSV inventory, a cell that a spreadsheet would run or change has a `'` before it, which is dropped when the row is read back.

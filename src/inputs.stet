@@ -2,6 +2,7 @@
 import cli
 import io
 import ./dump { Tape }
+import ./pattern { Pattern }
 import ./sheets { Listing, Request }
 
 // An input that can't be used at all.
@@ -46,6 +47,13 @@ pub fn read_catalog(file: cli.File) -> List<Listing> {
 pub fn read_requests(file: cli.File) -> List<Request> {
   text = io.read_text(file.path())
   sheets.read_requests(text) catch e { fail bad_sheet(file, e) }
+}
+
+// Takes a name from the command line as a file of requests would.
+pub fn request_named(given: Str) -> Request {
+  name = given.trim()
+  if sheets.name_problem(name) is some(problem) { fail BadInput { message: "--name: {problem}" } }
+  Request { file: Pattern { name } }
 }
 
 fn bad_sheet(file: cli.File, mistake: sheets.Mistake) -> BadInput {

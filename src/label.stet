@@ -161,6 +161,8 @@ fn digits_or_blank(line: [u8], first: Size, last: Size) -> Int? {
 }
 
 fn printable(field: [u8]) -> Text {
-  if not field.all(byte => byte is ' '..='~') { fail Unreadable.bad_character }
+  if not is_printable(field) { fail Unreadable.bad_character }
   field.trim().utf8_lossy()
 }
+
+pub fn is_printable(field: [u8]) -> Bool { field.all(byte => byte is ' '..='~') }

@@ -6,7 +6,6 @@ import ./inputs { BadInput }
 import ./inventory { Entry }
 import ./inventory_report
 import ./mounting_report
-import ./pattern { Pattern }
 import ./recovery { Recovery }
 import ./sheets { Request }
 import ./survey
@@ -84,7 +83,7 @@ fn list_mounts(names: [cli.File], options: MountOptions) -> Outcome {
     }
   }
 
-  var requests = options.names.map(name => Request { file: Pattern { name } })
+  var requests = options.names.map(name => inputs.request_named(name))
   if options.requests is some(file) { requests.append(inputs.read_requests(file)) }
 
   (planned, damage) = read_recovery(requests, names, options.catalog)

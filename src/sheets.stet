@@ -67,17 +67,11 @@ fn next_row(edit rows: csv.Reader) -> Bool {
 }
 
 fn read_pattern(rows: csv.Reader) -> Pattern {
-  name = cell(rows, "name") else fail mistake(rows, "the name is empty")
+  name = cell(rows, "name") else ""
   set = cell(rows, "set")
 
-  // A name that no label can hold would be reported as a missing file, which it may not be.
-  if name.size > label.name_width and name != label.blank_name {
-    fail mistake(rows, "the name is longer than the {label.name_width} characters on a label")
-  }
-
-  if set is some(given) and given.size > label.set_width and given != label.blank_set {
-    fail mistake(rows, "the set is longer than the {label.set_width} characters on a label")
-  }
+  if name_problem(name) is some(problem) { fail mistake(rows, problem) }
+  if set is some(given) and set_problem(given) is some(problem) { fail mistake(rows, problem) }
 
   Pattern {
     name,
@@ -87,6 +81,28 @@ fn read_pattern(rows: csv.Reader) -> Pattern {
     revision: number(rows, "revision"),
     sequence: number(rows, "sequence"),
   }
+}
+
+// A name that no label can hold would be reported as a missing file, which it may not be.
+pub fn name_problem(name: Str) -> Text? {
+  if name == label.blank_name { none } else { field_problem("name", name, label.name_width) }
+}
+
+fn set_problem(set: Str) -> Text? {
+  if set == label.blank_set { none } else { field_problem("set", set, label.set_width) }
+}
+
+fn field_problem(field: Str, text: Str, width: Int) -> Text? {
+  if text.is_empty() { return "the {field} is empty" }
+  if not label.is_printable(text) {
+    return "the {field} has a character that isn't printable ASCII"
+  }
+
+  if text.size > width {
+    return "the {field} is longer than the {width} characters on a label"
+  }
+
+  none
 }
 
 fn date(rows: csv.Reader) -> Created? {
