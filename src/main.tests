@@ -76,6 +76,13 @@ test "an inventory as CSV is safe to open in a spreadsheet" with scenarios {
   })
 }
 
+test "a tape whose serial is all digits isn't taken for a time by a spreadsheet" with scenarios {
+  with_archive(() => {
+    write_file("dumps/c", tape("004512", Sample { name: "A" }.last(1, 7)))
+    expect run_command("inventory dumps -c catalog --csv").stdout.contains("'1:004512")
+  })
+}
+
 test "damage alone makes the inventory exit with 1" with scenarios {
   with_archive(() => {
     write_file("dumps/empty", "")
