@@ -37,7 +37,7 @@ SPEC.md is a short brief, and came with no sample data. These are the answers th
 - Names are compared exactly, including case. Blanks around them are dropped. A name or a set that's too long for a label, or isn't printable ASCII, is a mistake in the catalog, the requests or `--name`.
 - If several rows of the catalog match a version, one with the same total is enough. If none has it, the first ten totals are shown, and the other rows are counted. A row is missing unless it matches a version that has its total or is broken.
 - The catalog's other columns are ignored. Requests may only have the inventory's columns.
-- In a CSV inventory, a cell that a spreadsheet would run or change has a `'` before it, which is dropped when the row is read back.
+- In a CSV inventory, a cell that a spreadsheet would run, or change into another number, has a `'` before it, which is dropped when the row is read back. Dates, and names such as MAR12 that look like dates, have none.
 
 **Mounting**
 - The newest version has the latest date, then the highest generation, then the highest revision. An undated version can't be ordered against a dated one, nor generation 0 against another from the same day.

@@ -30,9 +30,9 @@ pub fn as_text(entries: [Entry]) -> Text {
 
 // Returns the same table for a spreadsheet, with what's wrong in a column of its own.
 pub fn as_csv(entries: [Entry]) -> Text {
-  // This keeps a spreadsheet from running a name as a formula, or dropping the zeros of a set.
+  // This keeps a spreadsheet from running a name as a formula, or taking 1:004512 for a time.
   formats = inventory_columns.map(column => {
-    if column == "name" or column == "set" { csv.ColumnFormat.words } else { :general }
+    if column == "date" { csv.ColumnFormat.general } else { :words }
   })
 
   var sheet = csv.Writer.for_people(',', formats, line_ending: :lf)
