@@ -57,6 +57,11 @@ test "versions that can't be put in order are refused" {
   expect ask(any_run, [first.last(1, 5), Sample { generation: 0 }.last(1, 5)]) == "SET or FIRST"
 }
 
+test "a tie doesn't name a version that's known to be older than another" {
+  labels = List.filled_by(13, generation => Sample { set: "G{generation}", generation }.last(1, 5))
+  expect ask(any_run, labels) == "G0 or G12"
+}
+
 test "a tie between older versions doesn't matter" {
   expect ask(any_run, [first.last(1, 5), Sample {}.last(1, 5), second.last(1, 5)])
     == "recover SECOND"
