@@ -40,6 +40,13 @@ pub spec fn is_newest(entry: Entry, request: Pattern, entries: [Entry]) -> Bool 
   }
 }
 
+// The entry is one that the request matches, and no other such entry is newer.
+spec fn may_be_newest(entry: Entry, request: Pattern, entries: [Entry]) -> Bool {
+  entries.has(entry) and matches(request, entry.file) and every other in entries {
+    if matches(request, other.file) { not supersedes(other.file, entry.file) }
+  }
+}
+
 // The request gives no block count, or it gives the total of this entry's sections.
 spec fn has_total(entry: Entry, request: Request) -> Bool {
   if request.blocks is some(blocks) {
@@ -59,7 +66,7 @@ pub spec fn is_right(answer: Answer, request: Request, entries: [Entry]) -> Bool
       and not has_total(entry, request)
     :unusable(entry) => is_newest(entry, wanted, entries) and entry.status() != :complete
     :ambiguous(rivals, _) => rivals.size > 1
-      and (every rival in rivals { entries.has(rival) and matches(wanted, rival.file) })
+      and (every rival in rivals { may_be_newest(rival, wanted, entries) })
       and every entry in entries { not is_newest(entry, wanted, entries) }
     :not_found => every entry in entries { not matches(wanted, entry.file) }
   }
