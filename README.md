@@ -57,7 +57,7 @@ The proofs start from the tapes and sections that the reader has made of the dum
 **Requests** (src/selection.stet and src/recovery.stet):
 - A request is met exactly when one match is newer than all the others, is complete, and has the request's block count if it gives one. It gets that one. The claims have their own definitions of a match and of newer, by date, generation and revision.
 - The version that it gets is newer than every other match in any dump, and no row of the catalog that has the request's values has a later date. A row that leaves out a field that the request gives doesn't count (question 7 in NOTES.md).
-- Any other request gets the right kind of refusal, and a warning is made for it.
+- Any other request gets the right kind of refusal, and a warning is made for it. A tie names only matches that no other is newer than.
 
 **The mounting list** (src/mounting.stet and src/mounting_report.stet):
 - It has each tape once. It has every section of the files that the requests get, once and under that section's tape, and nothing else.

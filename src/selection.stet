@@ -187,30 +187,49 @@ fn answer(request: Pattern, matched: [Entry]) -> Answer {
   proved require every entry in matched { matches(request, entry.file) }
   claim is_right(result, Request { file: request }, matched)
 
-  if matched.is_empty() { return :not_found }
-
-  newest = matched[find_newest(matched)]
-  if matched.all(entry => entry == newest or is_newer(newest.file, entry.file)) {
+  rivals = find_unbeaten(matched)
+  newest = rivals.first() else return :not_found
+  if rivals.all(rival => rival == newest) {
     return if newest.status() == :complete { :recover(newest) } else { :unusable(newest) }
   }
 
-  rivals = matched.filter(entry => not is_newer(newest.file, entry.file))
   shown = rivals.first_items(max_rivals_shown)
   :ambiguous(shown, rivals.size - shown.size)
 }
 
-// Returns the position of an entry that no other is newer than.
-fn find_newest(entries: [Entry]) -> Size {
-  require entries.size > 0
-  claim result < entries.size
-  claim every entry in entries { not supersedes(entry.file, entries[result].file) }
-
-  var newest = 0
-  for at, entry in entries {
-    if is_newer(entry.file, entries[newest].file) { newest = at }
+// Returns the entries that no other is newer than.
+fn find_unbeaten(entries: [Entry]) -> List<Entry> {
+  claim every kept in result {
+    entries.has(kept) and every entry in entries { not supersedes(entry.file, kept.file) }
   }
 
-  newest
+  claim every entry in entries {
+    result.has(entry) or any kept in result { supersedes(kept.file, entry.file) }
+  }
+
+  // One file stands for all that are as new as it is, so there are only ever a few leaders.
+  var leaders = List<Pattern>()
+  for at, entry in entries {
+    invariant every leader in leaders {
+      (any i in 0..at { entries[i].file == leader })
+        and every i in 0..at { not supersedes(entries[i].file, leader) }
+    }
+
+    invariant every i in 0..at {
+      any leader in leaders { is_at_least_as_new(leader, entries[i].file) }
+    }
+
+    if leaders.any(leader => is_at_least_as_new(leader, entry.file)) { continue }
+    leaders.retain(leader => not is_newer(entry.file, leader))
+    leaders.push(entry.file)
+  }
+
+  entries.filter(entry => not leaders.any(leader => is_newer(leader, entry.file)))
+}
+
+fn is_at_least_as_new(a: Pattern, b: Pattern) -> Bool {
+  is_newer(a, b)
+    or (a.created == b.created and a.generation == b.generation and a.revision == b.revision)
 }
 
 // The later date is newer, and within a day, the higher generation and then revision. Two versions
