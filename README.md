@@ -28,7 +28,7 @@ MOUNT  TAPE    SEQUENCE  NAME         DATE        GENERATION  REVISION  SET     
 
 `inventory --csv` writes the same table for a spreadsheet. `mount --name CALIB.DAT` asks for a file without a file of requests, and is the only option that can be repeated. Damage in the dumps, and the reason for each refused request, go to standard error.
 
-The exit code is 0 if all is well, and 1 if `inventory` found damage or a file that isn't complete, or `mount` refused a request. It's 2 if an argument or an input can't be used, and 3 if the output couldn't be written.
+The exit code is 0 if all is well, and 1 if `inventory` found damage or a file that isn't complete, or `mount` refused a request. It's 2 if an argument or an input can't be used, 3 if the output couldn't be written, and 141 if the program that was reading it has gone.
 
 ## Inputs
 **Dumps** are files, or folders of them, with one ANSI or IBM standard label on each line. A file can hold several tapes, each starting with its VOL1. Other standard labels, blank lines and lines that start with `#` or `*` are passed over.
@@ -67,8 +67,8 @@ The proofs start from the tapes and sections that the reader has made of the dum
 
 Only tested:
 - Finding and reading the files, and parsing labels and CSV.
-- Pairing headers with trailers, that every label ends up in a section, and deciding which tape a section is on after damage. Several lines that were lost across a change of tape, without a trace, can go unseen.
-- That main passes the inputs that it read to these steps, and runs the command that was asked for.
+- Pairing headers with trailers, that every label ends up in a section, and deciding which tape a section is on after damage. Lines that were lost across a change of tape can leave a file on the wrong one (question 8 in NOTES.md).
+- That main passes the inputs that it read to these steps, runs the command that was asked for, and gives `inventory` the right exit code.
 - Which of several sound copies is read, which problems a broken file is said to have, that the inventory is in order and repeats no entry, and the order of tapes that no file links.
 - Lining up the mounting list's columns, and its last line. The inventory's text and CSV, and the wording and printing of warnings.
 - Speed and memory.

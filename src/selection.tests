@@ -39,6 +39,18 @@ test "an older version never stands in for a newer one that's broken or missing"
   expect ask(any_run, [first.last(1, 5)], ["RUN,1987-03-15,5,"]) == "missing ?"
 }
 
+// Questions 7 and 9 in NOTES.md ask whether these two should be refused.
+test "a missing row doesn't compete for a request that gives a field which the row leaves out" {
+  request = each(Pattern { name: "RUN", set: "FIRST" }, Pattern { name: "RUN", generation: 1 })
+  expect ask(request, [first.last(1, 5)], ["RUN,1987-03-15,5,"]) == "recover FIRST"
+}
+
+test "a row that an older, broken version covers doesn't compete" {
+  rows: List<Str> = ["RUN,1987-03-14,1,", "RUN,1987-03-14,2,", "RUN,1987-03-14,3,"]
+  expect ask(any_run, [first.continued(1, 1), Sample { generation: 2 }.last(1, 2)], rows)
+    == "recover SET"
+}
+
 test "a request can pick out an older version" {
   request = each(
     Pattern { name: "RUN", created: :on(time.Date { year: 1987, month: 3, day: 14 }) },
