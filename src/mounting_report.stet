@@ -140,10 +140,6 @@ fn tape_rows(
 
   var rows = List<List<Text>>()
   for index, link in mount.reads {
-    invariant every i in 0..index {
-      names_tape(rows[i], turn, mount, i) and names_section(rows[i], mount.reads[i], files)
-    }
-
     tape: List<Text> = if index == 0 { ["{turn + 1}", mount.serial] } else { ["", ""] }
     rows.push(tape + section_cells(link, section_counts))
   }

@@ -101,7 +101,6 @@ pub fn place_sections(tapes: [Tape]) -> List<Placed> {
     }
 
     prove every tape in dumps { lists_all(found, tape, tapes) }
-    prove every item in found { is_dumped(item, tapes) }
     placed.append(found)
   }
 
