@@ -263,3 +263,60 @@ test "a rival that lost its trailer is named, though it has no count" with scena
     expect result.stderr.contains("section 2 was found more than once: 20 blocks on T1, on T3\n")
   })
 }
+
+// Runs a command on one dump and a catalog. The file "wanted" holds the requests.
+fn run_on(command: Str, dump: Str, catalog: Str, requests: Str = "") -> CommandResult {
+  var result = CommandResult {}
+  files: List<(Str, Str)> = [("dump", dump), ("catalog", catalog), ("wanted", requests)]
+  scenarios.run(main, autostart: false, files: files.map(x => (x.0, x.1.bytes)), () => {
+    result = run_command("{command} dump -c catalog")
+  })
+
+  result
+}
+
+const no_tapes = "0 tapes to mount, for 0 of 1 request\n"
+const on_a = Sample { set: "A00001" }
+
+test "a newer missing file stops a request that gives a field which its row leaves out"
+    with scenarios {
+  stderr = """
+    tapechain: can't recover RUN (generation 1): a newer file that could be this one is missing
+      RUN (date 1988-01-10)
+      it's in the catalog, with a block count of 120, but not on the tapes
+      giving the date, generation or revision gets the older version:
+      RUN (date 1987-03-14, generation 1, revision 0, set A00001, sequence 1)
+
+    """
+  dump = tape("A00001", on_a.last(1, 100))
+  catalog = "name,date,blocks\nRUN,1987-03-14,100\nRUN,1988-01-10,120\n"
+  expect run_on("mount -r wanted", dump, catalog, "name,generation\nRUN,1\n")
+    == CommandResult { exit_code: 1, stdout: no_tapes, stderr }
+}
+
+test "a newer missing file stops only the requests that it could be for" with scenarios {
+  stdout = """
+    MOUNT  TAPE    SEQUENCE  NAME  DATE        GENERATION  REVISION  SET     SECTION  BLOCKS
+        1  A00001         1  RUN   1987-03-14           1         0  A00001  1 of 1      100
+                          2  CAL   1987-03-14           1         0  A00001  1 of 1        7
+
+    1 tape to mount, for 2 of 3 requests
+
+    """
+  catalog = """
+    name,date,blocks,generation,set
+    RUN,1987-03-14,100,,
+    RUN,1988-01-10,120,,
+    CAL,1987-03-14,7,,
+    CAL,1988-01-10,8,,B00002
+    LOG,1987-03-14,9,1,
+    LOG,1987-03-14,11,2,
+    """
+  requests = "name,date,generation,set\nRUN,1987-03-14,1,\nCAL,,1,A00001\nLOG,1987-03-14,,A00001\n"
+  labels = on_a.last(1, 100)
+    + Sample { ..on_a, name: "CAL", sequence: 2 }.last(1, 7)
+    + Sample { ..on_a, name: "LOG", sequence: 3 }.last(1, 9)
+  result = run_on("mount -r wanted", tape("A00001", labels), catalog, requests)
+  expect result.exit_code == 1 and result.stdout == stdout
+  expect result.stderr.contains("\n  LOG (date 1987-03-14, generation 2)\n")
+}
