@@ -32,6 +32,20 @@ pub spec fn matches(request: Pattern, file: Pattern) -> Bool {
     and is_repeated(request.sequence, file.sequence)
 }
 
+// The two agree in every field that both give, so they may be the same file.
+pub spec fn could_be(request: Pattern, file: Pattern) -> Bool {
+  request.name == file.name
+    and agree(request.created, file.created)
+    and agree(request.generation, file.generation)
+    and agree(request.revision, file.revision)
+    and agree(request.set, file.set)
+    and agree(request.sequence, file.sequence)
+}
+
+spec fn agree<T: Exact>(a: T?, b: T?) -> Bool {
+  if a is some(one) and b is some(other) { one == other }
+}
+
 spec fn allows<T: Exact>(wanted: T?, actual: T) -> Bool {
   if wanted is some(value) { value == actual }
 }

@@ -3,7 +3,7 @@ import ./chain { Chain }
 import ./dump { Tape }
 import ./inventory { Entry }
 import ./mounting { Mount }
-import ./pattern { Pattern, describes, exactly, matches }
+import ./pattern { Pattern, could_be, describes, exactly, matches }
 import ./selection { Answer, is_later_day, supersedes }
 import ./sheets { Listing, Request }
 import ./survey
@@ -54,6 +54,15 @@ pub fn Recovery.of(requests: [Request], tapes: [Tape], rows: [Listing]) -> Recov
       entry.chain is some(file)
         and survey.is_recoverable(file, tapes, rows)
         and is_latest(file, requests[i].file, tapes, rows)
+    }
+  }
+
+  // Nor does the inventory show a newer one, on the tapes or missing, that could be their file.
+  claim every i in 0..requests.size {
+    every shown in survey.inventory_of(tapes, rows) {
+      if result.answers[i] is :recover(entry) and could_be(requests[i].file, shown.file) {
+        not supersedes(shown.file, entry.file)
+      }
     }
   }
 
