@@ -9,7 +9,6 @@ SPEC.md is a short brief, and came with no sample data. These are the answers th
 4. **Is a section that's on two tapes a copy, or left over from a rewrite on the same day?** The labels can't say. Guessing could mix versions, so a file of several sections is broken until one of the two dumps is left out.
 5. **Which version does a bare name ask for?** The newest. If that one is broken or missing, the request is refused.
 6. **What form do the catalog and the requests have?** CSV, with named columns.
-7. **Should a missing row of the catalog stop a request that gives more fields than the row does?** It doesn't. A request for RUN in set A gets set A's newest version, even if a later RUN is missing, when the catalog doesn't say which set that one was in. There's no warning, and the same goes for a generation, a revision or a sequence. The other choice is to refuse such a request until it gives a date.
 8. **Can a dump lose several lines in a row, including a VOL1?** A file is kept on the tape before if its sequence number is higher and there's no sign of damage, even if it's from another set. It's also kept there after a lost label, if it's the next in the same set. So after such a loss, a file can be listed under the wrong tape. The stricter choice is to call the rest of a tape unknown after any lost trailer, change of set or skipped number, which would refuse sound files more often.
 9. **Is each row of the catalog a file of its own?** Not always. One broken version stands for all the rows that cover it. So with three rows for one name and day, a broken generation 1 and a complete generation 2, nothing is reported missing, and a bare name gets generation 2. The other choice is to let a version stand for one row only. And if two rows give all six fields of a complete version, with different totals, one is missing and ties with it, so it can't be recovered until that row is removed.
 10. **Did any system leave the century blank after 1999?** A blank century is read as 19yy, as the standard says. On such a system's tapes, a file from 2000 would be dated 1900, and a bare name would get one from 1999. The other choice is to read a blank century with a year below 60 as 20yy.
@@ -20,8 +19,9 @@ SPEC.md is a short brief, and came with no sample data. These are the answers th
 3. Sections of different versions are never mixed.
 4. Each tape appears once in a mounting list.
 5. A mounting list has every section of each file that it recovers, under the tape that holds it, and no tape that isn't needed. Question 8 says where this can fail.
-6. I never get an older version, or a broken one, in place of the one that I asked for. Questions 7, 9 and 10 say where this can fail, and so does the warning about damage.
+6. I never get an older version, or a broken one, in place of the one that I asked for. Questions 9 and 10 say where this can fail, and so does the warning about damage.
 7. Nothing drops out unseen: every version on the tapes is in the inventory, and every request is either recovered or refused with a reason.
+8. I never get a version when the inventory shows a newer one, on the tapes or missing, that could be the file I asked for.
 
 ## Other rules
 **Dumps**
@@ -46,5 +46,6 @@ SPEC.md is a short brief, and came with no sample data. These are the answers th
 - If nothing shows which version is newest, the refusal names the first ten that tie, and counts the rest.
 - A request's block count doesn't choose among versions. To get an older one from the same day, give its generation, revision, set or sequence.
 - A missing row of the catalog competes with the versions on the tapes, if it has every field that the request gives.
+- A missing row that leaves out some of those fields stops a request that would otherwise be met, if it agrees in the rest and is newer than the version. The refusal names the newest such row. One that can't be ordered against the version stops nothing, and any other reason for a refusal comes first.
 - Tapes are in order of their serials, except that a tape that continues a requested file comes right after the one before it.
 - A recovered file that the catalog doesn't list, and damage in the dumps, each get a warning, and don't change the exit code.

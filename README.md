@@ -40,7 +40,7 @@ The exit code is 0 if all is well, and 1 if `inventory` found damage or a file t
 
 **The catalog** is a CSV file with the columns `name`, `date` (YYYY-MM-DD or `undated`) and `blocks`, the total of all the file's sections. It may also have `generation`, `revision`, `set` and `sequence`, to tell apart versions from the same day.
 
-**Requests** have the same columns, but need only `name`, so rows from a CSV inventory will do. A request gets the newest version that has the name and the other label fields that are filled in. It's refused if that version is broken or missing, if its total isn't the request's `blocks`, or if nothing shows which is newest.
+**Requests** have the same columns, but need only `name`, so rows from a CSV inventory will do. A request gets the newest version that has the name and the other label fields that are filled in. It's refused if that version is broken or missing, if its total isn't the request's `blocks`, or if nothing shows which is newest. It's also refused if a missing row of the catalog is newer than that version, and agrees with the request in every label field that both give. Giving the date, generation or revision then gets the older version.
 
 NOTES.md has the finer rules, and the questions that are open.
 
@@ -55,9 +55,9 @@ The proofs start from the tapes and sections that the reader has made of the dum
 - A row of the catalog is missing exactly when no version that it describes is broken or has its total. The inventory has nothing but the versions and the missing rows.
 
 **Requests** (src/selection.stet and src/recovery.stet):
-- A request is met exactly when one match is newer than all the others, is complete, and has the request's block count if it gives one. It gets that one. The claims have their own definitions of a match and of newer, by date, generation and revision.
-- The version that it gets is newer than every other match in any dump, and no row of the catalog that has the request's values has a later date. A row that leaves out a field that the request gives doesn't count (question 7 in NOTES.md).
-- Any other request gets the right kind of refusal, and a warning is made for it. A tie names only matches that no other is newer than.
+- A request is met exactly when one match is newer than all the others, is complete, has the request's block count if it gives one, and no missing row that could be the file is newer. It gets that one. The claims have their own definitions of a match and of newer, by date, generation and revision.
+- The version that it gets is newer than every other match in any dump, and no row of the catalog that has the request's values has a later date. Nothing in the inventory, on the tapes or missing, is newer than it and agrees with the request in every label field that both give.
+- Any other request gets the right kind of refusal, and a warning is made for it. A tie names only matches that no other is newer than. The same goes for the missing row that stops a request, among the rows that could be its file.
 
 **The mounting list** (src/mounting.stet and src/mounting_report.stet):
 - It has each tape once. It has every section of the files that the requests get, once and under that section's tape, and nothing else.

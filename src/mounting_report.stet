@@ -195,6 +195,12 @@ fn warning(request: Request, answer: Answer) -> Text? {
       "{refusal}: the newest match has {found.with_noun("block")}, not {wanted.with_commas()}"
         + indented([describe(newest.file)])
     }
+    :newer_missing(row, older) => {
+      advice = "giving the date, generation or revision gets the older version:"
+      "{refusal}: a newer file that could be this one is missing"
+        + indented([describe(row.file)] + inventory_report.reasons(row))
+        + indented([advice, describe(older.file)])
+    }
     :ambiguous(rivals, more) => {
       var lines = rivals.map(entry => "{describe(entry.file)}, which is {entry.status().name}")
       if more > 0 {

@@ -6,7 +6,7 @@ pub type PatternIndex { pub readonly patterns: Set<Pattern>, shapes: Set<Shape> 
   claim every known in @patterns { @shapes.has(shape_of(known)) }
 
 // Which of its fields a pattern gives.
-data Shape { created: Bool, generation: Bool, revision: Bool, set: Bool, sequence: Bool }
+pub data Shape { created: Bool, generation: Bool, revision: Bool, set: Bool, sequence: Bool }
 
 pub fn PatternIndex.of(patterns: [Pattern]) -> PatternIndex {
   claim every known: Pattern { result.patterns.has(known) == patterns.has(known) }
@@ -34,7 +34,7 @@ pub fn PatternIndex.covering(self, file: Pattern) -> List<Pattern> {
   found
 }
 
-fn shape_of(file: Pattern) -> Shape {
+pub fn shape_of(file: Pattern) -> Shape {
   Shape {
     created: file.created is not none,
     generation: file.generation is not none,
@@ -44,7 +44,7 @@ fn shape_of(file: Pattern) -> Shape {
   }
 }
 
-fn cut_to(shape: Shape, file: Pattern) -> Pattern {
+pub fn cut_to(shape: Shape, file: Pattern) -> Pattern {
   claim matches(result, file)
   claim every other: Pattern {
     if shape_of(other) == shape and matches(other, file) { other == result }

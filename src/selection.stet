@@ -1,7 +1,8 @@
 // Decides which version of a file each request gets.
 import ./inventory { Entry }
-import ./pattern { Pattern, matches }
-import ./pattern_index { PatternIndex }
+import ./missing_index { MissingIndex }
+import ./pattern { Pattern, could_be, matches }
+import ./pattern_index { PatternIndex, shape_of }
 import ./sheets { Request }
 
 // A refusal names at most this many of the versions that tie.
@@ -11,6 +12,7 @@ pub type Answer =
   | recover(Entry)
   | unusable(newest: Entry)  // It's broken or missing, and an older one isn't what was asked for.
   | other_total(newest: Entry)  // It's complete, but the request gives another block count.
+  | newer_missing(row: Entry, older: Entry)  // The row isn't a match, but could be the file.
   | ambiguous(rivals: List<Entry>, more: Int)  // Nothing shows which of these is the newest.
   | not_found
 
@@ -54,8 +56,26 @@ spec fn has_total(entry: Entry, request: Request) -> Bool {
   }
 }
 
+// The row is missing, could be the file that was asked for, and is newer than this entry.
+spec fn stops(row: Entry, request: Pattern, entry: Entry) -> Bool {
+  row.status() == :missing and could_be(request, row.file) and supersedes(row.file, entry.file)
+}
+
 // A request is met if it can be, and a refusal gives the true reason.
 pub spec fn is_right(answer: Answer, request: Request, entries: [Entry]) -> Bool {
+  match answer {
+    :recover(entry) => is_right_for_matches(answer, request, entries)
+      and every row in entries { not stops(row, request.file, entry) }
+    :newer_missing(row, older) => is_right_for_matches(:recover(older), request, entries)
+      and entries.has(row)
+      and stops(row, request.file, older)
+      and every other in entries { not stops(other, request.file, row) }
+    else => is_right_for_matches(answer, request, entries)
+  }
+}
+
+// The answer would be right if the entries that the request matches were the only ones.
+spec fn is_right_for_matches(answer: Answer, request: Request, entries: [Entry]) -> Bool {
   wanted = request.file
   match answer {
     :recover(entry) => is_newest(entry, wanted, entries)
@@ -68,6 +88,7 @@ pub spec fn is_right(answer: Answer, request: Request, entries: [Entry]) -> Bool
     :ambiguous(rivals, _) => rivals.size > 1
       and (every rival in rivals { may_be_newest(rival, wanted, entries) })
       and every entry in entries { not is_newest(entry, wanted, entries) }
+    :newer_missing(_, _) => false
     :not_found => every entry in entries { not matches(wanted, entry.file) }
   }
 }
@@ -78,7 +99,8 @@ pub proof fn is_met_if_it_can_be(answer: Answer, request: Request, entries: [Ent
   claim (answer is :recover(given) and given == entry)
     == (is_newest(entry, request.file, entries)
       and entry.status() == :complete
-      and has_total(entry, request))
+      and has_total(entry, request)
+      and every row in entries { not stops(row, request.file, entry) })
 }
 
 // Returns an answer for each request, in the same order.
@@ -89,12 +111,56 @@ pub fn answer_all(requests: [Request], entries: [Entry]) -> List<Answer> {
   unchecked = answer_any_total(requests.map(request => request.file), entries)
   var answers = List<Answer>()
   for at, given in take unchecked {
-    invariant every i in 0..at { is_right(answers[i], requests[i], entries) }
+    invariant every i in 0..at { is_right_for_matches(answers[i], requests[i], entries) }
 
     answers.push(check_total(given, requests[at]))
   }
 
+  check_missing(edit answers, requests, entries)
   answers
+}
+
+// Refuses each request that would be met, if a newer row that could be its file is missing.
+fn check_missing(edit answers: List<Answer>, requests: [Request], entries: [Entry]) {
+  proved require answers.size == requests.size
+  proved require every i in 0..requests.size {
+    is_right_for_matches(answers[i], requests[i], entries)
+  }
+
+  claim answers.size == requests.size
+  claim every i in 0..requests.size { is_right(answers[i], requests[i], entries) }
+
+  rows = entries.filter(entry => entry.status() == :missing)
+  shapes = Set.of(requests.map(request => shape_of(request.file)))
+  for shape in shapes {
+    invariant answers.size == requests.size
+    invariant every i in 0..requests.size {
+      if _rest.has(shape_of(requests[i].file)) {
+        answers[i] == (old answers)[i]
+      } else {
+        is_right(answers[i], requests[i], entries)
+      }
+    }
+
+    index = MissingIndex.of(rows, shape)
+    spec before = answers
+    for at, request in requests {
+      invariant answers.size == requests.size
+      invariant every i in 0..requests.size {
+        if i < at and shape_of(requests[i].file) == shape {
+          is_right(answers[i], requests[i], entries)
+        } else {
+          answers[i] == before[i]
+        }
+      }
+
+      if shape_of(request.file) == shape
+          and answers[at] is :recover(entry)
+          and index.newer_than(entry.file, request.file, proof_only(rows)) is some(row) {
+        answers[at] = :newer_missing(row, copy entry)
+      }
+    }
+  }
 }
 
 fn check_total(take given: Answer, request: Request) -> Answer {
@@ -105,13 +171,18 @@ fn check_total(take given: Answer, request: Request) -> Answer {
 // Answers requests as if none gave a block count.
 fn answer_any_total(requests: [Pattern], entries: [Entry]) -> List<Answer> {
   claim result.size == requests.size
-  claim every i in 0..requests.size { is_right(result[i], Request { file: requests[i] }, entries) }
+  claim every i in 0..requests.size {
+    is_right_for_matches(result[i], Request { file: requests[i] }, entries)
+  }
 
   // Many requests may be the same, and match many entries, so each is only worked out once.
   matching = find_matches(requests, entries)
   var answers = List<Answer>(), answered_at = Map<Pattern, Size>()
   for at, request in requests {
-    invariant every i in 0..at { is_right(answers[i], Request { file: requests[i] }, entries) }
+    invariant every i in 0..at {
+      is_right_for_matches(answers[i], Request { file: requests[i] }, entries)
+    }
+
     invariant every asked, earlier in answered_at { earlier < at and requests[earlier] == asked }
 
     if answered_at.get(request) is some(earlier) {
@@ -185,7 +256,7 @@ fn positions_for(matching: Map<Pattern, List<Size>>, request: Pattern) -> [Size]
 
 fn answer(request: Pattern, matched: [Entry]) -> Answer {
   proved require every entry in matched { matches(request, entry.file) }
-  claim is_right(result, Request { file: request }, matched)
+  claim is_right_for_matches(result, Request { file: request }, matched)
 
   rivals = find_unbeaten(matched)
   newest = rivals.first() else return :not_found
@@ -198,7 +269,7 @@ fn answer(request: Pattern, matched: [Entry]) -> Answer {
 }
 
 // Returns the entries that no other is newer than.
-fn find_unbeaten(entries: [Entry]) -> List<Entry> {
+pub fn find_unbeaten(entries: [Entry]) -> List<Entry> {
   claim every kept in result {
     entries.has(kept) and every entry in entries { not supersedes(entry.file, kept.file) }
   }
@@ -207,34 +278,48 @@ fn find_unbeaten(entries: [Entry]) -> List<Entry> {
     result.has(entry) or any kept in result { supersedes(kept.file, entry.file) }
   }
 
-  // One file stands for all that are as new as it is, so there are only ever a few leaders.
-  var leaders = List<Pattern>()
+  leaders = find_leaders(entries)
+  entries.filter(entry => not leaders.any(leader => is_newer(entries[leader].file, entry.file)))
+}
+
+// Returns the positions of the entries that no other is newer than. One stands for all that are as
+// new as it is, so there are only ever a few leaders.
+pub fn find_leaders(entries: [Entry]) -> List<Size> {
+  claim every leader in result {
+    leader < entries.size
+      and every entry in entries { not supersedes(entry.file, entries[leader].file) }
+  }
+
+  claim every entry in entries {
+    any leader in result { is_at_least_as_new(entries[leader].file, entry.file) }
+  }
+
+  var leaders = List<Size>()
   for at, entry in entries {
     invariant every leader in leaders {
-      (any i in 0..at { entries[i].file == leader })
-        and every i in 0..at { not supersedes(entries[i].file, leader) }
+      leader < at and every i in 0..at { not supersedes(entries[i].file, entries[leader].file) }
     }
 
     invariant every i in 0..at {
-      any leader in leaders { is_at_least_as_new(leader, entries[i].file) }
+      any leader in leaders { is_at_least_as_new(entries[leader].file, entries[i].file) }
     }
 
-    if leaders.any(leader => is_at_least_as_new(leader, entry.file)) { continue }
-    leaders.retain(leader => not is_newer(entry.file, leader))
-    leaders.push(entry.file)
+    if leaders.any(leader => is_at_least_as_new(entries[leader].file, entry.file)) { continue }
+    leaders.retain(leader => not is_newer(entry.file, entries[leader].file))
+    leaders.push(at)
   }
 
-  entries.filter(entry => not leaders.any(leader => is_newer(leader, entry.file)))
+  leaders
 }
 
-fn is_at_least_as_new(a: Pattern, b: Pattern) -> Bool {
+pub fn is_at_least_as_new(a: Pattern, b: Pattern) -> Bool {
   is_newer(a, b)
     or (a.created == b.created and a.generation == b.generation and a.revision == b.revision)
 }
 
 // The later date is newer, and within a day, the higher generation and then revision. Two versions
 // that don't both give the deciding field can't be put in order.
-fn is_newer(a: Pattern, b: Pattern) -> Bool {
+pub fn is_newer(a: Pattern, b: Pattern) -> Bool {
   // An earlier day is never taken for newer, whatever the generations say.
   claim if a.created is some(:on(a_day)) and b.created is some(:on(b_day)) and a_day != b_day {
     result == (b_day < a_day)

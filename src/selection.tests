@@ -4,15 +4,22 @@ import ./samples { Sample, read_inventory, tape }
 const first = Sample { set: "FIRST" }
 const second = Sample { set: "SECOND", date: " 87074" }
 const any_run = Pattern { name: "RUN" }
+const first_day = time.Date { year: 1987, month: 3, day: 14 }
 
 // Puts each text on a tape of its own, and describes the answer by the sets that it names.
-fn ask(request: Pattern, labels: [Text], catalog: [Str] = []) -> Text {
+fn ask(
+  request: Pattern,
+  labels: [Text],
+  catalog: [Str] = [],
+  columns: Str = "name,date,blocks,set",
+) -> Text {
   var text = ""
   for index, each_tape in labels { text.add(tape("T{index}", each_tape)) }
-  match answer_all([Request { file: request }], read_inventory(text, catalog))[0] {
+  match answer_all([Request { file: request }], read_inventory(text, catalog, columns))[0] {
     :recover(entry) => "recover {entry.file.set else "?"}"
     :unusable(entry) => "{entry.status().name} {entry.file.set else "?"}"
     :other_total(_) => panic("this request gives no total")
+    :newer_missing(row, older) => "{row.file.set else "?"} stops {older.file.set else "?"}"
     :ambiguous(rivals, _) => rivals.map(entry => entry.file.set else "?").join(" or ")
     :not_found => "not found"
   }
@@ -39,12 +46,63 @@ test "an older version never stands in for a newer one that's broken or missing"
   expect ask(any_run, [first.last(1, 5)], ["RUN,1987-03-15,5,"]) == "missing ?"
 }
 
-// Questions 7 and 9 in NOTES.md ask whether these two should be refused.
-test "a missing row doesn't compete for a request that gives a field which the row leaves out" {
-  request = each(Pattern { name: "RUN", set: "FIRST" }, Pattern { name: "RUN", generation: 1 })
-  expect ask(request, [first.last(1, 5)], ["RUN,1987-03-15,5,"]) == "recover FIRST"
+test "a newer missing row stops a request that gives a field which the row leaves out" {
+  request = each(
+    Pattern { name: "RUN", set: "FIRST" },
+    Pattern { name: "RUN", generation: 1 },
+    Pattern { name: "RUN", revision: 0 },
+    Pattern { name: "RUN", generation: 1, revision: 0, set: "FIRST", sequence: 1 },
+  )
+  expect ask(request, [first.last(1, 5)], ["RUN,1987-03-15,5,"]) == "? stops FIRST"
 }
 
+const all_columns = "name,date,blocks,set,generation,revision"
+
+test "a missing row from the same day is newer by its generation or its revision" {
+  request = Pattern { name: "RUN", created: :on(first_day), sequence: 1 }
+  row = each("RUN,1987-03-14,6,LOST,2,", "RUN,1987-03-14,6,LOST,1,1")
+  expect ask(request, [first.last(1, 5)], [row], all_columns) == "LOST stops FIRST"
+
+  precise = Pattern { ..request, generation: 1, revision: 0 }
+  expect ask(precise, [first.last(1, 5)], [row], all_columns) == "recover FIRST"
+}
+
+test "a missing row stops nothing if it's another file, is older or can't be ordered" {
+  row = each(
+    "RUN2,1988-01-10,6,,,",
+    "RUN,1988-01-10,6,,2,",
+    "RUN,1987-03-13,6,,,",
+    "RUN,undated,6,,,",
+    "RUN,1987-03-14,6,LOST,,9",
+    "RUN,1987-03-14,6,LOST,1,0",
+  )
+  request = Pattern { name: "RUN", generation: 1, sequence: 1 }
+  expect ask(request, [first.last(1, 5)], [row], all_columns) == "recover FIRST"
+}
+
+test "the newest of the missing rows that stop a request is named" {
+  rows: List<Str> = [
+    "RUN,1988-01-01,6,A,,",
+    "RUN,2199-12-31,6,B,1,",
+    "RUN,1989-01-01,6,C,1,",
+    "RUN,undated,6,D,,",
+  ]
+  request = Pattern { name: "RUN", generation: 1, sequence: 1 }
+  expect ask(request, [first.last(1, 5)], rows, all_columns) == "B stops FIRST"
+}
+
+test "a request that's refused anyway keeps its reason, though a newer row is missing" {
+  request = Pattern { name: "RUN", generation: 1 }
+  rows: List<Str> = ["RUN,1988-01-10,6,"]
+  expect ask(request, [first.continued(1, 5)], rows) == "broken FIRST"
+  expect ask(request, [first.last(1, 5), Sample {}.last(1, 5)], rows) == "FIRST or SET"
+  expect ask(request, [], rows) == "not found"
+
+  entries = read_inventory(tape("T1", first.last(1, 5)), rows)
+  expect answer_all([Request { file: request, blocks: 6 }], entries) == [:other_total(entries[0])]
+}
+
+// Question 9 in NOTES.md asks whether this should be refused.
 test "a row that an older, broken version covers doesn't compete" {
   rows: List<Str> = ["RUN,1987-03-14,1,", "RUN,1987-03-14,2,", "RUN,1987-03-14,3,"]
   expect ask(any_run, [first.continued(1, 1), Sample { generation: 2 }.last(1, 2)], rows)
@@ -53,7 +111,7 @@ test "a row that an older, broken version covers doesn't compete" {
 
 test "a request can pick out an older version" {
   request = each(
-    Pattern { name: "RUN", created: :on(time.Date { year: 1987, month: 3, day: 14 }) },
+    Pattern { name: "RUN", created: :on(first_day) },
     Pattern { name: "RUN", set: "FIRST" },
     Pattern { name: "RUN", generation: 1 },
     Pattern { name: "RUN", revision: 0 },

@@ -51,3 +51,18 @@ lines, warnings = run(1, "mount", "--requests", "catalog.csv")
 assert lines == [f"0 tapes to mount, for 0 of {VERSIONS:,} requests"]
 assert warnings == warnings[:12] * VERSIONS
 assert warnings[11] == f"  and {VERSIONS - 10:,} more, which the inventory lists"
+
+# Each request gives a set, and no row does, so every missing row could be any request's file.
+with open("requests.csv", "w") as requests:
+    requests.write("name,set\n")
+    requests.writelines(f"RUN,T{n:05}\n" for n in range(VERSIONS))
+write_catalog(range(2 * VERSIONS))
+lines, _ = run(0, "mount", "--requests", "requests.csv")
+assert lines[-1] == f"{VERSIONS:,} tapes to mount, for {VERSIONS:,} of {VERSIONS:,} requests"
+
+with open("catalog.csv", "w") as catalog:
+    catalog.write("name,date,blocks,generation\n")
+    catalog.writelines(f"RUN,1987-03-14,7,{n}\n" for n in range(2, VERSIONS + 1))
+lines, warnings = run(1, "mount", "--requests", "requests.csv")
+assert lines == [f"0 tapes to mount, for 0 of {VERSIONS:,} requests"]
+assert warnings[1::5] == [f"  RUN (date 1987-03-14, generation {VERSIONS})"] * VERSIONS
