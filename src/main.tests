@@ -320,3 +320,62 @@ test "a newer missing file stops only the requests that it could be for" with sc
   expect result.exit_code == 1 and result.stdout == stdout
   expect result.stderr.contains("\n  LOG (date 1987-03-14, generation 2)\n")
 }
+
+const cal = Sample { name: "CAL", set: "A00001" }
+const broken_cal = tape("A00001", cal.continued(1, 40))
+
+test "a broken version doesn't hide another lost file from the same day" with scenarios {
+  inventory = """
+    STATUS    NAME  DATE        GENERATION  REVISION  SET     SEQUENCE  BLOCKS  CATALOG  TAPES
+    missing   CAL   1987-03-14                                                  listed
+      - it's in the catalog, with a block count of 90, but not on the tapes
+    broken    CAL   1987-03-14           1         0  A00001         1          listed   1:A00001
+      - section 1 continues on a tape that wasn't found
+    complete  CAL   1987-03-14           2         0  B00002         1      70  agrees   1:B00002
+
+    1 complete, 1 broken, 1 missing
+
+    """
+  stderr = """
+    tapechain: can't recover CAL: nothing shows which of these is newest, so ask for one of them
+      CAL (date 1987-03-14), which is missing
+      CAL (date 1987-03-14, generation 2, revision 0, set B00002, sequence 1), which is complete
+
+    """
+  stdout = """
+    MOUNT  TAPE    SEQUENCE  NAME  DATE        GENERATION  REVISION  SET     SECTION  BLOCKS
+        1  B00002         1  CAL   1987-03-14           2         0  B00002  1 of 1       70
+
+    1 tape to mount, for 1 of 1 request
+
+    """
+  dump = broken_cal + tape("B00002", Sample { ..cal, set: "B00002", generation: 2 }.last(1, 70))
+  catalog = "name,date,blocks\nCAL,1987-03-14,50\nCAL,1987-03-14,70\nCAL,1987-03-14,90\n"
+  (command, expected) = each(
+    ("inventory", CommandResult { exit_code: 1, stdout: inventory }),
+    ("mount -n CAL", CommandResult { exit_code: 1, stdout: no_tapes, stderr }),
+    ("mount -r wanted", CommandResult { stdout }),
+  )
+  expect run_on(command, dump, catalog, "name,generation\nCAL,2\n") == expected
+}
+
+test "a broken version stands for the row with more fields, however often it's repeated"
+    with scenarios {
+  stdout = """
+    STATUS   NAME  DATE        GENERATION  REVISION  SET     SEQUENCE  BLOCKS  CATALOG  TAPES
+    missing  CAL   1987-03-14                                                  listed
+      - it's in the catalog, with a block count of 90, but not on the tapes
+    broken   CAL   1987-03-14           1         0  A00001         1          listed   1:A00001
+      - section 1 continues on a tape that wasn't found
+
+    0 complete, 1 broken, 1 missing
+
+    """
+  catalog = """
+    name,date,blocks,generation
+    CAL,1987-03-14,90,
+    CAL,1987-03-14,50,1
+    CAL,1987-03-14,50,1
+    """
+  expect run_on("inventory", broken_cal, catalog) == CommandResult { exit_code: 1, stdout }
+}
