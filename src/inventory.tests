@@ -68,3 +68,86 @@ test "a broken version stands for any row that covers it, and for no other" {
   expect statuses(half, ["RUN,1987-03-14,7,", "RUN,1987-03-14,8,SET"]) == [:broken]
   expect statuses(half, ["RUN,1987-03-14,7,Z"]) == [:missing, :broken]
 }
+
+// All are of one name and day, and each field has two values, so that rows and versions overlap.
+type Digit = Int where 1 <= it <= 2
+type Total = Int where 1 <= it <= 4
+
+data DrawnVersion { generation: Digit, revision: Digit, set: Digit, sequence: Digit, total: Total? }
+data DrawnRow { generation: Digit?, revision: Digit?, set: Digit?, sequence: Digit?, total: Total }
+type DrawnVersions = List<DrawnVersion> where it.size <= 8
+type DrawnRows = List<DrawnRow> where it.size <= 24
+
+fn DrawnVersion.labels(self) -> Text {
+  sample = Sample {
+    generation: @generation,
+    revision: @revision,
+    set: "{@set}",
+    sequence: @sequence,
+  }
+
+  if @total is some(total) { sample.last(1, total) } else { sample.continued(1, 1) }
+}
+
+fn DrawnRow.cells(self) -> List<Text> {
+  [@generation, @revision, @set, @sequence].map(field => field.map(digit => "{digit}") else "")
+}
+
+fn DrawnRow.line(self) -> Text { "RUN,1987-03-14,{@total},{@cells().join(",")}" }
+
+fn label_cells(entry: Entry) -> List<Text> {
+  file = entry.file
+  numbers = [file.generation, file.revision, file.set?.to_int(), file.sequence]
+  numbers.map(field => field.map(digit => "{digit}") else "")
+}
+
+fn DrawnRow.fits(self, entry: Entry) -> Bool {
+  for at, cell in @cells() {
+    if not cell.is_empty() and cell != label_cells(entry)[at] { return false }
+  }
+
+  true
+}
+
+// The rule in NOTES.md, done slowly. `versions` are in the inventory's order.
+fn model_missing(rows: [DrawnRow], versions: [Entry]) -> List<DrawnRow> {
+  var others = List<DrawnRow>()
+  for row in rows {
+    is_set_aside = versions.any(entry => {
+      entry.status() == :complete and row.fits(entry) and entry.blocks() == Int(row.total)
+    })
+
+    if not is_set_aside { others.push_unique(row) }
+  }
+
+  var untaken = versions.filter(entry => entry.status() == :broken), missing = List<DrawnRow>()
+  for filled in reverse 0..=4 {
+    for row in others.filter(row => row.cells().count(cell => not cell.is_empty()) == filled) {
+      match untaken.find_where(entry => row.fits(entry)) {
+        some(at) => _ = untaken.remove(at)
+        none => missing.push(row)
+      }
+    }
+  }
+
+  missing
+}
+
+test "the rows that are missing are those that a slow pairing leaves over" (
+  versions: DrawnVersions,
+  rows: DrawnRows,
+) {
+  var text = ""
+  for at, version in versions { text.add(tape("T{at}", version.labels())) }
+  lines = rows.map(row => row.line())
+  columns = "name,date,blocks,generation,revision,set,sequence"
+  entries = read_inventory(text, lines.map(line => line[..]), columns)
+
+  shown = entries.filter(entry => entry.status() == :missing).map(entry => {
+    :listed(totals) = entry.verdict else panic("a missing row is listed")
+    "RUN,1987-03-14,{totals.first[0]},{label_cells(entry).join(",")}"
+  })
+
+  expected = model_missing(rows, entries.filter(entry => entry.status() != :missing))
+  expect shown.sorted() == expected.map(row => row.line()).sorted()
+}

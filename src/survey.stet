@@ -2,8 +2,9 @@
 import ./chain { Chain }
 import ./dump { Section, Tape }
 import ./inventory { Entry }
+import ./label { Version }
 import ./mounting
-import ./pattern { matches }
+import ./pattern { describes, matches }
 import ./sheets { Listing }
 import ./shelf { Placed, fit_together, is_dumped, is_held, place_of }
 
@@ -46,6 +47,22 @@ pub spec fn lists_version(entries: [Entry], section: Section) -> Bool {
   }
 }
 
+// The row is shown as missing, or has a complete version with its total, or a broken one of its
+// own. `stands_for` has room for only one row to a version.
+spec fn accounts_for(entries: [Entry], row: Listing, stands_for: Map<Version, Listing>) -> Bool {
+  any entry in entries {
+    match entry.chain {
+      none => inventory.reports_missing(entry, row)
+      some(found) => describes(row.file, found.version)
+        and if entry.status() == :complete {
+          inventory.total_of(found) == row.blocks
+        } else {
+          stands_for.get(found.version) == row
+        }
+    }
+  }
+}
+
 pub fn inventory_of(tapes: [Tape], rows: [Listing]) -> List<Entry> {
   // So all that the three steps claim is true of the inventory.
   claim result == inventory.compare(chain.chain_sections(shelf.place_sections(tapes)), rows)
@@ -66,6 +83,11 @@ pub fn inventory_of(tapes: [Tape], rows: [Listing]) -> List<Entry> {
 
   claim every row in rows {
     any entry in result { matches(row.file, entry.file) }
+  }
+
+  // No lost file hides behind a broken version that stands for another row.
+  claim any stands_for: Map<Version, Listing> {
+    every row in rows { accounts_for(result, row, stands_for) }
   }
 
   placed = shelf.place_sections(tapes)
