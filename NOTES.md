@@ -10,7 +10,7 @@ SPEC.md is a short brief, and came with no sample data. These are the answers th
 5. **Which version does a bare name ask for?** The newest. If that one is broken or missing, the request is refused.
 6. **What form do the catalog and the requests have?** CSV, with named columns.
 8. **Can a dump lose several lines in a row, including a VOL1?** A file is kept on the tape before if its sequence number is higher and there's no sign of damage, even if it's from another set. It's also kept there after a lost label, if it's the next in the same set. So after such a loss, a file can be listed under the wrong tape. The stricter choice is to call the rest of a tape unknown after any lost trailer, change of set or skipped number, which would refuse sound files more often.
-9. **Is each row of the catalog a file of its own?** Not always. One broken version stands for all the rows that cover it. So with three rows for one name and day, a broken generation 1 and a complete generation 2, nothing is reported missing, and a bare name gets generation 2. The other choice is to let a version stand for one row only. And if two rows give all six fields of a complete version, with different totals, one is missing and ties with it, so it can't be recovered until that row is removed.
+9. **Are two rows with all six fields and different totals two files?** If two rows give all six fields of a complete version, with different totals, one is missing and ties with it, so it can't be recovered until that row is removed.
 10. **Did any system leave the century blank after 1999?** A blank century is read as 19yy, as the standard says. On such a system's tapes, a file from 2000 would be dated 1900, and a bare name would get one from 1999. The other choice is to read a blank century with a year below 60 as 20yy.
 
 ## Rules that must always hold
@@ -19,9 +19,10 @@ SPEC.md is a short brief, and came with no sample data. These are the answers th
 3. Sections of different versions are never mixed.
 4. Each tape appears once in a mounting list.
 5. A mounting list has every section of each file that it recovers, under the tape that holds it, and no tape that isn't needed. Question 8 says where this can fail.
-6. I never get an older version, or a broken one, in place of the one that I asked for. Questions 9 and 10 say where this can fail, and so does the warning about damage.
+6. I never get an older version, or a broken one, in place of the one that I asked for. Question 10 says where this can fail, and so does the warning about damage.
 7. Nothing drops out unseen: every version on the tapes is in the inventory, and every request is either recovered or refused with a reason.
 8. I never get a version when the inventory shows a newer one, on the tapes or missing, that could be the file I asked for.
+9. No broken version stands for more than one row of the catalog, and every other row either has a complete version with its total or is shown as missing.
 
 ## Other rules
 **Dumps**
@@ -37,7 +38,8 @@ SPEC.md is a short brief, and came with no sample data. These are the answers th
 **Inventory**
 - A file of one section may be on several tapes. It's read from the sound copy with the lowest serial, even if another copy is on a tape that's mounted anyway. If the copies' counts differ, it's broken, even if the odd count is on a faulty copy, or in a header that doesn't say 0.
 - Names are compared exactly, including case. Blanks around them are dropped. A name or a set that's too long for a label, or isn't printable ASCII, is a mistake in the catalog, the requests or `--name`.
-- If several rows of the catalog match a version, one with the same total is enough. If none has it, the first ten totals are shown, and the other rows are counted. A row is missing unless it matches a version that has its total or is broken.
+- If several rows of the catalog match a version, one with the same total is enough. If none has it, the first ten totals are shown, and the other rows are counted.
+- Rows with the same label fields and total count once. Those that match a complete version with their total are set aside. The others go in turn, those with the most label fields first, and then in the catalog's order. Each takes the first broken version, in the inventory's order, that it matches and that no row has taken. A row that gets none is missing. A version's status and CATALOG cell go by all the rows that match it.
 - The catalog's other columns are ignored. Requests may only have the inventory's columns.
 - In a CSV inventory, a cell that a spreadsheet would run, or change into another number, has a `'` before it, which is dropped when the row is read back. Dates, and names such as MAR12 that look like dates, have none.
 

@@ -42,6 +42,9 @@ The exit code is 0 if all is well, and 1 if `inventory` found damage or a file t
 
 **Requests** have the same columns, but need only `name`, so rows from a CSV inventory will do. A request gets the newest version that has the name and the other label fields that are filled in. It's refused if that version is broken or missing, if its total isn't the request's `blocks`, or if nothing shows which is newest. It's also refused if a missing row of the catalog is newer than that version, and agrees with the request in every label field that both give. Giving the date, generation or revision then gets the older version.
 
+## What the labels can't show
+**Which of several rows a broken version is.** It stands for one row only, and the rest are shown as missing. That row is chosen by a fixed order, so the one that's shown as missing may really be the broken version, and the lost file another. Giving the rows their generation, revision, set and sequence tells them apart.
+
 NOTES.md has the finer rules, and the questions that are open.
 
 ## What's proved, and what's tested
@@ -52,7 +55,8 @@ The proofs start from the tapes and sections that the reader has made of the dum
 - No section of a version is left out of its chain, unless the file fits on one tape and that section is another copy, with no count that differs.
 - A section is taken to be on a tape exactly when all the dumps of that tape are the same up to and including it. So every one of them holds it.
 - A file is complete exactly when its chain runs from section 1 without a gap to an end-of-file trailer, each section is on a known tape and has a header and a trailer whose counts agree, and, if the catalog lists the file, a row there has the same total.
-- A row of the catalog is missing exactly when no version that it describes is broken or has its total. The inventory has nothing but the versions and the missing rows.
+- A row of the catalog is shown as missing exactly when it matches no complete version with its total, and no broken version stands for it. A broken version stands for one row at most, which matches it. A row isn't missing while a broken version that it matches stands for none.
+- The inventory has nothing but the versions and the missing rows.
 
 **Requests** (src/selection.stet and src/recovery.stet):
 - A request is met exactly when one match is newer than all the others, is complete, has the request's block count if it gives one, and no missing row that could be the file is newer. It gets that one. The claims have their own definitions of a match and of newer, by date, generation and revision.
@@ -69,6 +73,7 @@ Only tested:
 - Finding and reading the files, and parsing labels and CSV.
 - Pairing headers with trailers, that every label ends up in a section, and deciding which tape a section is on after damage. Lines that were lost across a change of tape can leave a file on the wrong one (question 8 in NOTES.md).
 - That main passes the inputs that it read to these steps, runs the command that was asked for, and gives `inventory` the right exit code.
+- Which row a broken version stands for, if there's a choice. That's compared with a slow model on generated catalogs.
 - Which of several sound copies is read, which problems a broken file is said to have, that the inventory is in order and repeats no entry, and the order of tapes that no file links.
 - Lining up the mounting list's columns, and its last line. The inventory's text and CSV, and the wording and printing of warnings.
 - Speed and memory.

@@ -1,6 +1,8 @@
 // Compares the chains with the catalog.
 import ./catalog { Catalog, Totals, Verdict }
 import ./chain { Chain }
+import ./label { Version }
+import ./pairing
 import ./pattern { Pattern, describes, matches }
 import ./sheets { Listing }
 
@@ -35,13 +37,42 @@ pub spec fn is_judged_rightly(entry: Entry, rows: [Listing]) -> Bool {
     and (entry.status() == :complete) == is_complete(found, rows)
 }
 
-// No version on the tapes can be this row's file. A complete one with another total isn't.
-pub spec fn is_missing(row: Listing, chains: [Chain], rows: [Listing]) -> Bool {
-  every found in chains {
-    if describes(row.file, found.version) {
-      is_complete(found, rows) and total_of(found) != row.blocks
-    }
+spec fn has_complete_version(row: Listing, chains: [Chain], rows: [Listing]) -> Bool {
+  any found in chains {
+    describes(row.file, found.version)
+      and is_complete(found, rows)
+      and total_of(found) == row.blocks
   }
+}
+
+// `stands_for` gives the row that a broken version stands for. Only a row with no complete version
+// takes one, and takes no more. A row goes without only if all those that it matches are taken.
+spec fn is_pairing(stands_for: Map<Version, Listing>, chains: [Chain], rows: [Listing]) -> Bool {
+  (every version, row in stands_for {
+    rows.has(row)
+      and describes(row.file, version)
+      and not has_complete_version(row, chains, rows)
+      and any found in chains { found.version == version and not is_complete(found, rows) }
+  })
+    and pairing.takes_one_each(stands_for)
+    and every row in rows {
+      if is_missing(row, chains, rows, stands_for) {
+        every found in chains {
+          if describes(row.file, found.version) and not is_complete(found, rows) {
+            stands_for.has(found.version)
+          }
+        }
+      }
+    }
+}
+
+spec fn is_missing(
+  row: Listing,
+  chains: [Chain],
+  rows: [Listing],
+  stands_for: Map<Version, Listing>,
+) -> Bool {
+  not has_complete_version(row, chains, rows) and every _, taker in stands_for { taker != row }
 }
 
 pub spec fn reports_missing(entry: Entry, row: Listing) -> Bool {
@@ -51,6 +82,18 @@ pub spec fn reports_missing(entry: Entry, row: Listing) -> Bool {
     and totals.first == [row.blocks]
 }
 
+pub spec fn shows_missing(
+  entries: [Entry],
+  chains: [Chain],
+  rows: [Listing],
+  stands_for: Map<Version, Listing>,
+) -> Bool {
+  is_pairing(stands_for, chains, rows) and every row in rows {
+    is_missing(row, chains, rows, stands_for)
+      == any entry in entries { reports_missing(entry, row) }
+  }
+}
+
 // Returns the entries in order of name and date.
 pub fn compare(chains: [Chain], rows: [Listing]) -> List<Entry> {
   claim every entry in result { is_judged_rightly(entry, rows) }
@@ -58,19 +101,12 @@ pub fn compare(chains: [Chain], rows: [Listing]) -> List<Entry> {
     any entry in result { entry.chain == found }
   }
 
-  // Every missing file is reported, and there are no other entries.
-  claim every row in rows {
-    if is_missing(row, chains, rows) {
-      any entry in result { reports_missing(entry, row) }
-    }
-  }
-
+  // The rows that are reported are just the missing ones, and there are no other entries.
+  claim any stands_for: Map<Version, Listing> { shows_missing(result, chains, rows, stands_for) }
   claim every entry in result {
     match entry.chain {
       some(found) => chains.has(found)
-      none => any row in rows {
-        reports_missing(entry, row) and is_missing(row, chains, rows)
-      }
+      none => any row in rows { reports_missing(entry, row) }
     }
   }
 
@@ -89,11 +125,32 @@ pub fn compare(chains: [Chain], rows: [Listing]) -> List<Entry> {
     any entry in entries { entry.chain == found }
   }
 
-  missing = missing_rows(entries, listed)
-  prove every row in rows { missing.has(row) == is_missing(row, chains, rows) }
+  unmet = unmet_rows(entries, listed)
+  prove every row in rows {
+    unmet.has(row) == not has_complete_version(row, chains, rows)
+  }
+
+  in_turn = unmet.sorted_by(row => -row.file.field_count())
+  stands_for = pairing.pair(in_turn, broken_versions(entries))
+  paired = Set.of(stands_for.values())
+  missing = unmet.filter(row => not paired.has(row))
+  prove every row in rows {
+    missing.has(row) == is_missing(row, chains, rows, stands_for)
+  }
+
   prove every row in missing { rows.has(row) }
+  prove is_pairing(stands_for, chains, rows)
   entries.append(missing.map(missing_entry))
   entries.sort_by(entry => sort_key(entry.file))
+  prove every row in rows {
+    missing.has(row) == any entry in entries { reports_missing(entry, row) }
+  }
+
+  prove shows_missing(entries, chains, rows, stands_for)
+  prove every row in rows {
+    missing.has(row) or any found in chains { describes(row.file, found.version) }
+  }
+
   entries
 }
 
@@ -106,35 +163,46 @@ fn missing_entry(row: Listing) -> Entry {
   Entry { file: row.file, chain: none, verdict: :listed(Totals { first: [row.blocks], rows: 1 }) }
 }
 
-spec fn accounts_for(entry: Entry, row: Listing) -> Bool {
+spec fn meets(entry: Entry, row: Listing) -> Bool {
   entry.chain is some(found)
     and describes(row.file, found.version)
-    and (entry.status() != :complete or total_of(found) == row.blocks)
+    and entry.status() == :complete
+    and total_of(found) == row.blocks
 }
 
-fn missing_rows(entries: [Entry], listed: Catalog) -> List<Listing> {
+// Returns the rows that match no complete version with their total, in the catalog's order.
+fn unmet_rows(entries: [Entry], listed: Catalog) -> List<Listing> {
+  claim result.all_distinct(row => row)
   claim every row: Listing {
-    result.has(row)
-      == (listed.rows.has(row) and every entry in entries { not accounts_for(entry, row) })
+    result.has(row) == (listed.rows.has(row) and every entry in entries { not meets(entry, row) })
   }
 
-  // A complete version accounts only for rows with its own total. A broken one, whose total is none
-  // here, accounts for any row that covers it.
-  var accounted = Set<(Pattern, Int?)>()
+  var met = Set<(Pattern, Int?)>()
   for at, entry in entries {
     invariant every row in listed.rows {
-      (accounted.has((row.file, none)) or accounted.has((row.file, some(row.blocks))))
-        == any i in 0..at { accounts_for(entries[i], row) }
+      met.has((row.file, some(row.blocks))) == any i in 0..at { meets(entries[i], row) }
     }
 
-    found = entry.chain else continue
-    total = if entry.status() == :complete { found.blocks() } else { none }
-    accounted.extend(listed.names_for(found.version).map(file => (file, total)))
+    if entry.chain is some(found) and entry.status() == :complete {
+      total = found.blocks()
+      met.extend(listed.names_for(found.version).map(file => (file, total)))
+    }
   }
 
-  listed.rows.keys().filter(row => {
-    not accounted.has((row.file, none)) and not accounted.has((row.file, some(row.blocks)))
-  })
+  listed.rows.keys().filter(row => not met.has((row.file, some(row.blocks))))
+}
+
+// Returns them in the inventory's order.
+fn broken_versions(entries: [Entry]) -> List<Version> {
+  claim every version: Version {
+    result.has(version) == any entry in entries {
+      entry.status() == :broken and entry.chain?.version == version
+    }
+  }
+
+  entries
+    .filter_map(entry => if entry.status() == :broken { entry.chain?.version } else { none })
+    .sorted_by(version => sort_key(pattern.exactly(version)))
 }
 
 // Returns the blocks on the tapes, or none unless there's a whole chain.

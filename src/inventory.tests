@@ -53,7 +53,8 @@ test "rows that give different fields can cover the same version" {
 }
 
 fn reason(rows: [Text]) -> List<Text> {
-  inventory_report.reasons(read_inventory(two_tapes, rows.map(row => row[..]))[0])
+  entries = read_inventory(two_tapes, rows.map(row => row[..]))
+  entries.filter(entry => entry.status() == :broken).flat_map(inventory_report.reasons)
 }
 
 test "only the first ten totals that differ are named" {
@@ -63,10 +64,23 @@ test "only the first ten totals that differ are named" {
   expect reason(rows) == ["{start} (and 2 more rows) in the catalog"]
 }
 
-test "a broken version stands for any row that covers it, and for no other" {
+test "a broken version stands for one row that covers it, and for no other" {
   half = tape("T1", run.continued(1, 100))
-  expect statuses(half, ["RUN,1987-03-14,7,", "RUN,1987-03-14,8,SET"]) == [:broken]
+  expect statuses(half, ["RUN,1987-03-14,7,"]) == [:broken]
+  expect statuses(half, ["RUN,1987-03-14,7,", "RUN,1987-03-14,8,SET"]) == [:missing, :broken]
   expect statuses(half, ["RUN,1987-03-14,7,Z"]) == [:missing, :broken]
+}
+
+test "a row takes the first broken version in the inventory, even if another row needed it" {
+  text = tape("T1", Sample { set: "B", generation: 2 }.continued(1, 1))
+    + tape("T2", Sample { set: "B" }.continued(1, 1))
+  by_set = "RUN,1987-03-14,7,B,"
+  by_generation = "RUN,1987-03-14,8,,1"
+  columns = "name,date,blocks,set,generation"
+  expect read_inventory(text, [by_set, by_generation], columns).map(entry => entry.status())
+    == [:missing, :broken, :broken]
+  expect read_inventory(text, [by_generation, by_set], columns).map(entry => entry.status())
+    == [:broken, :broken]
 }
 
 // All are of one name and day, and each field has two values, so that rows and versions overlap.

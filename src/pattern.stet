@@ -81,6 +81,13 @@ pub fn Pattern.covers(self, other: Pattern) -> Bool {
     and (@sequence is none or @sequence == other.sequence)
 }
 
+// Counts the fields that are filled in, besides the name.
+pub fn Pattern.field_count(self) -> Int {
+  [@created is none, @generation is none, @revision is none, @set is none, @sequence is none].count(
+    is_left_out => not is_left_out
+  )
+}
+
 pub proof fn exactly_covers_one_version(a: Version, b: Version) {
   claim exactly(a).covers(exactly(b)) == (a == b)
 }

@@ -34,6 +34,58 @@ pub fn PatternIndex.covering(self, file: Pattern) -> List<Pattern> {
   found
 }
 
+// Returns the positions of the items whose files each pattern matches.
+pub fn find_matches<T>(
+  patterns: [Pattern],
+  items: [T],
+  file_of: fn(T) -> Pattern,
+) -> Map<Pattern, List<Size>> {
+  claim every known in patterns {
+    every i: Size {
+      positions_for(result, known).has(i) == (i < items.size and matches(known, file_of(items[i])))
+    }
+  }
+
+  index = PatternIndex.of(patterns)
+  var matching = Map<Pattern, List<Size>>()
+  for at, item in items {
+    invariant every known in patterns {
+      every i: Size {
+        positions_for(matching, known).has(i) == (i < at and matches(known, file_of(items[i])))
+      }
+    }
+
+    add_position(edit matching, index.covering(file_of(item)), at)
+  }
+
+  matching
+}
+
+fn add_position(edit matching: Map<Pattern, List<Size>>, patterns: [Pattern], position: Size) {
+  claim every known: Pattern {
+    every i: Size {
+      positions_for(matching, known).has(i)
+        == (positions_for(old matching, known).has(i) or (i == position and patterns.has(known)))
+    }
+  }
+
+  for at, known in patterns {
+    invariant every other: Pattern {
+      every i: Size {
+        positions_for(matching, other).has(i)
+          == (positions_for(old matching, other).has(i)
+            or (i == position and patterns[..at].has(other)))
+      }
+    }
+
+    matching.get_or_insert(known, []).push(position)
+  }
+}
+
+pub fn positions_for(matching: Map<Pattern, List<Size>>, known: Pattern) -> [Size] {
+  if matching.get(known) is some(positions) { positions } else { [] }
+}
+
 pub fn shape_of(file: Pattern) -> Shape {
   Shape {
     created: file.created is not none,

@@ -2,7 +2,7 @@
 import ./inventory { Entry }
 import ./missing_index { MissingIndex }
 import ./pattern { Pattern, could_be, matches }
-import ./pattern_index { PatternIndex, shape_of }
+import ./pattern_index { find_matches, positions_for, shape_of }
 import ./sheets { Request }
 
 // A refusal names at most this many of the versions that tie.
@@ -176,7 +176,7 @@ fn answer_any_total(requests: [Pattern], entries: [Entry]) -> List<Answer> {
   }
 
   // Many requests may be the same, and match many entries, so each is only worked out once.
-  matching = find_matches(requests, entries)
+  matching = find_matches(requests, entries, entry => entry.file)
   var answers = List<Answer>(), answered_at = Map<Pattern, Size>()
   for at, request in requests {
     invariant every i in 0..at {
@@ -202,56 +202,6 @@ fn answer_any_total(requests: [Pattern], entries: [Entry]) -> List<Answer> {
   }
 
   answers
-}
-
-// Returns the positions of the entries that each request matches.
-fn find_matches(requests: [Pattern], entries: [Entry]) -> Map<Pattern, List<Size>> {
-  claim every request in requests {
-    every i: Size {
-      positions_for(result, request).has(i)
-        == (i < entries.size and matches(request, entries[i].file))
-    }
-  }
-
-  index = PatternIndex.of(requests)
-  var matching = Map<Pattern, List<Size>>()
-  for at, entry in entries {
-    invariant every request in requests {
-      every i: Size {
-        positions_for(matching, request).has(i) == (i < at and matches(request, entries[i].file))
-      }
-    }
-
-    add_position(edit matching, index.covering(entry.file), at)
-  }
-
-  matching
-}
-
-fn add_position(edit matching: Map<Pattern, List<Size>>, requests: [Pattern], position: Size) {
-  claim every request: Pattern {
-    every i: Size {
-      positions_for(matching, request).has(i)
-        == (positions_for(old matching, request).has(i)
-          or (i == position and requests.has(request)))
-    }
-  }
-
-  for at, request in requests {
-    invariant every other: Pattern {
-      every i: Size {
-        positions_for(matching, other).has(i)
-          == (positions_for(old matching, other).has(i)
-            or (i == position and requests[..at].has(other)))
-      }
-    }
-
-    matching.get_or_insert(request, []).push(position)
-  }
-}
-
-fn positions_for(matching: Map<Pattern, List<Size>>, request: Pattern) -> [Size] {
-  if matching.get(request) is some(positions) { positions } else { [] }
 }
 
 fn answer(request: Pattern, matched: [Entry]) -> Answer {

@@ -102,11 +102,11 @@ test "a request that's refused anyway keeps its reason, though a newer row is mi
   expect answer_all([Request { file: request, blocks: 6 }], entries) == [:other_total(entries[0])]
 }
 
-// Question 9 in NOTES.md asks whether this should be refused.
-test "a row that an older, broken version covers doesn't compete" {
+test "a row that's left over from an older, broken version ties with a complete one" {
+  labels = [first.continued(1, 1), Sample { generation: 2 }.last(1, 2)]
   rows: List<Str> = ["RUN,1987-03-14,1,", "RUN,1987-03-14,2,", "RUN,1987-03-14,3,"]
-  expect ask(any_run, [first.continued(1, 1), Sample { generation: 2 }.last(1, 2)], rows)
-    == "recover SET"
+  expect ask(any_run, labels, rows) == "? or SET"
+  expect ask(any_run, labels, rows[..2]) == "recover SET"
 }
 
 test "a request can pick out an older version" {

@@ -120,5 +120,31 @@ pub fn inventory_of(tapes: [Tape], rows: [Listing]) -> List<Entry> {
     }
   }
 
-  inventory.compare(chains, rows)
+  entries = inventory.compare(chains, rows)
+  prove every stands_for: Map<Version, Listing> {
+    if inventory.shows_missing(entries, chains, rows, stands_for) {
+      every row in rows { accounts_for(entries, row, stands_for) }
+    }
+  } by {
+    every_row_is_accounted_for(entries, chains, rows, stands_for)
+  }
+
+  entries
+}
+
+proof fn every_row_is_accounted_for(
+  entries: [Entry],
+  chains: [Chain],
+  rows: [Listing],
+  stands_for: Map<Version, Listing>,
+) {
+  require inventory.shows_missing(entries, chains, rows, stands_for)
+  require every entry in entries { inventory.is_judged_rightly(entry, rows) }
+  require every found in chains {
+    any entry in entries { entry.chain == found }
+  }
+
+  claim every row in rows { accounts_for(entries, row, stands_for) }
+
+  prove every _, row in stands_for { accounts_for(entries, row, stands_for) }
 }

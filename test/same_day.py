@@ -31,6 +31,10 @@ write_catalog(range(VERSIONS, 2 * VERSIONS))
 lines, _ = run(1, "inventory")
 assert lines[-1] == f"0 complete, {VERSIONS:,} broken, 0 missing"
 
+write_catalog(range(VERSIONS, 3 * VERSIONS))
+lines, _ = run(1, "inventory")
+assert lines[-1] == f"0 complete, {VERSIONS:,} broken, {VERSIONS:,} missing"
+
 write_catalog(range(2 * VERSIONS))
 lines, _ = run(1, "inventory")
 assert lines[-1] == f"{VERSIONS:,} complete, 0 broken, {VERSIONS:,} missing"
