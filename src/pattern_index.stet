@@ -96,6 +96,8 @@ pub fn shape_of(file: Pattern) -> Shape {
   }
 }
 
+pub fn Shape.is_given_by(self, file: Pattern) -> Bool { shape_of(cut_to(self, file)) == self }
+
 pub fn cut_to(shape: Shape, file: Pattern) -> Pattern {
   claim matches(result, file)
   claim every other: Pattern {

@@ -2,17 +2,18 @@
 import ./inventory { Entry }
 import ./missing_index { MissingIndex }
 import ./pattern { Pattern, could_be, matches }
-import ./pattern_index { find_matches, positions_for, shape_of }
+import ./pattern_index { Shape, find_matches, positions_for, shape_of }
 import ./sheets { Request }
 
 // A refusal names at most this many of the versions that tie.
 const max_rivals_shown = 10
 
+// There may be very many answers, so a box keeps each of them to the size of one entry.
 pub type Answer =
   | recover(Entry)
   | unusable(newest: Entry)  // It's broken or missing, and an older one isn't what was asked for.
   | other_total(newest: Entry)  // It's complete, but the request gives another block count.
-  | newer_missing(row: Entry, older: Entry)  // The row isn't a match, but could be the file.
+  | newer_missing(row: Box<Entry>, older: Entry)  // The row isn't a match, but could be the file.
   | ambiguous(rivals: List<Entry>, more: Int)  // Nothing shows which of these is the newest.
   | not_found
 
@@ -130,7 +131,6 @@ fn check_missing(edit answers: List<Answer>, requests: [Request], entries: [Entr
   claim answers.size == requests.size
   claim every i in 0..requests.size { is_right(answers[i], requests[i], entries) }
 
-  rows = entries.filter(entry => entry.status() == :missing)
   shapes = Set.of(requests.map(request => shape_of(request.file)))
   for shape in shapes {
     invariant answers.size == requests.size
@@ -142,6 +142,7 @@ fn check_missing(edit answers: List<Answer>, requests: [Request], entries: [Entr
       }
     }
 
+    rows = passed_over(entries, requests, shape)
     index = MissingIndex.of(rows, shape)
     spec before = answers
     for at, request in requests {
@@ -157,10 +158,34 @@ fn check_missing(edit answers: List<Answer>, requests: [Request], entries: [Entr
       if shape_of(request.file) == shape
           and answers[at] is :recover(entry)
           and index.newer_than(entry.file, request.file, proof_only(rows)) is some(row) {
-        answers[at] = :newer_missing(row, copy entry)
+        answers[at] = :newer_missing(Box.of(row), copy entry)
       }
     }
   }
+}
+
+// Returns the missing rows that a request of this shape names, but can't match. One that gives all
+// of the request's fields has already competed with the versions.
+fn passed_over(entries: [Entry], requests: [Request], shape: Shape) -> List<Entry> {
+  claim every row in result { entries.has(row) and row.status() == :missing }
+  claim every request in requests {
+    every row in entries {
+      if shape_of(request.file) == shape
+          and row.status() == :missing
+          and could_be(request.file, row.file) {
+        result.has(row) or matches(request.file, row.file)
+      }
+    }
+  }
+
+  var names = Set<Str>()
+  for request in requests {
+    if shape_of(request.file) == shape { names.add(request.file.name) }
+  }
+
+  entries.filter(entry => {
+    entry.status() == :missing and not shape.is_given_by(entry.file) and names.has(entry.file.name)
+  })
 }
 
 fn check_total(take given: Answer, request: Request) -> Answer {
