@@ -379,3 +379,46 @@ test "a broken version stands for the row with more fields, however often it's r
     """
   expect run_on("inventory", broken_cal, catalog) == CommandResult { exit_code: 1, stdout }
 }
+
+test "a file from 2000 with a blank century is newer than one from 1999" with scenarios {
+  stdout = """
+    MOUNT  TAPE    SEQUENCE  NAME  DATE        GENERATION  REVISION  SET     SECTION  BLOCKS
+        1  B00002         1  RUN   2000-01-10           1         0  B00002  1 of 1      120
+
+    1 tape to mount, for 1 of 1 request
+
+    """
+  dump = tape("A00001", Sample { ..on_a, date: " 99365" }.last(1, 100))
+    + tape("B00002", Sample { set: "B00002", date: " 00010" }.last(1, 120))
+  result = run_on("mount -n RUN", dump, "name,date,blocks\nRUN,1999-12-31,100\n")
+  expect result.exit_code == 0 and result.stdout == stdout
+}
+
+test "a blank century gives a year from 1960 to 2059" with scenarios {
+  stdout = """
+    STATUS    NAME  DATE        GENERATION  REVISION  SET     SEQUENCE  BLOCKS  CATALOG  TAPES
+    complete  A     2000-12-31           1         0  A00001         1       1  agrees   1:A00001
+    complete  B     2059-12-31           1         0  A00001         2       2  agrees   1:A00001
+    complete  C     1960-01-01           1         0  A00001         3       3  agrees   1:A00001
+    complete  D     undated              1         0  A00001         4       4  agrees   1:A00001
+    complete  E     2060-01-01           1         0  A00001         5       5  agrees   1:A00001
+
+    5 complete, 0 broken, 0 missing
+
+    """
+  catalog = """
+    name,date,blocks
+    A,2000-12-31,1
+    B,2059-12-31,2
+    C,1960-01-01,3
+    D,undated,4
+    E,2060-01-01,5
+    """
+  files = [("A", " 00366"), ("B", " 59365"), ("C", " 60001"), ("D", " 00000"), ("E", "060001")]
+  var labels = ""
+  for at, (name, date) in files {
+    labels.add(Sample { ..on_a, name, date, sequence: at + 1 }.last(1, at + 1))
+  }
+
+  expect run_on("inventory", tape("A00001", labels), catalog) == CommandResult { stdout }
+}
