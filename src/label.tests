@@ -45,6 +45,32 @@ test "dates" {
   expect fields(altered(42, each(" 00000", "000000", "      "))).version.created == :undated
 }
 
+// The laboratory has no tape from before 1960.
+test "each day of a hundred years reads back as itself, with its century or with a blank" {
+  year = each(1960..2060)
+  centuries = if year < 2000 { " " } else { " 0" }
+  days = if year % 4 == 0 { 366 } else { 365 }
+  for century in centuries.chars {
+    start = "{century}{(year % 100).zero_pad(2)}"
+    var date = time.Date.of(year, 1, 1) else panic("each year has a first day")
+    for day in 1..=days {
+      expect fields(altered(42, start + day.zero_pad(3))).version.created == :on(date)
+      date = date.plus_days(1) else panic("each day has a next")
+    }
+
+    expect parse(altered(42, "{start}{days + 1}")) fails :bad_date
+  }
+}
+
+test "a century that's filled in holds for every year" {
+  for century in 0..=9 {
+    for year in 0..=99 {
+      created = fields(altered(42, "{century}{year.zero_pad(2)}001")).version.created
+      expect created.text() == "{2000 + century * 100 + year}-01-01"
+    }
+  }
+}
+
 test "a day that doesn't exist is refused" {
   expect parse(altered(42, each(" 87366", " 87000", " 87999", "X87001", " 8 001"))) fails :bad_date
 }
