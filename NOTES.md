@@ -11,7 +11,6 @@ SPEC.md is a short brief, and came with no sample data. These are the answers th
 6. **What form do the catalog and the requests have?** CSV, with named columns.
 8. **Can a dump lose several lines in a row, including a VOL1?** A file is kept on the tape before if its sequence number is higher and there's no sign of damage, even if it's from another set. It's also kept there after a lost label, if it's the next in the same set. So after such a loss, a file can be listed under the wrong tape. The stricter choice is to call the rest of a tape unknown after any lost trailer, change of set or skipped number, which would refuse sound files more often.
 9. **Are two rows with all six fields and different totals two files?** If two rows give all six fields of a complete version, with different totals, one is missing and ties with it, so it can't be recovered until that row is removed.
-10. **Did any system leave the century blank after 1999?** A blank century is read as 19yy, as the standard says. On such a system's tapes, a file from 2000 would be dated 1900, and a bare name would get one from 1999. The other choice is to read a blank century with a year below 60 as 20yy.
 
 ## Rules that must always hold
 1. A file is called complete only if its sections run from 1, without a gap, to an end-of-file trailer.
@@ -19,7 +18,7 @@ SPEC.md is a short brief, and came with no sample data. These are the answers th
 3. Sections of different versions are never mixed.
 4. Each tape appears once in a mounting list.
 5. A mounting list has every section of each file that it recovers, under the tape that holds it, and no tape that isn't needed. Question 8 says where this can fail.
-6. I never get an older version, or a broken one, in place of the one that I asked for. Question 10 says where this can fail, and so does the warning about damage.
+6. I never get an older version, or a broken one, in place of the one that I asked for. Damage in the dumps can hide a newer version, and gets a warning.
 7. Nothing drops out unseen: every version on the tapes is in the inventory, and every request is either recovered or refused with a reason.
 8. I never get a version when the inventory shows a newer one, on the tapes or missing, that could be the file I asked for.
 9. No broken version stands for more than one row of the catalog, and every other row either has a complete version with its total or is shown as missing.

@@ -38,6 +38,8 @@ The exit code is 0 if all is well, and 1 if `inventory` found damage or a file t
 | VOL1 | 5-10 the tape's serial |
 | HDR1, and the trailers EOF1 (the file ends) and EOV1 (it continues on another tape) | 5-21 name, 22-27 set, 28-31 section, 32-35 sequence, 36-39 generation, 40-41 revision, 42-47 date as `cyyddd`, 55-60 blocks, 77-80 millions of blocks |
 
+With a blank century, the years 60 to 99 are 19yy, and 00 to 59 are 20yy. A century of 0 is 20yy, 1 is 21yy, and so on.
+
 **The catalog** is a CSV file with the columns `name`, `date` (YYYY-MM-DD or `undated`) and `blocks`, the total of all the file's sections. It may also have `generation`, `revision`, `set` and `sequence`, to tell apart versions from the same day.
 
 **Requests** have the same columns, but need only `name`, so rows from a CSV inventory will do. A request gets the newest version that has the name and the other label fields that are filled in. It's refused if that version is broken or missing, if its total isn't the request's `blocks`, or if nothing shows which is newest. It's also refused if a missing row of the catalog is newer than that version, and agrees with the request in every label field that both give. Giving the date, generation or revision then gets the older version.

@@ -124,14 +124,20 @@ fn file_label(line: [u8]) -> FileLabel {
   }
 }
 
-// A date is written cyyddd. The century c is blank for 19yy, 0 for 20yy and 1 for 21yy, and ddd is
-// the day of the year.
+// A date is written cyyddd. The century c is 0 for 20yy and 1 for 21yy, and ddd is the day of the
+// year. Some systems left c blank after 1999 too, and the laboratory has no tape from before 1960.
 fn creation_date(line: [u8]) -> Created? {
   if columns(line, 42, 47).all(byte => byte is ' ' | '0') { return :undated }
 
   day = try digits(line, 45, 47)
-  century = if columns(line, 42, 42).trim().is_empty() { 19 } else { 20 + try digits(line, 42, 42) }
-  year = century * 100 + try digits(line, 43, 44)
+  short_year = try digits(line, 43, 44)
+  century = if columns(line, 42, 42).trim().is_empty() {
+    if short_year < 60 { 20 } else { 19 }
+  } else {
+    20 + try digits(line, 42, 42)
+  }
+
+  year = century * 100 + short_year
   new_year = try time.Date.of(year, 1, 1)
   date = try new_year.plus_days(day - 1)
   if date.year == year { :on(date) } else { none }
