@@ -1,23 +1,14 @@
 # Notes
 
 ## Open questions
-SPEC.md is a short brief, and came with no sample data. These are the answers that the program assumes.
-
-1. **Which label layout do the dumps use?** The one that ANSI X3.27 and IBM standard labels share, one record to a line. It hasn't been tried on the laboratory's own dumps.
-2. **What do block counts have to agree with?** A trailer counts the blocks of its own section. Its header has to say 0, as the standard does, or the same count. Copies of a file have to have the same count, and the sections have to add up to the catalog's total. A file that the catalog doesn't list has no total to disagree with, so it can be complete, and is marked as not listed.
-3. **What makes a version?** The name, creation date, generation, generation version, file set and file sequence number, all together. So if a system gave a new date to the sections that it wrote after midnight, that file shows as two broken versions. A rewrite that changed none of the six can't be seen unless it left a section behind twice.
-4. **Is a section that's on two tapes a copy, or left over from a rewrite on the same day?** The labels can't say. Guessing could mix versions, so a file of several sections is broken until one of the two dumps is left out.
-5. **Which version does a bare name ask for?** The newest. If that one is broken or missing, the request is refused.
-6. **What form do the catalog and the requests have?** CSV, with named columns.
-8. **Can a dump lose several lines in a row, including a VOL1?** A file is kept on the tape before if its sequence number is higher and there's no sign of damage, even if it's from another set. It's also kept there after a lost label, if it's the next in the same set. So after such a loss, a file can be listed under the wrong tape. The stricter choice is to call the rest of a tape unknown after any lost trailer, change of set or skipped number, which would refuse sound files more often.
-9. **Are two rows with all six fields and different totals two files?** If two rows give all six fields of a complete version, with different totals, one is missing and ties with it, so it can't be recovered until that row is removed.
+None.
 
 ## Rules that must always hold
 1. A file is called complete only if its sections run from 1, without a gap, to an end-of-file trailer.
 2. A file is called complete only if its block counts agree, with each other and with the catalog.
 3. Sections of different versions are never mixed.
 4. Each tape appears once in a mounting list.
-5. A mounting list has every section of each file that it recovers, under the tape that holds it, and no tape that isn't needed. Question 8 says where this can fail.
+5. A mounting list has every section of each file that it recovers, under the tape that holds it, and no tape that isn't needed. README.md says how lines that were lost from a dump can break this.
 6. I never get an older version, or a broken one, in place of the one that I asked for. Damage in the dumps can hide a newer version, and gets a warning.
 7. Nothing drops out unseen: every version on the tapes is in the inventory, and every request is either recovered or refused with a reason.
 8. I never get a version when the inventory shows a newer one, on the tapes or missing, that could be the file I asked for.
@@ -25,28 +16,35 @@ SPEC.md is a short brief, and came with no sample data. These are the answers th
 
 ## Other rules
 **Dumps**
+- Labels have the layout that ANSI X3.27 and IBM standard labels share, one record to a line.
 - Hidden files and folders inside a folder of dumps are passed over. A dump that can't be opened stops the command.
 - A line that can't be read, or is wider than 80 columns, is reported as damage, and reading goes on. So is a file with no labels.
 - Columns 77-80 count millions of blocks if they hold a number, which has to end in column 80. Any other text there is ignored.
 - A header and a trailer that differ in version or section number count as two sections, each lacking a label.
 - A section's tape is unknown, as is that of all up to the next VOL1, if it can't follow the section before it: it isn't a section 1, its sequence number isn't higher, or the one before was continued, even by a trailer that doesn't match its header. After any damage, it also has to be the very next file in the same set. After noise or a line that's too wide, the one before has to have ended too. Damage before a tape's first section makes the tape unknown, unless all that's wrong is that section's header. Mend or comment out the line to get those files back.
+- Otherwise a file stays on the tape before: if its sequence number is higher and there's no sign of damage, even if it's from another set, and after a lost label, if it's the next in the same set.
 - Identical dumps of a tape count once. If they differ, only the sections before the first difference can be used, until the stale dump is left out.
 - A blank name shows as `(blank file identifier)` and a blank set as `(blank)`, and they're asked for that way. A blank generation or revision is 0. A date of zeros or blanks is `undated`.
 - IBM's header of zeros marks an unused tape. It isn't a file, and files that follow it before a VOL1 are on an unknown tape.
 
 **Inventory**
+- A version is the name, creation date, generation, revision, set and sequence, all together. So a file whose sections got a new date after midnight shows as two broken versions. A rewrite that changed none of the six can't be seen unless it left a section behind twice.
+- A trailer counts the blocks of its own section. Its header has to say 0, as the standard does, or the same count. The sections have to add up to the catalog's total. A file that the catalog doesn't list can be complete, and is marked as not listed.
+- A section that's on two tapes may be a copy, or left over from a rewrite on the same day. So a file of several sections that has one is broken until one of the two dumps is left out.
 - A file of one section may be on several tapes. It's read from the sound copy with the lowest serial, even if another copy is on a tape that's mounted anyway. If the copies' counts differ, it's broken, even if the odd count is on a faulty copy, or in a header that doesn't say 0.
 - Names are compared exactly, including case. Blanks around them are dropped. A name or a set that's too long for a label, or isn't printable ASCII, is a mistake in the catalog, the requests or `--name`.
 - If several rows of the catalog match a version, one with the same total is enough. If none has it, the first ten totals are shown, and the other rows are counted.
 - Rows with the same label fields and total count once. Those that match a complete version with their total are set aside. The others go in turn, those with the most label fields first, and then in the catalog's order. Each takes the first broken version, in the inventory's order, that it matches and that no row has taken. A row that gets none is missing. A version's status and CATALOG cell go by all the rows that match it.
-- The catalog's other columns are ignored. Requests may only have the inventory's columns.
+- The catalog and the requests are CSV, with named columns. The catalog's other columns are ignored. Requests may only have the inventory's columns.
 - In a CSV inventory, a cell that a spreadsheet would run, or change into another number, has a `'` before it, which is dropped when the row is read back. Dates, and names such as MAR12 that look like dates, have none.
 
 **Mounting**
+- A bare name asks for the newest version. If that one is broken or missing, the request is refused.
 - The newest version has the latest date, then the highest generation, then the highest revision. An undated version can't be ordered against a dated one, nor generation 0 against another from the same day.
 - If nothing shows which version is newest, the refusal names the first ten that tie, and counts the rest.
 - A request's block count doesn't choose among versions. To get an older one from the same day, give its generation, revision, set or sequence.
 - A missing row of the catalog competes with the versions on the tapes, if it has every field that the request gives.
 - A missing row that leaves out some of those fields stops a request that would otherwise be met, if it agrees in the rest and is newer than the version. The refusal names the newest such row. One that can't be ordered against the version stops nothing, and any other reason for a refusal comes first.
+- If two rows give all six fields of a complete version, with different totals, one is missing and ties with it. The version can't be recovered until that row is removed.
 - Tapes are in order of their serials, except that a tape that continues a requested file comes right after the one before it.
 - A recovered file that the catalog doesn't list, and damage in the dumps, each get a warning, and don't change the exit code.

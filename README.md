@@ -44,10 +44,12 @@ With a blank century, the years 60 to 99 are 19yy, and 00 to 59 are 20yy. A cent
 
 **Requests** have the same columns, but need only `name`, so rows from a CSV inventory will do. A request gets the newest version that has the name and the other label fields that are filled in. It's refused if that version is broken or missing, if its total isn't the request's `blocks`, or if nothing shows which is newest. It's also refused if a missing row of the catalog is newer than that version, and agrees with the request in every label field that both give. Giving the date, generation or revision then gets the older version.
 
+NOTES.md has the finer rules.
+
 ## What the labels can't show
 **Which of several rows a broken version is.** It stands for one row only, and the rest are shown as missing. That row is chosen by a fixed order, so the one that's shown as missing may really be the broken version, and the lost file another. Giving the rows their generation, revision, set and sequence tells them apart.
 
-NOTES.md has the finer rules, and the questions that are open.
+**That a dump has lost a change of tape.** If it lost several lines in a row, including a VOL1, a file can be listed under the tape before. That happens if the file's sequence number is higher and no damage shows, or if it's the next file in the same set. Keeping one tape to a dump file avoids it.
 
 ## What's proved, and what's tested
 The proofs start from the tapes and sections that the reader has made of the dumps, and from the rows of the catalog and the requests. They hold for any of those.
@@ -73,7 +75,7 @@ The proofs start from the tapes and sections that the reader has made of the dum
 
 Only tested:
 - Finding and reading the files, and parsing labels and CSV.
-- Pairing headers with trailers, that every label ends up in a section, and deciding which tape a section is on after damage. Lines that were lost across a change of tape can leave a file on the wrong one (question 8 in NOTES.md).
+- Pairing headers with trailers, that every label ends up in a section, and deciding which tape a section is on after damage. Lines that were lost across a change of tape can leave a file on the wrong one, as above.
 - That main passes the inputs that it read to these steps, runs the command that was asked for, and gives `inventory` the right exit code.
 - Which row a broken version stands for, if there's a choice. That's compared with a slow model on generated catalogs.
 - Which of several sound copies is read, which problems a broken file is said to have, that the inventory is in order and repeats no entry, and the order of tapes that no file links.

@@ -227,7 +227,7 @@ test "lost line breaks never send anyone to the wrong tape" (
   _ = check_recovery(archive, lines)
 }
 
-// Lines can also go without any sign of damage, which is question 8 in NOTES.md.
+// Lines can also go without any sign of damage, a limit that README.md gives.
 test "lost lines that show as damage never put two sets on one tape" (
   history: History,
   stretch: Stretch,

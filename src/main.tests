@@ -422,3 +422,13 @@ test "a blank century gives a year from 1960 to 2059" with scenarios {
 
   expect run_on("inventory", tape("A00001", labels), catalog) == CommandResult { stdout }
 }
+
+test "a file whose VOL1 is lost isn't put on the tape of another dump file" with scenarios {
+  with_archive(() => {
+    write_file("dumps/c", tape("T3", Sample { name: "A" }.last(1, 1)))
+    write_file("dumps/d", Sample { name: "B", sequence: 2 }.last(1, 1))
+    result = run_command("mount dumps -c catalog -n B")
+    expect result.exit_code == 1 and result.stdout == no_tapes
+    expect result.stderr.contains("section 1 is on a tape whose volume label is lost")
+  })
+}

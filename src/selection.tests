@@ -109,6 +109,11 @@ test "a row that's left over from an older, broken version ties with a complete 
   expect ask(any_run, labels, rows[..2]) == "recover SET"
 }
 
+test "a second row with all six fields and another total ties with a complete version" {
+  rows: List<Str> = ["RUN,1987-03-14,5,FIRST,1,0,1", "RUN,1987-03-14,6,FIRST,1,0,1"]
+  expect ask(any_run, [first.last(1, 5)], rows, "{all_columns},sequence") == "FIRST or FIRST"
+}
+
 test "a request can pick out an older version" {
   request = each(
     Pattern { name: "RUN", created: :on(first_day) },
