@@ -145,6 +145,4 @@ proof fn every_row_is_accounted_for(
   }
 
   claim every row in rows { accounts_for(entries, row, stands_for) }
-
-  prove every _, row in stands_for { accounts_for(entries, row, stands_for) }
 }
