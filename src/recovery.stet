@@ -87,6 +87,17 @@ pub fn Recovery.of(requests: [Request], tapes: [Tape], rows: [Listing]) -> Recov
     }
   }
 
+  prove every i in 0..requests.size {
+    every shown in entries {
+      if answers[i] is :recover(entry) and could_be(requests[i].file, shown.file) {
+        not supersedes(shown.file, entry.file)
+      }
+    }
+  } by {
+    // Without this lemma, the proof takes a long search.
+    nothing_newer_is_shown(answers[i], requests[i], entries, rows)
+  }
+
   Recovery { mounts: mounting.plan(files), answers, files }
 }
 
@@ -135,4 +146,20 @@ proof fn newest_is_latest(
   }
 
   claim is_latest(file, request, tapes, rows)
+}
+
+// A version gives every field, so one that could be the file is a match.
+proof fn nothing_newer_is_shown(
+  answer: Answer,
+  request: Request,
+  entries: [Entry],
+  rows: [Listing],
+) {
+  require selection.is_right(answer, request, entries)
+  require every shown in entries { inventory.is_judged_rightly(shown, rows) }
+  claim every shown in entries {
+    if answer is :recover(entry) and could_be(request.file, shown.file) {
+      not supersedes(shown.file, entry.file)
+    }
+  }
 }
