@@ -12,7 +12,9 @@ None.
 6. I never get an older version, or a broken one, in place of the one that I asked for. Damage in the dumps can hide a newer version, and gets a warning.
 7. Nothing drops out unseen: every version on the tapes is in the inventory, and every request is either recovered or refused with a reason.
 8. I never get a version when the inventory shows a newer one, on the tapes or missing, that could be the file I asked for.
-9. No broken version stands for more than one row of the catalog, and every other row either has a complete version with its total or is shown as missing.
+9. No broken version stands for more than one row of the catalog, and every other row either has a complete or unavailable version with its total or is shown as missing.
+10. A mounting list never names a lost or unreadable tape.
+11. Marking a tape lost or unreadable never gets me a different version, or one that was refused before. I get the same version or a refusal.
 
 ## Other rules
 **Dumps**
@@ -27,19 +29,29 @@ None.
 - A blank name shows as `(blank file identifier)` and a blank set as `(blank)`, and they're asked for that way. A blank generation or revision is 0. A date of zeros or blanks is `undated`.
 - IBM's header of zeros marks an unused tape. It isn't a file, and files that follow it before a VOL1 are on an unknown tape.
 
+**The register**
+- Serials are compared exactly, including case. Blanks around them are dropped. One that's longer than 6 characters, or isn't printable ASCII, is a mistake.
+- A second row for a serial is a mistake even if it says the same. A tape that's a copy of itself is a loop. Any other mistake is reported before a loop.
+- The warning about serials that no dump has takes them in the register's order, each once. A dump has a serial if it has that VOL1, even with no files after it.
+- A tape that wasn't dumped links a family, but is never taken to hold anything. The labels of a lost or unreadable tape count in every comparison.
+
 **Inventory**
 - A version is the name, creation date, generation, revision, set and sequence, all together. So a file whose sections got a new date after midnight shows as two broken versions. A rewrite that changed none of the six can't be seen unless it left a section behind twice.
 - A trailer counts the blocks of its own section. Its header has to say 0, as the standard does, or the same count. The sections have to add up to the catalog's total. A file that the catalog doesn't list can be complete, and is marked as not listed.
-- A section that's on two tapes may be a copy, or left over from a rewrite on the same day. So a file of several sections that has one is broken until one of the two dumps is left out.
-- A file of one section may be on several tapes. It's read from the sound copy with the lowest serial, even if another copy is on a tape that's mounted anyway. If the copies' counts differ, it's broken, even if the odd count is on a faulty copy, or in a header that doesn't say 0.
+- A section that's on two tapes may be a copy, or left over from a rewrite on the same day. It counts once only if all its tapes are in one family, one copy is sound, and no count or kind of trailer differs, even on a faulty copy, or in a header that doesn't say 0. Otherwise it's found more than once, and the file is broken.
+- A copy is sound if it has a header and a trailer whose counts agree, on a known tape, in every dump of that tape. A copy on an unknown tape is in no family.
+- A file of one section needs no family. That's a section 1 that ends the file, when no other section of the version was found.
+- A section that counts once is read from the usable sound copy with the lowest serial, even if another copy is on a tape that's mounted anyway. If none is usable, the inventory shows the lowest sound one. That holds for a broken file's sections too.
+- A file is unavailable if it would be complete, but a section has no usable sound copy. Each such section gets a reason that lists its sound copies by serial. A broken file gets no such reason, even if all that's wrong is its total.
+- With a register, even one with no rows, the inventory's last line counts the unavailable files too.
 - Names are compared exactly, including case. Blanks around them are dropped. A name or a set that's too long for a label, or isn't printable ASCII, is a mistake in the catalog, the requests or `--name`.
 - If several rows of the catalog match a version, one with the same total is enough. If none has it, the first ten totals are shown, and the other rows are counted.
-- Rows with the same label fields and total count once. Those that match a complete version with their total are set aside. The others go in turn, those with the most label fields first, and then in the catalog's order. Each takes the first broken version, in the inventory's order, that it matches and that no row has taken. A row that gets none is missing. A version's status and CATALOG cell go by all the rows that match it.
+- Rows with the same label fields and total count once. Those that match a complete or unavailable version with their total are set aside. The others go in turn, those with the most label fields first, and then in the catalog's order. Each takes the first broken version, in the inventory's order, that it matches and that no row has taken. A row that gets none is missing. A version's status and CATALOG cell go by all the rows that match it.
 - The catalog and the requests are CSV, with named columns. The catalog's other columns are ignored. Requests may only have the inventory's columns.
 - In a CSV inventory, a cell that a spreadsheet would run, or change into another number, has a `'` before it, which is dropped when the row is read back. Dates, and names such as MAR12 that look like dates, have none.
 
 **Mounting**
-- A bare name asks for the newest version. If that one is broken or missing, the request is refused.
+- A bare name asks for the newest version. If that one is unavailable, broken or missing, the request is refused.
 - The newest version has the latest date, then the highest generation, then the highest revision. An undated version can't be ordered against a dated one, nor generation 0 against another from the same day.
 - If nothing shows which version is newest, the refusal names the first ten that tie, and counts the rest.
 - A request's block count doesn't choose among versions. To get an older one from the same day, give its generation, revision, set or sequence.
