@@ -5,6 +5,7 @@ import time
 const record_width = 80
 pub const name_width = 17
 pub const set_width = 6
+pub const serial_width = 6
 
 // These stand for fields that were left blank. Each is wider than its field, so that no label can
 // really hold it.

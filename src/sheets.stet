@@ -3,6 +3,7 @@ import csv
 import time
 import ./label { Created }
 import ./pattern { Pattern }
+import ./register { Register, State }
 
 pub const inventory_columns: List<Text> = [
   "status", "name", "date", "generation", "revision", "set", "sequence", "blocks", "catalog",
@@ -45,6 +46,26 @@ pub fn read_requests(text: Str) -> List<Request> {
 
   if requests.is_empty() { fail Mistake { line: 1, message: "there are no requests" } }
   requests
+}
+
+// Columns that aren't known are ignored, as in the catalog.
+pub fn read_register(text: Str) -> Register {
+  var rows = open(text, required: ["serial", "state", "copy_of"])
+  var tapes = List<register.Row>(), lines = Map<Text, Int>()
+  while next_row(edit rows) {
+    serial = serial_in(rows, "serial") else fail mistake(rows, "the serial is empty")
+    if lines.get(serial) is some(first) {
+      fail mistake(rows, "{serial} already has a row, on line {first}")
+    }
+
+    lines[serial] = rows.line
+    tapes.push(register.Row { serial, state: state(rows), copy_of: serial_in(rows, "copy_of") })
+  }
+
+  Register.of(tapes) catch e {
+    line = lines.get(e.serial) else panic("only a tape with a row is a copy")
+    fail Mistake { line, message: "the copies form a loop that leads back to {e.serial}" }
+  }
 }
 
 fn open(text: Str, required: [Str]) -> csv.Reader {
@@ -103,6 +124,21 @@ fn field_problem(field: Str, text: Str, width: Int) -> Text? {
   }
 
   none
+}
+
+fn serial_in(rows: csv.Reader, column: Str) -> Text? {
+  serial = try cell(rows, column)
+  if field_problem(column, serial, label.serial_width) is some(problem) {
+    fail mistake(rows, problem)
+  }
+
+  serial
+}
+
+fn state(rows: csv.Reader) -> State {
+  text = cell(rows, "state") else return :ok
+  State.from_name(text.lower_ascii())
+    else fail mistake(rows, "the state isn't lost, unreadable, ok or empty")
 }
 
 fn date(rows: csv.Reader) -> Created? {

@@ -88,3 +88,46 @@ test "a name or a set is accepted just if a label can hold it" (text: Text, is_s
   expect (catalog_mistake(sheet) == "none") == is_held
   expect (request_mistake(sheet) == "none") == is_held
 }
+
+fn register_mistake(text: Str) -> Text {
+  _ = read_register(text) catch e { return "{e.line}: {e.message}" }
+  "none"
+}
+
+test "a register is read like the catalog, with its states in any letter case" {
+  tapes = read_register(
+    "\u{feff}Copy_Of,Rack, State ,Serial\r\n,4,LOST, A \r\n,,,\r\n"
+      + "A,4,Unreadable,'000123\r\n,9,oK,B\r\n,9,,C\r\n"
+  )
+  expect ["A", "000123", "B", "C", "D", "a"].map(serial => tapes.state(serial))
+    == [:lost, :unreadable, :ok, :ok, :ok, :ok]
+  expect tapes.family("000123") == tapes.family("A")
+}
+
+test "a mistake in the register is refused, with its line" {
+  expect register_mistake("state,copy_of\n") == "1: there's no column called serial"
+  expect register_mistake("serial,copy_of\n") == "1: there's no column called state"
+  expect register_mistake("serial,state\n") == "1: there's no column called copy_of"
+  expect register_mistake("serial,state,copy_of\n") == "none"
+
+  top = "serial,state,copy_of,rack\nA00001,ok,B00001,\n"
+  expect register_mistake(top + each(" ,lost,,", ",,A00001,", ",,,4")) == "3: the serial is empty"
+  expect register_mistake(top + "A000002,,,")
+    == "3: the serial is longer than the 6 characters on a label"
+  expect register_mistake(top + "A00002,,A000001,")
+    == "3: the copy_of is longer than the 6 characters on a label"
+  expect register_mistake(top + "A\u{a0},,,")
+    == "3: the serial has a character that isn't printable ASCII"
+  expect register_mistake(top + "A00002,,A\t1,")
+    == "3: the copy_of has a character that isn't printable ASCII"
+  expect register_mistake(top + "A00002,missing,,")
+    == "3: the state isn't lost, unreadable, ok or empty"
+  expect register_mistake(top + each("A00001,ok,B00001,", " A00001,lost,,"))
+    == "3: A00001 already has a row, on line 2"
+}
+
+test "a loop of copies is named by one of its own lines, and not by a copy that hangs from it" {
+  top = "serial,state,copy_of\nD,,A\n"
+  expect register_mistake(top + each("A,,A", "A,,B\nB,,C\nC,,A"))
+    == "3: the copies form a loop that leads back to A"
+}

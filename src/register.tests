@@ -1,0 +1,51 @@
+type Reel = Int where 0 <= it <= 6
+data DrawnCopy { reel: Reel, original: Reel }
+
+// The tapes that some links join to this one, in either direction.
+fn joined_to(reel: Reel, copies: [DrawnCopy]) -> Set<Reel> {
+  var joined = Set.of([reel])
+  for _ in copies {
+    for link in copies {
+      if joined.has(link.reel) or joined.has(link.original) {
+        joined.extend([link.reel, link.original])
+      }
+    }
+  }
+
+  joined
+}
+
+fn is_in_loop(reel: Reel, copies: [DrawnCopy]) -> Bool {
+  var at = reel
+  for _ in copies {
+    at = copies.first_where(link => link.reel == at)?.original else return false
+    if at == reel { return true }
+  }
+
+  false
+}
+
+test "tapes are a family just if links join them, and just loops are refused" (
+  drawn: List<DrawnCopy>,
+  avoids_loops: Bool,
+) {
+  var copies = List<DrawnCopy>()
+  for link in drawn {
+    if copies.any(earlier => earlier.reel == link.reel) { continue }
+    if not (avoids_loops and is_in_loop(link.reel, copies + [link])) { copies.push(link) }
+  }
+
+  looping = copies.filter(link => is_in_loop(link.reel, copies)).map(link => "{link.reel}")
+  rows = copies.map(link => Row { serial: "{link.reel}", state: :ok, copy_of: "{link.original}" })
+  tapes = Register.of(rows) catch e {
+    expect looping.has(e.serial)
+    return
+  }
+
+  expect looping.is_empty()
+  for a in 0..=6 {
+    for b in 0..=6 {
+      expect (tapes.family("{a}") == tapes.family("{b}")) == joined_to(a, copies).has(b)
+    }
+  }
+}
