@@ -4,6 +4,7 @@ import ./inventory { Entry }
 import ./mounting_report
 import ./pattern { Pattern }
 import ./recovery { Recovery }
+import ./register { Register }
 import ./samples { Sample, read_dump, read_inventory, unused_tape }
 import ./selection
 import ./sheets { Request }
@@ -102,7 +103,7 @@ fn read_list(text: Str) -> (List<Text>, List<PrintedRead>) {
 fn check_recovery(archive: Archive, lines: [Text]) -> List<Written> {
   requests = archive.files.map(file => Request { file: file.request() })
   catalog = sheets.read_catalog("{columns}\n{archive.catalog.join("\n")}")
-  planned = Recovery.of(requests, read_dump(lines.join("")).tapes, catalog)
+  planned = Recovery.of(requests, read_dump(lines.join("")).tapes, catalog, Register.empty())
   (serials, printed) = read_list(mounting_report.as_text(planned))
 
   var recovered = List<Written>()

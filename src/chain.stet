@@ -1,13 +1,13 @@
 // Separates the sections into versions, and chains each version's sections together.
-import ./dump { End }
 import ./label { SectionNumber, Version }
+import ./register { Register }
 import ./shelf { Placed }
 
 // All that was found of one version of a file.
 pub type Chain {
   pub readonly version: Version,
   pub readonly links: List<Placed>,  // In order of their section numbers.
-  pub readonly spares: List<Text>,   // Other tapes that hold the whole file.
+  pub readonly spares: List<Text>,   // The tapes of the other sound copies, section by section.
   pub readonly problems: List<Problem>,
 }
   // Sections of different versions are never mixed.
@@ -50,66 +50,96 @@ spec fn ends_file(link: Placed) -> Bool {
   link.section.end is some(end) and end.ending == :end_of_file
 }
 
-// Whatever is left of this section's labels is what the labels of that whole file would say.
+// The original is sound, and whatever is left of this section's labels says the same.
 pub spec fn is_copy_of(placed: Placed, original: Placed) -> Bool {
-  is_whole([original])
+  is_sound(original)
     and original.section.end is some(end)
-    and placed.section.number == 1
+    and placed.section.number == original.section.number
     and (placed.section.end is none or placed.section.end == end)
     and if placed.section.header_blocks is some(blocks) { blocks == 0 or blocks == end.blocks }
 }
 
-// The sections are copies of a file that fits on one tape, and at least one of them is sound.
-pub spec fn are_copies(found: [Placed]) -> Bool {
-  any original in found {
-    every placed in found { is_copy_of(placed, original) }
+spec fn are_related(a: Placed, b: Placed, register: Register) -> Bool {
+  a.place is :on(one) | :disputed(one)
+    and b.place is :on(other) | :disputed(other)
+    and register.family(one) == register.family(other)
+}
+
+// The file fits on one tape, and nothing that was found of it says otherwise.
+spec fn is_only_section(original: Placed, found: [Placed]) -> Bool {
+  is_whole([original]) and every placed in found { placed.section.number == 1 }
+}
+
+// Each section of this number is a copy of the original, and is in its family if it needs to be.
+pub spec fn stands_for_all(original: Placed, found: [Placed], register: Register) -> Bool {
+  every placed in found {
+    if placed.section.number == original.section.number {
+      is_copy_of(placed, original)
+        and (are_related(placed, original, register) or is_only_section(original, found))
+    }
   }
 }
 
-// The chain is one sound copy, and its spares are the tapes of the other sound ones.
-pub spec fn is_one_copy(chain: Chain, found: [Placed]) -> Bool {
-  chain.links is [chosen]
-    and found.has(chosen)
-    and (every placed in found { is_copy_of(placed, chosen) })
-    and every serial: Text { chain.spares.has(serial) == is_spare(serial, chosen, found) }
+pub spec fn counts_once(number: Int, found: [Placed], register: Register) -> Bool {
+  any original in found {
+    original.section.number == number and stands_for_all(original, found, register)
+  }
 }
 
-spec fn is_spare(serial: Text, chosen: Placed, copies: [Placed]) -> Bool {
-  chosen.place != :on(serial)
-    and any placed in copies { is_sound(placed) and placed.place == :on(serial) }
-}
-
-// The chain has each of the sections, as often as it was found, in order of their numbers.
-pub spec fn is_all_in_order(chain: Chain, found: [Placed]) -> Bool {
-  is_permutation(chain.links, found)
-    and chain.spares.is_empty()
-    and every i in 1..chain.links.size {
+// The chain has one sound copy of each section that counts once, and each of the others as often as
+// it was found, in order of their numbers. Its spares are the tapes of the other sound copies.
+pub spec fn is_made_from(chain: Chain, found: [Placed], register: Register) -> Bool {
+  (every link in chain.links { found.has(link) })
+    and (every i in 1..chain.links.size {
       chain.links[i - 1].section.number <= chain.links[i].section.number
+    })
+    and (every placed in found {
+      if counts_once(placed.section.number, found, register) {
+        chain.links.filter(link => link.section.number == placed.section.number) is [chosen]
+          and stands_for_all(chosen, found, register)
+      } else {
+        chain.links.count_of(placed) == found.count_of(placed)
+      }
+    })
+    and every serial: Text {
+      chain.spares.has(serial) == any placed in found {
+        placed.place == :on(serial) and is_spare(placed, chain.links, found, register)
+      }
     }
 }
 
-pub spec fn is_made_from(chain: Chain, found: [Placed]) -> Bool {
-  if are_copies(found) { is_one_copy(chain, found) } else { is_all_in_order(chain, found) }
+spec fn is_spare(placed: Placed, links: [Placed], found: [Placed], register: Register) -> Bool {
+  counts_once(placed.section.number, found, register) and is_sound(placed) and every link in links {
+    if link.section.number == placed.section.number { link.place != placed.place }
+  }
 }
 
-// Each section of the chain's version is in it, or is a copy with the same count.
-pub spec fn leaves_none_out(chain: Chain, sections: [Placed]) -> Bool {
+// Each section of the chain's version is in it, or is a copy with the same count. In a file of
+// several sections, it's in the same family too.
+pub spec fn leaves_none_out(chain: Chain, sections: [Placed], register: Register) -> Bool {
   every placed in sections {
     if placed.section.version == chain.version {
-      chain.links.has(placed) or (chain.links is [chosen] and is_copy_of(placed, chosen))
+      chain.links.has(placed) or any chosen in chain.links {
+        is_copy_of(placed, chosen)
+          and (are_related(placed, chosen, register) or is_only_section(chosen, chain.links))
+      }
     }
   }
 }
 
 // Returns one chain for each version.
-pub fn chain_sections(sections: [Placed]) -> List<Chain> {
+pub fn chain_sections(sections: [Placed], register: Register) -> List<Chain> {
   claim result.all_distinct(chain => chain.version)
   claim every placed in sections {
     any chain in result { chain.version == placed.section.version }
   }
 
   claim every chain in result {
-    is_made_from(chain, sections.filter(placed => placed.section.version == chain.version))
+    is_made_from(
+      chain,
+      sections.filter(placed => placed.section.version == chain.version),
+      register,
+    )
   }
 
   // No section is made up, and no rival is lost.
@@ -117,52 +147,69 @@ pub fn chain_sections(sections: [Placed]) -> List<Chain> {
     every link in chain.links { sections.has(link) }
   }
 
-  claim every chain in result { leaves_none_out(chain, sections) }
+  claim every chain in result { leaves_none_out(chain, sections, register) }
 
   by_version = sections.group_by(placed => placed.section.version)
-  by_version.map((version, found) => chain_version(version, found))
+  by_version.map((version, found) => chain_version(version, found, register))
 }
 
-fn chain_version(version: Version, found: [Placed]) -> Chain {
+fn chain_version(version: Version, found: [Placed], register: Register) -> Chain {
   proved require every placed in found { placed.section.version == version }
   claim result.version == version
-  claim is_made_from(result, found)
-  claim every link in result.links { found.has(link) }
-  claim leaves_none_out(result, found)
+  claim is_made_from(result, found, register)
+  claim leaves_none_out(result, found, register)
 
   sorted = found.sorted_by(placed => (placed.section.number, placed.place.serial() else ""))
-  if sorted.first_where(is_usable) is some(chosen) and are_copies_of(chosen, sorted) {
-    links: List<Placed> = [chosen]
-    spares = spare_tapes(chosen, sorted)
-    return Chain { version, problems: find_problems(links), links, spares }
+  has_later_sections = found.any(placed => placed.section.number > 1)
+  var links = List<Placed>(), spares = List<Text>()
+  for copies in sorted.chunks_by(placed => placed.section.number) {
+    if copies.first_where(has_no_fault) is some(chosen)
+        and are_copies_of(chosen, copies, has_later_sections, register) {
+      links.push(chosen)
+      spares.append(spare_tapes(chosen, copies))
+    } else {
+      links.extend(copies)
+    }
   }
 
-  Chain { version, problems: find_problems(sorted), links: sorted, spares: [] }
+  Chain { version, problems: find_problems(links), links, spares }
 }
 
 // A file that fits on one tape can be read from any copy. With several sections, a second copy of
-// one may be left over from a rewrite on the same day, and choosing could mix the two writings.
-fn are_copies_of(chosen: Placed, found: [Placed]) -> Bool {
-  proved require is_sound(chosen) and found.has(chosen)
-  claim result == every placed in found { is_copy_of(placed, chosen) }
-  claim result == are_copies(found)
-
-  chosen_end = chosen.section.end else return false
-  whole_file = End { ending: :end_of_file, blocks: chosen_end.blocks }
-  found.all(placed => {
+// one may be left over from a rewrite on the same day, and choosing could mix the two writings. So
+// the register has to say that the tapes are copies.
+fn are_copies_of(
+  chosen: Placed,
+  copies: [Placed],
+  has_later_sections: Bool,
+  register: Register,
+) -> Bool {
+  end = chosen.section.end else return false
+  needs_family = has_later_sections or end.ending == :end_of_volume
+  copies.all(placed => {
     in_header = placed.section.header_blocks else 0
-    placed.section.number == 1
-      and (in_header == 0 or in_header == whole_file.blocks)
-      and (placed.section.end is none or placed.section.end == whole_file)
+    (in_header == 0 or in_header == end.blocks)
+      and (placed.section.end is none or placed.section.end == end)
+      and (not needs_family or share_family(placed, chosen, register))
   })
 }
 
+fn share_family(a: Placed, b: Placed, register: Register) -> Bool {
+  a.place.serial() is some(one)
+    and b.place.serial() is some(other)
+    and register.family(one) == register.family(other)
+}
+
 fn spare_tapes(chosen: Placed, copies: [Placed]) -> List<Text> {
-  claim every serial: Text { result.has(serial) == is_spare(serial, chosen, copies) }
+  claim every serial: Text {
+    result.has(serial)
+      == (chosen.place != :on(serial)
+        and any placed in copies { is_sound(placed) and placed.place == :on(serial) })
+  }
 
   var spares = List<Text>()
   for placed in copies {
-    if is_usable(placed) and placed.place != chosen.place and placed.place is :on(serial) {
+    if has_no_fault(placed) and placed.place != chosen.place and placed.place is :on(serial) {
       spares.push(serial)
     }
   }
@@ -170,7 +217,7 @@ fn spare_tapes(chosen: Placed, copies: [Placed]) -> List<Text> {
   spares
 }
 
-fn is_usable(placed: Placed) -> Bool { fault_of(placed) is none }
+fn has_no_fault(placed: Placed) -> Bool { fault_of(placed) is none }
 
 fn fault_of(placed: Placed) -> Fault? {
   in_header = placed.section.header_blocks else return :no_header

@@ -3,14 +3,14 @@ import ./samples { Sample, read_chains, tape }
 const run = Sample {}
 
 // Puts each text on a tape of its own: T1, T2 and so on.
-fn on_tapes(labels: [Text]) -> List<Chain> {
+fn on_tapes(labels: [Text], register_rows: [Str] = []) -> List<Chain> {
   var text = ""
   for index, each_tape in labels { text.add(tape("T{index + 1}", each_tape)) }
-  read_chains(text)
+  read_chains(text, register_rows)
 }
 
-fn problems(labels: [Text]) -> List<Problem> {
-  [only] = on_tapes(labels) else panic("these labels are of one version")
+fn problems(labels: [Text], register_rows: [Str] = []) -> List<Problem> {
+  [only] = on_tapes(labels, register_rows) else panic("these labels are of one version")
   only.problems
 }
 
@@ -88,4 +88,55 @@ test "a count in the header of a faulty copy has to agree too" {
   expect problems([run.last(1, 5), run.record("HDR1", 1, 6) + run.record("EOF1", 1, 5)])
     == [:repeated(1), :faulty(1, :counts_differ)]
   expect problems([run.last(1, 5), run.record("HDR1", 1, 5)]).is_empty()
+}
+
+test "a section counts once if its tapes are one family, even through one that wasn't dumped" {
+  labels = [run.continued(1, 5), run.last(2, 7), run.last(2, 7), run.continued(1, 5)]
+  second = each("T3,,T2", "T2,,T3", "T2,,X\nT3,,X", "T3,,X\nX,,T2")
+  [only] = on_tapes(labels, ["T4,,T1", second]) else panic("these labels are of one version")
+  expect only.blocks() == 12
+  expect only.links.map(link => link.place) == [:on("T1"), :on("T2")]
+  expect only.spares == ["T4", "T3"]
+}
+
+test "one copy from outside the family makes rivals of them all" {
+  labels = [run.continued(1, 5), run.last(2, 7), run.last(2, 7), run.last(2, 7)]
+  only = on_tapes(labels, ["T3,,T2", each("T4,,", "T4,,T1", "T4,,X")])[0]
+  expect only.problems == [:repeated(2), :repeated(2)] and only.spares.is_empty()
+
+  nowhere = run.last(2, 7) + tape("T1", run.continued(1, 5)) + tape("T2", run.last(2, 7))
+  expect read_chains(nowhere, ["T2,,T1"])[0].problems == [:faulty(2, :unknown_tape), :repeated(2)]
+}
+
+test "a copy in the family is a rival if any count or kind of trailer differs" {
+  odd = each(
+    run.last(2, 8),
+    run.continued(2, 7),
+    run.record("HDR1", 2, 8),
+    run.record("EOF1", 2, 0),
+    run.record("HDR1", 2, 8) + run.record("EOF1", 2, 7),
+  )
+  expect problems([run.continued(1, 5), run.last(2, 7), odd], ["T3,,T2"]).has(:repeated(2))
+}
+
+test "a faulty copy in the family is passed over, if another is sound" {
+  faulty = each(run.record("HDR1", 2, 0), run.record("HDR1", 2, 7), run.record("EOF1", 2, 7))
+  only = on_tapes([run.continued(1, 5), faulty, run.last(2, 7)], ["T3,,T2"])[0]
+  expect only.blocks() == 12 and only.links[1].place == :on("T3") and only.spares.is_empty()
+  expect problems([run.continued(1, 5), faulty, faulty], ["T3,,T2"]).has(:repeated(2))
+}
+
+test "a tape whose dumps differ is still in its family" {
+  text = tape("T1", run.continued(1, 5)) + tape("T2", run.last(2, 7)) + tape("T2", "")
+  only = read_chains(text + tape("T3", run.last(2, 7)), ["T3,,T2"])[0]
+  expect only.blocks() == 12 and only.links[1].place == :on("T3") and only.spares.is_empty()
+}
+
+test "the copies of a broken file's section count once too, and need a family" {
+  unfinished = [run.continued(1, 5), run.continued(1, 5)]
+  expect problems(unfinished, ["T2,,T1"]) == [:unfinished(1)]
+  expect on_tapes(unfinished, ["T2,,T1"])[0].spares == ["T2"]
+  expect problems(unfinished) == [:unfinished(1), :repeated(1), :unfinished(1)]
+  expect problems([run.last(2, 5), run.last(2, 5)]) == [:gap(1, 1), :repeated(2)]
+  expect problems([run.last(1, 5), run.last(1, 5), run.last(2, 5)]).has(:repeated(1))
 }

@@ -7,6 +7,7 @@ import ./inventory { Entry }
 import ./inventory_report
 import ./mounting_report
 import ./recovery { Recovery }
+import ./register { Register }
 import ./sheets { Request }
 import ./survey
 
@@ -59,7 +60,7 @@ fn take_inventory(names: [cli.File], options: InventoryOptions) -> Outcome {
 fn read_inventory(names: [cli.File], catalog_file: cli.File) -> (List<Entry>, List<Text>) {
   catalog = inputs.read_catalog(catalog_file)
   dumps = inputs.read_dumps(names)
-  (survey.inventory_of(dumps.tapes, catalog), dumps.damage)
+  (survey.inventory_of(dumps.tapes, catalog, Register.empty()), dumps.damage)
 }
 
 fn read_recovery(
@@ -69,13 +70,13 @@ fn read_recovery(
 ) -> (Recovery, List<Text>) {
   catalog = inputs.read_catalog(catalog_file)
   dumps = inputs.read_dumps(names)
-  (Recovery.of(requests, dumps.tapes, catalog), dumps.damage)
+  (Recovery.of(requests, dumps.tapes, catalog, Register.empty()), dumps.damage)
 }
 
 fn list_mounts(names: [cli.File], options: MountOptions) -> Outcome {
   // The output lists the recovery that was planned, and all is well only if every request is met.
   claim if succeeds {
-    any Recovery.of(_, _, _) returned planned {
+    any Recovery.of(_, _, _, _) returned planned {
       result.is_all_well == planned.meets_every_request()
         and any mounting_report.as_text(listed) returned text {
           listed == planned and result.output == text

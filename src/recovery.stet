@@ -4,6 +4,7 @@ import ./dump { Tape }
 import ./inventory { Entry }
 import ./mounting { Mount }
 import ./pattern { Pattern, could_be, describes, exactly, matches }
+import ./register { Register }
 import ./selection { Answer, is_later_day, supersedes }
 import ./sheets { Listing, Request }
 import ./survey
@@ -41,11 +42,16 @@ pub spec fn is_latest(file: Chain, request: Pattern, tapes: [Tape], rows: [Listi
     }
 }
 
-pub fn Recovery.of(requests: [Request], tapes: [Tape], rows: [Listing]) -> Recovery {
+pub fn Recovery.of(
+  requests: [Request],
+  tapes: [Tape],
+  rows: [Listing],
+  register: Register,
+) -> Recovery {
   // Each request gets the answer that the inventory calls for.
   claim result.answers.size == requests.size
   claim every i in 0..requests.size {
-    selection.is_right(result.answers[i], requests[i], survey.inventory_of(tapes, rows))
+    selection.is_right(result.answers[i], requests[i], survey.inventory_of(tapes, rows, register))
   }
 
   // Nobody gets an older version, or a broken one, in place of the one that they asked for.
@@ -59,7 +65,7 @@ pub fn Recovery.of(requests: [Request], tapes: [Tape], rows: [Listing]) -> Recov
 
   // Nor does the inventory show a newer one, on the tapes or missing, that could be their file.
   claim every i in 0..requests.size {
-    every shown in survey.inventory_of(tapes, rows) {
+    every shown in survey.inventory_of(tapes, rows, register) {
       if result.answers[i] is :recover(entry) and could_be(requests[i].file, shown.file) {
         not supersedes(shown.file, entry.file)
       }
@@ -73,7 +79,7 @@ pub fn Recovery.of(requests: [Request], tapes: [Tape], rows: [Listing]) -> Recov
     }
   }
 
-  entries = survey.inventory_of(tapes, rows)
+  entries = survey.inventory_of(tapes, rows, register)
   answers = selection.answer_all(requests, entries)
   files = recovered_files(answers)
 

@@ -2,6 +2,7 @@
 import ./chain
 import ./dump
 import ./inventory
+import ./register { Register }
 import ./sheets
 import ./shelf
 import ./survey
@@ -42,8 +43,13 @@ pub fn read_dump(text: Str) -> dump.Dump {
   reader.finish()
 }
 
-pub fn read_chains(text: Str) -> List<chain.Chain> {
-  chain.chain_sections(shelf.place_sections(read_dump(text).tapes))
+// Each row has a serial, a state and the tape that it's a copy of.
+pub fn read_register(rows: [Str]) -> Register {
+  sheets.read_register("serial,state,copy_of\n{rows.join("\n")}")
+}
+
+pub fn read_chains(text: Str, register_rows: [Str] = []) -> List<chain.Chain> {
+  chain.chain_sections(shelf.place_sections(read_dump(text).tapes), read_register(register_rows))
 }
 
 // `rows` and `columns` are the catalog's.
@@ -51,7 +57,8 @@ pub fn read_inventory(
   text: Str,
   rows: [Str],
   columns: Str = "name,date,blocks,set",
+  register_rows: [Str] = [],
 ) -> List<inventory.Entry> {
   catalog = sheets.read_catalog("{columns}\n{rows.join("\n")}")
-  survey.inventory_of(read_dump(text).tapes, catalog)
+  survey.inventory_of(read_dump(text).tapes, catalog, read_register(register_rows))
 }

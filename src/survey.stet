@@ -5,6 +5,7 @@ import ./inventory { Entry }
 import ./label { Version }
 import ./mounting
 import ./pattern { describes, matches }
+import ./register { Register }
 import ./sheets { Listing }
 import ./shelf { Placed, fit_together, is_dumped, is_held, place_of }
 
@@ -63,9 +64,10 @@ spec fn accounts_for(entries: [Entry], row: Listing, stands_for: Map<Version, Li
   }
 }
 
-pub fn inventory_of(tapes: [Tape], rows: [Listing]) -> List<Entry> {
+pub fn inventory_of(tapes: [Tape], rows: [Listing], register: Register) -> List<Entry> {
   // So all that the three steps claim is true of the inventory.
-  claim result == inventory.compare(chain.chain_sections(shelf.place_sections(tapes)), rows)
+  claim result
+    == inventory.compare(chain.chain_sections(shelf.place_sections(tapes), register), rows)
   claim is_consistent(result)
   claim every entry in result { inventory.is_judged_rightly(entry, rows) }
 
@@ -99,7 +101,7 @@ pub fn inventory_of(tapes: [Tape], rows: [Listing]) -> List<Entry> {
     prove placed.has(Placed { section, place: place_of(tape, at, tapes) })
   }
 
-  chains = chain.chain_sections(placed)
+  chains = chain.chain_sections(placed, register)
   prove every file in chains {
     if inventory.is_complete(file, rows) { is_recoverable(file, tapes, rows) }
   } by {
