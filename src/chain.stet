@@ -1,18 +1,22 @@
 // Separates the sections into versions, and chains each version's sections together.
 import ./label { SectionNumber, Version }
-import ./register { Register }
+import ./register { Register, State }
 import ./shelf { Placed }
 
 // All that was found of one version of a file.
 pub type Chain {
   pub readonly version: Version,
   pub readonly links: List<Placed>,  // In order of their section numbers.
-  pub readonly spares: List<Text>,   // The tapes of the other sound copies, section by section.
+  pub readonly spares: List<Text>,   // The tapes of the other usable copies, by section.
   pub readonly problems: List<Problem>,
+  pub readonly stranded: List<Stranded>,
 }
   // Sections of different versions are never mixed.
   claim every link in @links { link.section.version == @version }
   claim @problems.is_empty() == is_whole(@links)
+
+// A section that counts once, but whose sound copies are all on lost or unreadable tapes.
+pub data Stranded { number: SectionNumber, copies: List<(Text, State)> }
 
 pub type Problem =
   | gap(first: Int, last: Int)
@@ -44,6 +48,10 @@ pub spec fn is_sound(link: Placed) -> Bool {
     and link.section.header_blocks is some(in_header)
     and link.section.end is some(end)
     and (in_header == 0 or in_header == end.blocks)
+}
+
+pub spec fn is_readable(link: Placed, register: Register) -> Bool {
+  is_sound(link) and link.place is :on(serial) and register.state(serial) is not :lost | :unreadable
 }
 
 spec fn ends_file(link: Placed) -> Bool {
@@ -87,7 +95,8 @@ pub spec fn counts_once(number: Int, found: [Placed], register: Register) -> Boo
 }
 
 // The chain has one sound copy of each section that counts once, and each of the others as often as
-// it was found, in order of their numbers. Its spares are the tapes of the other sound copies.
+// it was found, in order of their numbers. That copy is on a usable tape if any sound one is, and
+// the other such tapes are the spares.
 pub spec fn is_made_from(chain: Chain, found: [Placed], register: Register) -> Bool {
   (every link in chain.links { found.has(link) })
     and (every i in 1..chain.links.size {
@@ -97,21 +106,27 @@ pub spec fn is_made_from(chain: Chain, found: [Placed], register: Register) -> B
       if counts_once(placed.section.number, found, register) {
         chain.links.filter(link => link.section.number == placed.section.number) is [chosen]
           and stands_for_all(chosen, found, register)
+          and (is_readable(chosen, register) or not is_readable(placed, register))
       } else {
         chain.links.count_of(placed) == found.count_of(placed)
       }
     })
-    and every serial: Text {
+    and (every serial: Text {
       chain.spares.has(serial) == any placed in found {
         placed.place == :on(serial) and is_spare(placed, chain.links, found, register)
       }
+    })
+    and chain.stranded.is_empty() == every link in chain.links {
+      is_readable(link, register) or not counts_once(link.section.number, found, register)
     }
 }
 
 spec fn is_spare(placed: Placed, links: [Placed], found: [Placed], register: Register) -> Bool {
-  counts_once(placed.section.number, found, register) and is_sound(placed) and every link in links {
-    if link.section.number == placed.section.number { link.place != placed.place }
-  }
+  counts_once(placed.section.number, found, register)
+    and is_readable(placed, register)
+    and every link in links {
+      if link.section.number == placed.section.number { link.place != placed.place }
+    }
 }
 
 // Each section of the chain's version is in it, or is a copy with the same count. In a file of
@@ -161,18 +176,21 @@ fn chain_version(version: Version, found: [Placed], register: Register) -> Chain
 
   sorted = found.sorted_by(placed => (placed.section.number, placed.place.serial() else ""))
   has_later_sections = found.any(placed => placed.section.number > 1)
-  var links = List<Placed>(), spares = List<Text>()
+  var links = List<Placed>(), spares = List<Text>(), stranded = List<Stranded>()
   for copies in sorted.chunks_by(placed => placed.section.number) {
-    if copies.first_where(has_no_fault) is some(chosen)
-        and are_copies_of(chosen, copies, has_later_sections, register) {
+    if copies.first_where(has_no_fault) is some(lowest)
+        and are_copies_of(lowest, copies, has_later_sections, register) {
+      usable = copies.first_where(placed => can_read(placed, register))
+      chosen = usable else lowest
       links.push(chosen)
-      spares.append(spare_tapes(chosen, copies))
+      spares.append(spare_tapes(chosen, copies, register))
+      if usable is none { stranded.push(strand(copies, register)) }
     } else {
       links.extend(copies)
     }
   }
 
-  Chain { version, problems: find_problems(links), links, spares }
+  Chain { version, problems: find_problems(links), links, spares, stranded }
 }
 
 // A file that fits on one tape can be read from any copy. With several sections, a second copy of
@@ -200,21 +218,34 @@ fn share_family(a: Placed, b: Placed, register: Register) -> Bool {
     and register.family(one) == register.family(other)
 }
 
-fn spare_tapes(chosen: Placed, copies: [Placed]) -> List<Text> {
+fn spare_tapes(chosen: Placed, copies: [Placed], register: Register) -> List<Text> {
   claim every serial: Text {
     result.has(serial)
-      == (chosen.place != :on(serial)
-        and any placed in copies { is_sound(placed) and placed.place == :on(serial) })
+      == (chosen.place != :on(serial) and any placed in copies {
+        is_readable(placed, register) and placed.place == :on(serial)
+      })
   }
 
   var spares = List<Text>()
   for placed in copies {
-    if has_no_fault(placed) and placed.place != chosen.place and placed.place is :on(serial) {
+    if placed.place != chosen.place and can_read(placed, register) and placed.place is :on(serial) {
       spares.push(serial)
     }
   }
 
   spares
+}
+
+fn strand(copies: [Placed], register: Register) -> Stranded {
+  serials = copies.filter(has_no_fault).filter_map(placed => placed.place.serial())
+  Stranded {
+    number: copies[0].section.number,
+    copies: serials.map(serial => (copy serial, register.state(serial))),
+  }
+}
+
+fn can_read(placed: Placed, register: Register) -> Bool {
+  has_no_fault(placed) and placed.place is :on(serial) and register.is_usable(serial)
 }
 
 fn has_no_fault(placed: Placed) -> Bool { fault_of(placed) is none }

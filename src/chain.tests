@@ -140,3 +140,25 @@ test "the copies of a broken file's section count once too, and need a family" {
   expect problems([run.last(2, 5), run.last(2, 5)]) == [:gap(1, 1), :repeated(2)]
   expect problems([run.last(1, 5), run.last(1, 5), run.last(2, 5)]).has(:repeated(1))
 }
+
+test "each section is read from the usable sound copy with the lowest serial" {
+  first = run.continued(1, 5)
+  second = run.last(2, 7)
+  rows: List<Str> = ["T2,ok,T1", "T3,,T2", "T4,lost,", "T5,unreadable,T4", "T6,,T5", "T7,,T4"]
+  only = on_tapes([first, first, first, second, second, second, second], rows)[0]
+  expect only.links.map(link => link.place) == [:on("T1"), :on("T6")]
+  expect only.spares == ["T2", "T3", "T7"] and only.stranded.is_empty()
+}
+
+test "a section with no usable sound copy shows the lowest sound one" {
+  labels = [run.record("HDR1", 1, 0), run.last(1, 5), run.last(1, 5)]
+  only = on_tapes(labels, ["T3,lost,", "T2,unreadable,", "X,ok,T2"])[0]
+  expect only.blocks() == 5 and only.links[0].place == :on("T2") and only.spares.is_empty()
+  expect only.stranded == [Stranded { number: 1, copies: [("T2", :unreadable), ("T3", :lost)] }]
+}
+
+test "the labels of a lost tape still count" {
+  expect problems([run.last(1, 5), run.last(1, 6)], ["T2,lost,T1"]) == [:repeated(1)]
+  expect problems([run.continued(1, 5), run.last(2, 7), run.last(2, 7)], ["T3,lost,"])
+    == [:repeated(2)]
+}

@@ -9,11 +9,12 @@ import ./sheets { Listing }
 // A version that's on the tapes, or a row of the catalog that isn't.
 pub data Entry { file: Pattern, chain: Chain?, verdict: Verdict }
 
-pub type Status = complete | broken | missing
+pub type Status = complete | unavailable | broken | missing
 
 pub fn Entry.status(self) -> Status {
   found = @chain else return :missing
-  if found.problems.is_empty() and @verdict is :not_listed | :agrees { :complete } else { :broken }
+  if not found.problems.is_empty() or @verdict is :listed(_) { return :broken }
+  if found.stranded.is_empty() { :complete } else { :unavailable }
 }
 
 pub spec fn total_of(found: Chain) -> Int {
@@ -27,38 +28,38 @@ spec fn agrees_with(rows: [Listing], found: Chain) -> Bool {
   }
 }
 
-pub spec fn is_complete(found: Chain, rows: [Listing]) -> Bool {
+// The file is complete, or would be if no tape were lost or unreadable.
+pub spec fn is_intact(found: Chain, rows: [Listing]) -> Bool {
   chain.is_whole(found.links) and agrees_with(rows, found)
 }
 
 pub spec fn is_judged_rightly(entry: Entry, rows: [Listing]) -> Bool {
   found = entry.chain else return entry.status() == :missing
   entry.file == pattern.exactly(found.version)
-    and (entry.status() == :complete) == is_complete(found, rows)
+    and (entry.status() is :complete | :unavailable) == is_intact(found, rows)
+    and (entry.status() == :complete) == (is_intact(found, rows) and found.stranded.is_empty())
 }
 
-spec fn has_complete_version(row: Listing, chains: [Chain], rows: [Listing]) -> Bool {
+spec fn has_intact_version(row: Listing, chains: [Chain], rows: [Listing]) -> Bool {
   any found in chains {
-    describes(row.file, found.version)
-      and is_complete(found, rows)
-      and total_of(found) == row.blocks
+    describes(row.file, found.version) and is_intact(found, rows) and total_of(found) == row.blocks
   }
 }
 
-// `stands_for` gives the row that a broken version stands for. Only a row with no complete version
+// `stands_for` gives the row that a broken version stands for. Only a row with no intact version
 // takes one, and takes no more. A row goes without only if all those that it matches are taken.
 spec fn is_pairing(stands_for: Map<Version, Listing>, chains: [Chain], rows: [Listing]) -> Bool {
   (every version, row in stands_for {
     rows.has(row)
       and describes(row.file, version)
-      and not has_complete_version(row, chains, rows)
-      and any found in chains { found.version == version and not is_complete(found, rows) }
+      and not has_intact_version(row, chains, rows)
+      and any found in chains { found.version == version and not is_intact(found, rows) }
   })
     and pairing.takes_one_each(stands_for)
     and every row in rows {
       if is_missing(row, chains, rows, stands_for) {
         every found in chains {
-          if describes(row.file, found.version) and not is_complete(found, rows) {
+          if describes(row.file, found.version) and not is_intact(found, rows) {
             stands_for.has(found.version)
           }
         }
@@ -72,7 +73,7 @@ spec fn is_missing(
   rows: [Listing],
   stands_for: Map<Version, Listing>,
 ) -> Bool {
-  not has_complete_version(row, chains, rows) and every _, taker in stands_for { taker != row }
+  not has_intact_version(row, chains, rows) and every _, taker in stands_for { taker != row }
 }
 
 pub spec fn reports_missing(entry: Entry, row: Listing) -> Bool {
@@ -126,9 +127,7 @@ pub fn compare(chains: [Chain], rows: [Listing]) -> List<Entry> {
   }
 
   unmet = unmet_rows(entries, listed)
-  prove every row in rows {
-    unmet.has(row) == not has_complete_version(row, chains, rows)
-  }
+  prove every row in rows { unmet.has(row) == not has_intact_version(row, chains, rows) }
 
   in_turn = unmet.sorted_by(row => -row.file.field_count())
   stands_for = pairing.pair(in_turn, broken_versions(entries))
@@ -166,11 +165,11 @@ fn missing_entry(row: Listing) -> Entry {
 spec fn meets(entry: Entry, row: Listing) -> Bool {
   entry.chain is some(found)
     and describes(row.file, found.version)
-    and entry.status() == :complete
+    and entry.status() is :complete | :unavailable
     and total_of(found) == row.blocks
 }
 
-// Returns the rows that match no complete version with their total, in the catalog's order.
+// Returns the rows that match no intact version with their total, in the catalog's order.
 fn unmet_rows(entries: [Entry], listed: Catalog) -> List<Listing> {
   claim result.all_distinct(row => row)
   claim every row: Listing {
@@ -183,7 +182,7 @@ fn unmet_rows(entries: [Entry], listed: Catalog) -> List<Listing> {
       met.has((row.file, some(row.blocks))) == any i in 0..at { meets(entries[i], row) }
     }
 
-    if entry.chain is some(found) and entry.status() == :complete {
+    if entry.chain is some(found) and entry.status() is :complete | :unavailable {
       total = found.blocks()
       met.extend(listed.names_for(found.version).map(file => (file, total)))
     }

@@ -128,7 +128,9 @@ fn model_missing(rows: [DrawnRow], versions: [Entry]) -> List<DrawnRow> {
   var others = List<DrawnRow>()
   for row in rows {
     is_set_aside = versions.any(entry => {
-      entry.status() == :complete and row.fits(entry) and entry.blocks() == Int(row.total)
+      entry.status() is :complete | :unavailable
+        and row.fits(entry)
+        and entry.blocks() == Int(row.total)
     })
 
     if not is_set_aside { others.push_unique(row) }
@@ -150,12 +152,17 @@ fn model_missing(rows: [DrawnRow], versions: [Entry]) -> List<DrawnRow> {
 test "the rows that are missing are those that a slow pairing leaves over" (
   versions: DrawnVersions,
   rows: DrawnRows,
+  is_lost: [Bool; 8],
 ) {
-  var text = ""
-  for at, version in versions { text.add(tape("T{at}", version.labels())) }
+  var text = "", states = ""
+  for at, version in versions {
+    text.add(tape("T{at}", version.labels()))
+    if is_lost[at] { states.add("T{at},lost,\n") }
+  }
+
   lines = rows.map(row => row.line())
   columns = "name,date,blocks,generation,revision,set,sequence"
-  entries = read_inventory(text, lines.map(line => line[..]), columns)
+  entries = read_inventory(text, lines.map(line => line[..]), columns, [states])
 
   shown = entries.filter(entry => entry.status() == :missing).map(entry => {
     :listed(totals) = entry.verdict else panic("a missing row is listed")
@@ -164,4 +171,27 @@ test "the rows that are missing are those that a slow pairing leaves over" (
 
   expected = model_missing(rows, entries.filter(entry => entry.status() != :missing))
   expect shown.sorted() == expected.map(row => row.line()).sorted()
+}
+
+// Describes the inventory of `two_tapes` when both are out of use.
+fn without_tapes(rows: [Str]) -> List<(Status, List<Text>)> {
+  read_inventory(two_tapes, rows, register_rows: ["T1,LOST,", "T2,unreadable,"])
+    .map(entry => (entry.status(), inventory_report.reasons(entry)))
+}
+
+test "an unavailable file has a reason for each section, and a broken one has none of them" {
+  reasons: List<Text> = [
+    "section 1 has no usable tape: T1 is lost",
+    "section 2 has no usable tape: T2 is unreadable",
+  ]
+  expect without_tapes([]) == [(:unavailable, reasons)]
+  expect without_tapes(["RUN,1987-03-14,120,"]) == [(:unavailable, reasons)]
+  expect without_tapes(["RUN,1987-03-14,7,"])
+    == [(:broken, ["the block count is 120 on the tapes, but 7 in the catalog"])]
+}
+
+test "an unavailable file meets the rows with its total, and stands for no other" {
+  entries = without_tapes(["RUN,1987-03-14,7,SET", "RUN,1987-03-14,120,", "RUN,1987-03-14,120,SET"])
+  expect entries.map(entry => entry.0) == [:missing, :unavailable]
+  expect entries[0].1 == ["it's in the catalog, with a block count of 7, but not on the tapes"]
 }

@@ -2,13 +2,13 @@
 import csv
 import unicode
 import ./catalog { Totals }
-import ./chain { Chain, Problem }
+import ./chain { Chain, Problem, Stranded }
 import ./inventory { Entry, Status }
 import ./sheets { inventory_columns }
 import ./shelf { Placed }
 
 // Returns a table with a row for each entry, and what's wrong with it on the lines below.
-pub fn as_text(entries: [Entry]) -> Text {
+pub fn as_text(entries: [Entry], has_register: Bool) -> Text {
   headings = inventory_columns.filter(column => column != "problems")
   var rows: List<List<Text>> = [headings.map(heading => heading.upper_ascii())]
   for entry in entries { rows.push(cells(entry)) }
@@ -21,7 +21,8 @@ pub fn as_text(entries: [Entry]) -> Text {
     for reason in reasons(entry) { text.add("  - {reason}\n") }
   }
 
-  counts = Status.all.map(status => {
+  statuses = Status.all.filter(status => has_register or status != :unavailable)
+  counts = statuses.map(status => {
     "{entries.count(entry => entry.status() == status).with_commas()} {status.name}"
   })
 
@@ -80,12 +81,21 @@ pub fn reasons(entry: Entry) -> List<Text> {
     return Set.of(found.problems).keys().map(problem => describe(problem, found))
   }
 
+  if entry.chain is some(found) and entry.status() == :unavailable {
+    return found.stranded.map(describe_stranded)
+  }
+
   :listed(totals) = entry.verdict else return []
   listed = describe_totals(totals)
   match entry.blocks() {
     some(blocks) => ["the block count is {blocks} on the tapes, but {listed} in the catalog"]
     none => ["it's in the catalog, with a block count of {listed}, but not on the tapes"]
   }
+}
+
+fn describe_stranded(section: Stranded) -> Text {
+  copies = section.copies.map(((serial, state)) => "{serial} is {state.name}")
+  "section {section.number} has no usable tape: {copies.join(", ")}"
 }
 
 fn describe_totals(totals: Totals) -> Text {

@@ -49,7 +49,7 @@ fn take_inventory(names: [cli.File], options: InventoryOptions) -> Outcome {
     output: if options.csv {
       inventory_report.as_csv(entries)
     } else {
-      inventory_report.as_text(entries)
+      inventory_report.as_text(entries, has_register: false)
     },
     is_all_well: damage.is_empty() and entries.all(entry => entry.status() == :complete),
     warnings: damage,

@@ -29,6 +29,8 @@ pub fn Register.of(rows: [Row]) -> Register {
 
 pub fn Register.state(self, serial: Str) -> State { @states.get(serial) else :ok }
 
+pub fn Register.is_usable(self, serial: Str) -> Bool { @state(serial) == :ok }
+
 // A family goes by the serial of the tape that all the others come from.
 pub fn Register.family(self, serial: Str) -> Str {
   if @origins.get(serial) is some(origin) { origin } else { serial }

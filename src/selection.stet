@@ -11,7 +11,7 @@ const max_rivals_shown = 10
 // There may be very many answers, so a box keeps each of them to the size of one entry.
 pub type Answer =
   | recover(Entry)
-  | unusable(newest: Entry)  // It's broken or missing, and an older one isn't what was asked for.
+  | unusable(newest: Entry)  // It isn't complete, and an older one isn't what was asked for.
   | other_total(newest: Entry)  // It's complete, but the request gives another block count.
   | newer_missing(row: Box<Entry>, older: Entry)  // The row isn't a match, but could be the file.
   | ambiguous(rivals: List<Entry>, more: Int)  // Nothing shows which of these is the newest.

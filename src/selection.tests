@@ -12,10 +12,12 @@ fn ask(
   labels: [Text],
   catalog: [Str] = [],
   columns: Str = "name,date,blocks,set",
+  register_rows: [Str] = [],
 ) -> Text {
   var text = ""
   for index, each_tape in labels { text.add(tape("T{index}", each_tape)) }
-  match answer_all([Request { file: request }], read_inventory(text, catalog, columns))[0] {
+  entries = read_inventory(text, catalog, columns, register_rows)
+  match answer_all([Request { file: request }], entries)[0] {
     :recover(entry) => "recover {entry.file.set else "?"}"
     :unusable(entry) => "{entry.status().name} {entry.file.set else "?"}"
     :other_total(_) => panic("this request gives no total")
@@ -171,4 +173,12 @@ test "a block count is that of the whole file, and is checked for each request t
     :other_total(entries[0]),
     :recover(entries[0]),
   ]
+}
+
+test "an unavailable version competes to be the newest like any other" {
+  labels = [first.last(1, 5), second.last(1, 5)]
+  expect ask(any_run, labels, register_rows: ["T1,lost,"]) == "unavailable SECOND"
+  expect ask(any_run, labels, register_rows: ["T0,lost,"]) == "recover SECOND"
+  expect ask(any_run, [first.last(1, 5), Sample {}.last(1, 5)], register_rows: ["T0,lost,"])
+    == "FIRST or SET"
 }

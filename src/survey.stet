@@ -22,7 +22,7 @@ pub spec fn is_consistent(entries: [Entry]) -> Bool {
 // The file's chain is whole and agrees with the catalog. Each of its sections is in every dump of
 // its tape, and no dump has a section of this version that says otherwise.
 pub spec fn is_recoverable(file: Chain, tapes: [Tape], rows: [Listing]) -> Bool {
-  inventory.is_complete(file, rows)
+  inventory.is_intact(file, rows)
     and (every link in file.links {
       link.place is :on(serial) and is_held(link.section, serial, tapes)
     })
@@ -48,14 +48,14 @@ pub spec fn lists_version(entries: [Entry], section: Section) -> Bool {
   }
 }
 
-// The row is shown as missing, or has a complete version with its total, or a broken one of its
+// The row is shown as missing, or has an intact version with its total, or a broken one of its
 // own. `stands_for` has room for only one row to a version.
 spec fn accounts_for(entries: [Entry], row: Listing, stands_for: Map<Version, Listing>) -> Bool {
   any entry in entries {
     match entry.chain {
       none => inventory.reports_missing(entry, row)
       some(found) => describes(row.file, found.version)
-        and if entry.status() == :complete {
+        and if entry.status() is :complete | :unavailable {
           inventory.total_of(found) == row.blocks
         } else {
           stands_for.get(found.version) == row
@@ -71,9 +71,9 @@ pub fn inventory_of(tapes: [Tape], rows: [Listing], register: Register) -> List<
   claim is_consistent(result)
   claim every entry in result { inventory.is_judged_rightly(entry, rows) }
 
-  // No file is called complete if anything in the dumps or the catalog speaks against it.
+  // No file is called complete, or just unavailable, if the dumps or the catalog speak against it.
   claim every entry in result {
-    if entry.status() == :complete {
+    if entry.status() is :complete | :unavailable {
       entry.chain is some(file) and is_recoverable(file, tapes, rows)
     }
   }
@@ -103,7 +103,7 @@ pub fn inventory_of(tapes: [Tape], rows: [Listing], register: Register) -> List<
 
   chains = chain.chain_sections(placed, register)
   prove every file in chains {
-    if inventory.is_complete(file, rows) { is_recoverable(file, tapes, rows) }
+    if inventory.is_intact(file, rows) { is_recoverable(file, tapes, rows) }
   } by {
     prove every item in placed {
       if item.section.version == file.version { bears_out(item.section, file) }
