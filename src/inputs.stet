@@ -3,6 +3,7 @@ import cli
 import io
 import ./dump { Tape }
 import ./pattern { Pattern }
+import ./register { Register }
 import ./sheets { Listing, Request }
 
 // An input that can't be used at all.
@@ -47,6 +48,13 @@ pub fn read_catalog(file: cli.File) -> List<Listing> {
 pub fn read_requests(file: cli.File) -> List<Request> {
   text = io.read_text(file.path())
   sheets.read_requests(text) catch e { fail bad_sheet(file, e) }
+}
+
+// With no file, every tape is usable, and none is a copy.
+pub fn read_register(given: cli.File?) -> Register {
+  file = given else return Register.empty()
+  text = io.read_text(file.path())
+  sheets.read_register(text) catch e { fail bad_sheet(file, e) }
 }
 
 // Takes a name from the command line as a file of requests would.

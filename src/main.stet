@@ -7,7 +7,6 @@ import ./inventory { Entry }
 import ./inventory_report
 import ./mounting_report
 import ./recovery { Recovery }
-import ./register { Register }
 import ./sheets { Request }
 import ./survey
 
@@ -23,11 +22,13 @@ type DumpNames = List<cli.File> where it.size > 0
 
 data InventoryOptions {
   catalog: cli.File,  // a CSV file with the columns name, date and blocks
+  tapes: cli.File?,   // a CSV register of tapes, with the columns serial, state and copy_of
   csv: Bool,          // write the inventory as CSV
 }
 
 data MountOptions {
   catalog: cli.File,    // a CSV file with the columns name, date and blocks
+  tapes: cli.File?,     // a CSV register of tapes, with the columns serial, state and copy_of
   names: List<Text>,    // recover the newest version of this file
   requests: cli.File?,  // a CSV file of files to recover, with the column name and perhaps date
 }
@@ -35,21 +36,24 @@ data MountOptions {
     "say what to recover, with --name or --requests"
 
 Options is cli.Cli { command as "COMMAND" }
-InventoryOptions is cli.Cli { catalog as "-c --catalog FILE" }
+InventoryOptions is cli.Cli { catalog as "-c --catalog FILE", tapes as "-t --tapes FILE" }
 
 MountOptions is cli.Cli {
-  catalog as "-c --catalog FILE", names as "-n --name NAME", requests as "-r --requests FILE"
+  catalog as "-c --catalog FILE"
+  tapes as "-t --tapes FILE"
+  names as "-n --name NAME"
+  requests as "-r --requests FILE"
 }
 
 data Outcome { output: Text, warnings: List<Text>, is_all_well: Bool }
 
 fn take_inventory(names: [cli.File], options: InventoryOptions) -> Outcome {
-  (entries, damage) = read_inventory(names, options.catalog)
+  (entries, damage) = read_inventory(names, options)
   Outcome {
     output: if options.csv {
       inventory_report.as_csv(entries)
     } else {
-      inventory_report.as_text(entries, has_register: false)
+      inventory_report.as_text(entries, has_register: options.tapes is not none)
     },
     is_all_well: damage.is_empty() and entries.all(entry => entry.status() == :complete),
     warnings: damage,
@@ -57,20 +61,22 @@ fn take_inventory(names: [cli.File], options: InventoryOptions) -> Outcome {
 }
 
 // This and read_recovery also return the damage. They let go of the inputs before a report is made.
-fn read_inventory(names: [cli.File], catalog_file: cli.File) -> (List<Entry>, List<Text>) {
-  catalog = inputs.read_catalog(catalog_file)
+fn read_inventory(names: [cli.File], options: InventoryOptions) -> (List<Entry>, List<Text>) {
+  catalog = inputs.read_catalog(options.catalog)
+  register = inputs.read_register(options.tapes)
   dumps = inputs.read_dumps(names)
-  (survey.inventory_of(dumps.tapes, catalog, Register.empty()), dumps.damage)
+  (survey.inventory_of(dumps.tapes, catalog, register), dumps.damage)
 }
 
 fn read_recovery(
   requests: [Request],
   names: [cli.File],
-  catalog_file: cli.File,
+  options: MountOptions,
 ) -> (Recovery, List<Text>) {
-  catalog = inputs.read_catalog(catalog_file)
+  catalog = inputs.read_catalog(options.catalog)
+  register = inputs.read_register(options.tapes)
   dumps = inputs.read_dumps(names)
-  (Recovery.of(requests, dumps.tapes, catalog, Register.empty()), dumps.damage)
+  (Recovery.of(requests, dumps.tapes, catalog, register), dumps.damage)
 }
 
 fn list_mounts(names: [cli.File], options: MountOptions) -> Outcome {
@@ -87,7 +93,7 @@ fn list_mounts(names: [cli.File], options: MountOptions) -> Outcome {
   var requests = options.names.map(name => inputs.request_named(name))
   if options.requests is some(file) { requests.append(inputs.read_requests(file)) }
 
-  (planned, damage) = read_recovery(requests, names, options.catalog)
+  (planned, damage) = read_recovery(requests, names, options)
   var warnings = mounting_report.warnings(requests, planned.answers)
 
   // An old archive always has some damage, which would bury the warnings about these requests.
