@@ -47,36 +47,45 @@ MountOptions is cli.Cli {
 
 data Outcome { output: Text, warnings: List<Text>, is_all_well: Bool }
 
+// What was noticed in the inputs. Only the damage counts against the inventory.
+data Remarks { damage: List<Text>, on_register: Text? }
+
 fn take_inventory(names: [cli.File], options: InventoryOptions) -> Outcome {
-  (entries, damage) = read_inventory(names, options)
+  (entries, remarks) = read_inventory(names, options)
+  is_all_well = remarks.damage.is_empty() and entries.all(entry => entry.status() == :complete)
+  var warnings = take remarks.damage
+  if remarks.on_register is some(warning) { warnings.push(warning) }
+
   Outcome {
     output: if options.csv {
       inventory_report.as_csv(entries)
     } else {
       inventory_report.as_text(entries, has_register: options.tapes is not none)
     },
-    is_all_well: damage.is_empty() and entries.all(entry => entry.status() == :complete),
-    warnings: damage,
+    warnings,
+    is_all_well,
   }
 }
 
-// This and read_recovery also return the damage. They let go of the inputs before a report is made.
-fn read_inventory(names: [cli.File], options: InventoryOptions) -> (List<Entry>, List<Text>) {
+// This and read_recovery let go of the inputs before a report is made.
+fn read_inventory(names: [cli.File], options: InventoryOptions) -> (List<Entry>, Remarks) {
   catalog = inputs.read_catalog(options.catalog)
   register = inputs.read_register(options.tapes)
   dumps = inputs.read_dumps(names)
-  (survey.inventory_of(dumps.tapes, catalog, register), dumps.damage)
+  remarks = Remarks { damage: take dumps.damage, on_register: register.warning(dumps.tapes) }
+  (survey.inventory_of(dumps.tapes, catalog, register), remarks)
 }
 
 fn read_recovery(
   requests: [Request],
   names: [cli.File],
   options: MountOptions,
-) -> (Recovery, List<Text>) {
+) -> (Recovery, Remarks) {
   catalog = inputs.read_catalog(options.catalog)
   register = inputs.read_register(options.tapes)
   dumps = inputs.read_dumps(names)
-  (Recovery.of(requests, dumps.tapes, catalog, register), dumps.damage)
+  remarks = Remarks { damage: take dumps.damage, on_register: register.warning(dumps.tapes) }
+  (Recovery.of(requests, dumps.tapes, catalog, register), remarks)
 }
 
 fn list_mounts(names: [cli.File], options: MountOptions) -> Outcome {
@@ -93,16 +102,19 @@ fn list_mounts(names: [cli.File], options: MountOptions) -> Outcome {
   var requests = options.names.map(name => inputs.request_named(name))
   if options.requests is some(file) { requests.append(inputs.read_requests(file)) }
 
-  (planned, damage) = read_recovery(requests, names, options)
+  (planned, remarks) = read_recovery(requests, names, options)
   var warnings = mounting_report.warnings(requests, planned.answers)
 
   // An old archive always has some damage, which would bury the warnings about these requests.
+  damage = remarks.damage
   if not damage.is_empty() {
     warnings.push(
       "the dumps are damaged in {damage.size.with_noun("place")}, which could hide a newer version; "
         + "the inventory command says where"
     )
   }
+
+  if remarks.on_register is some(warning) { warnings.push(warning) }
 
   output = mounting_report.as_text(planned)
   Outcome { output, warnings, is_all_well: planned.meets_every_request() }

@@ -549,8 +549,9 @@ test "copies count once only within a family, and if their counts agree" with sc
     + tape("H00002", short.last(2, 4))
   rows =
     "Z00001,,M00001\nM00001,,A00001\nK00002,,A00002\nB00009,lost,\nH00001,,G00001\nH00002,,G00002"
-  result = run_with("inventory --csv", dump, "", rows)
-  expect result.exit_code == 1 and result.stdout == stdout
+  stderr = "tapechain: the register names 1 tape that no dump has: M00001\n"
+  expect run_with("inventory --csv", dump, "", rows)
+    == CommandResult { exit_code: 1, stdout, stderr }
 }
 
 test "a faulty copy is never read, and a broken file on a lost tape stays broken" with scenarios {
@@ -603,6 +604,14 @@ const one_run_listed = """
 
   """
 
+const one_run_mounted = """
+  MOUNT  TAPE    SEQUENCE  NAME  DATE        GENERATION  REVISION  SET     SECTION  BLOCKS
+      1  A00001         1  RUN   1987-03-14           1         0  A00001  1 of 1      100
+
+  1 tape to mount, for 1 of 1 request
+
+  """
+
 test "a register with no rows still gives four counts" with scenarios {
   expect run_with("inventory", one_run, "RUN,1987-03-14,100", "")
     == CommandResult { stdout: one_run_listed }
@@ -623,4 +632,11 @@ test "a register that isn't there, or a second one, is refused" with scenarios {
       expect result.exit_code == 2 and result.stderr.contains("was given twice")
     }
   })
+}
+
+test "a serial that no dump has gets a warning, which doesn't change the exit code" with scenarios {
+  stderr = "tapechain: the register names 1 tape that no dump has: A001\n"
+  (command, stdout) = each(("inventory", one_run_listed), ("mount -n RUN", one_run_mounted))
+  expect run_with(command, one_run, "RUN,1987-03-14,100", "A001,lost,")
+    == CommandResult { stdout, stderr }
 }

@@ -1,3 +1,16 @@
+import ./samples { read_dump, read_register, tape, unused_tape }
+
+test "the warning names the first ten serials that no dump has, once each, and counts the rest" {
+  tapes = read_dump(tape("T1", "") + unused_tape("T2") + tape("", "")).tapes
+  expect read_register(["T2,lost,T1"]).warning(tapes) is none
+
+  rows: List<Str> = ["Z,,Y", "T1,,Y", "Y,,T2", "t1,,", "A,,B", "C,,D", "E,,F", "G,,"]
+  first = "that no dump has: Z, Y, t1, A, B, C, D, E, F, G"
+  expect read_register(rows).warning(tapes) == "the register names 10 tapes {first}"
+  expect read_register(rows + ["H,,I"]).warning(tapes)
+    == "the register names 12 tapes {first} and 2 more"
+}
+
 type Reel = Int where 0 <= it <= 6
 data DrawnCopy { reel: Reel, original: Reel }
 
