@@ -4,8 +4,8 @@ import ./inventory { Entry }
 import ./mounting_report
 import ./pattern { Pattern }
 import ./recovery { Recovery }
-import ./register { Register }
-import ./samples { Sample, read_dump, read_inventory, unused_tape }
+import ./register { Register, State }
+import ./samples { Sample, read_dump, read_inventory, read_register, unused_tape }
 import ./selection
 import ./sheets { Request }
 
@@ -243,5 +243,100 @@ test "lost lines that show as damage never put two sets on one tape" (
 
   for known in found.tapes.filter(each_tape => each_tape.serial is not none) {
     expect Set.of(known.sections.map(section => section.version.set)).size <= 1
+  }
+}
+
+// What became of a reel: its state, and that of each copy. Each copy was made from the one before.
+type States = List<State> where 1 <= it.size <= 3
+type Fates = List<States> where it.size > 0
+
+data Shelved { serial: Text, original: Text, copy_of: Text, state: State, lines: List<Text> }
+
+// One copy's serial is lower than its original's, and the other's is higher.
+fn Archive.shelve(self, fates: Fates) -> List<Shelved> {
+  var shelved = List<Shelved>()
+  for at, reel in @reels {
+    var copy_of = ""
+    for generation, state in fates[at % fates.size] {
+      serial = "{["T", "A", "Z"][generation]}{reel.serial[1..]}"
+      lines = ["VOL1{serial}\n"] + reel.lines[1..]
+      shelved.push(Shelved { serial, original: reel.serial, copy_of, state, lines })
+      copy_of = serial
+    }
+  }
+
+  shelved
+}
+
+fn recover_from(shelved: [Shelved], requests: [Request], catalog: [Text]) -> Recovery {
+  rows = shelved.map(reel => "{reel.serial},{reel.state.name},{reel.copy_of}").join("\n")
+  Recovery.of(
+    requests,
+    read_dump(shelved.flat_map(reel => reel.lines).join("")).tapes,
+    sheets.read_catalog("{columns}\n{catalog.join("\n")}"),
+    read_register([rows]),
+  )
+}
+
+test "a file is read from the lowest usable copy of each of its reels, if each has one" (
+  history: History,
+  fates: Fates,
+) {
+  archive = play(history)
+  shelved = archive.shelve(fates)
+  requests = archive.files.map(file => Request { file: file.request() })
+  planned = recover_from(shelved, requests, archive.catalog)
+  (serials, printed) = read_list(mounting_report.as_text(planned))
+  expect Set.of(serials).size == serials.size
+
+  usable = shelved.filter(reel => reel.state == :ok)
+  for file in archive.files {
+    reads = printed.filter(read => {
+      read.set == file.sample.set and read.sequence == "{file.sample.sequence}"
+    })
+
+    lowest = file.serials.filter_map(serial => {
+      usable.filter(reel => reel.original == serial).map(reel => reel.serial).min()
+    })
+
+    is_good = file.writing.cataloged != :wrongly and lowest.size == file.serials.size
+    expect reads.map(read => read.serial) == if is_good { lowest } else { [] }
+    for at, read in reads { expect read.turn == reads[0].turn + at }
+  }
+}
+
+test "marking a tape gets the same version or a refusal, and never mounts that tape" (
+  history: History,
+  fates: Fates,
+  undumped: u8?,
+  rows_are_vague: Bool,
+) {
+  archive = play(history)
+  var shelved = archive.shelve(fates)
+  if undumped is some(at) and shelved.size > 0 { shelved[Int(at) % shelved.size].lines.clear() }
+
+  // Without its set and sequence, a row can match several versions.
+  catalog = archive.catalog.map(row => {
+    if rows_are_vague { "{row.split(',').list()[..3].join(",")},," } else { row }
+  })
+
+  requests = archive.files.map(file => Request { file: file.request() })
+    + Name.all.map(name => Request { file: Pattern { name: name.name } })
+  before = recover_from(shelved, requests, catalog)
+  for at, reel in shelved {
+    if reel.state != :ok { continue }
+
+    var marked = copy shelved
+    marked[at].state = if at % 2 == 0 { :lost } else { :unreadable }
+    after = recover_from(marked, requests, catalog)
+    for mount in after.mounts {
+      expect marked.any(known => known.serial == mount.serial and known.state == :ok)
+    }
+
+    for index, answer in after.answers {
+      if answer is :recover(entry) {
+        expect before.answers[index] is :recover(earlier) and earlier.file == entry.file
+      }
+    }
   }
 }
