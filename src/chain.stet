@@ -3,6 +3,8 @@ import ./label { SectionNumber, Version }
 import ./register { Register, State }
 import ./shelf { Placed }
 
+part proofs/chain
+
 // All that was found of one version of a file.
 pub type Chain {
   pub readonly version: Version,
@@ -94,39 +96,70 @@ pub spec fn counts_once(number: Int, found: [Placed], register: Register) -> Boo
   }
 }
 
-// The chain has one sound copy of each section that counts once, and each of the others as often as
-// it was found, in order of their numbers. That copy is on a usable tape if any sound one is, and
-// the other such tapes are the spares.
-pub spec fn is_made_from(chain: Chain, found: [Placed], register: Register) -> Bool {
-  (every link in chain.links { found.has(link) })
-    and (every i in 1..chain.links.size {
-      chain.links[i - 1].section.number <= chain.links[i].section.number
-    })
-    and (every placed in found {
-      if counts_once(placed.section.number, found, register) {
-        chain.links.filter(link => link.section.number == placed.section.number) is [chosen]
-          and stands_for_all(chosen, found, register)
-          and (is_readable(chosen, register) or not is_readable(placed, register))
-      } else {
-        chain.links.count_of(placed) == found.count_of(placed)
-      }
-    })
-    and (every serial: Text {
-      chain.spares.has(serial) == any placed in found {
-        placed.place == :on(serial) and is_spare(placed, chain.links, found, register)
-      }
-    })
-    and chain.stranded.is_empty() == every link in chain.links {
-      is_readable(link, register) or not counts_once(link.section.number, found, register)
+// It's a sound copy of a section that counts once, and is on a usable tape if any sound copy is.
+pub spec fn may_be_chosen(link: Placed, found: [Placed], register: Register) -> Bool {
+  stands_for_all(link, found, register) and every placed in found {
+    if placed.section.number == link.section.number and is_readable(placed, register) {
+      is_readable(link, register)
     }
+  }
 }
 
-spec fn is_spare(placed: Placed, links: [Placed], found: [Placed], register: Register) -> Bool {
-  counts_once(placed.section.number, found, register)
-    and is_readable(placed, register)
-    and every link in links {
-      if link.section.number == placed.section.number { link.place != placed.place }
+// The chain has one copy of each section that counts once, and each of the others as often as it
+// was found. Its spares are the other usable tapes that have sound copies.
+pub spec fn is_made_from(chain: Chain, found: [Placed], register: Register) -> Bool {
+  are_chosen_in_order(chain.links, found, register)
+    and (every placed in found { is_kept(placed, chain.links, found, register) })
+    and are_spares(chain.spares, chain.links, found, register)
+    and chain.stranded.is_empty() == strands_none(chain.links, found, register)
+}
+
+spec fn are_chosen_in_order(links: [Placed], found: [Placed], register: Register) -> Bool {
+  every j, link in links {
+    number = link.section.number
+    found.has(link)
+      and if counts_once(number, found, register) {
+        may_be_chosen(link, found, register)
+          and every i in 0..j { links[i].section.number < number }
+      } else {
+        every i in 0..j { links[i].section.number <= number }
+      }
+  }
+}
+
+spec fn is_kept(placed: Placed, links: [Placed], found: [Placed], register: Register) -> Bool {
+  if counts_once(placed.section.number, found, register) {
+    any link in links { link.section.number == placed.section.number }
+  } else {
+    links.count_of(placed) == found.count_of(placed)
+  }
+}
+
+spec fn are_spares(spares: [Text], links: [Placed], found: [Placed], register: Register) -> Bool {
+  every serial: Text {
+    spares.has(serial) == any link in links {
+      counts_once(link.section.number, found, register) and is_spare(serial, link, found, register)
     }
+  }
+}
+
+spec fn is_spare(serial: Text, chosen: Placed, found: [Placed], register: Register) -> Bool {
+  chosen.place != :on(serial) and any placed in found {
+    placed.section.number == chosen.section.number
+      and placed.place == :on(serial)
+      and is_readable(placed, register)
+  }
+}
+
+spec fn strands_none(links: [Placed], found: [Placed], register: Register) -> Bool {
+  every link in links {
+    is_readable(link, register) or not counts_once(link.section.number, found, register)
+  }
+}
+
+// All of the chain's sections are on tapes that can be read.
+pub spec fn is_at_hand(chain: Chain, register: Register) -> Bool {
+  every link in chain.links { is_readable(link, register) }
 }
 
 // Each section of the chain's version is in it, or is a copy with the same count. In a file of
@@ -163,6 +196,9 @@ pub fn chain_sections(sections: [Placed], register: Register) -> List<Chain> {
   }
 
   claim every chain in result { leaves_none_out(chain, sections, register) }
+  claim every chain in result {
+    if is_whole(chain.links) { chain.stranded.is_empty() == is_at_hand(chain, register) }
+  }
 
   by_version = sections.group_by(placed => placed.section.version)
   by_version.map((version, found) => chain_version(version, found, register))
@@ -173,24 +209,59 @@ fn chain_version(version: Version, found: [Placed], register: Register) -> Chain
   claim result.version == version
   claim is_made_from(result, found, register)
   claim leaves_none_out(result, found, register)
+  claim if is_whole(result.links) { result.stranded.is_empty() == is_at_hand(result, register) }
 
   sorted = found.sorted_by(placed => (placed.section.number, placed.place.serial() else ""))
+  sections = sorted.chunks_by(placed => placed.section.number)
+  prove are_sections_of(sections, found) by { chunks_are_sections(sorted) }
+
   has_later_sections = found.any(placed => placed.section.number > 1)
   var links = List<Placed>(), spares = List<Text>(), stranded = List<Stranded>()
-  for copies in sorted.chunks_by(placed => placed.section.number) {
-    if copies.first_where(has_no_fault) is some(lowest)
-        and are_copies_of(lowest, copies, has_later_sections, register) {
-      usable = copies.first_where(placed => can_read(placed, register))
-      chosen = usable else lowest
-      links.push(chosen)
-      spares.append(spare_tapes(chosen, copies, register))
-      if usable is none { stranded.push(strand(copies, register)) }
-    } else {
-      links.extend(copies)
+  for at, copies in sections {
+    invariant is_chained_up_to(at, sections, links, found, register)
+    invariant are_spares(spares, links, found, register)
+    invariant stranded.is_empty() == strands_none(links, found, register)
+
+    spec before = links
+    prove is_section_of(copies, found)
+    match choose_copy(copies, has_later_sections, register, proof_only(found)) {
+      none => {
+        links.extend(copies)
+        proof rivals_are_added(at, sections, before, spares, found, register)
+      }
+      some(chosen) => {
+        links.push(chosen)
+        others = spare_tapes(chosen, copies, register, proof_only(found))
+        proof copy_is_added(at, sections, before, chosen, found, register)
+        proof spares_are_added(spares, others, before, chosen, found, register)
+        spares.append(others)
+        if not can_read(chosen, register) { stranded.push(strand(copies, register)) }
+      }
     }
   }
 
+  proof every_section_is_chained(sections, links, found, register)
   Chain { version, problems: find_problems(links), links, spares, stranded }
+}
+
+// Returns the first usable sound copy, or else the first sound one. Returns none unless the section
+// counts once.
+fn choose_copy(
+  copies: [Placed],
+  has_later_sections: Bool,
+  register: Register,
+  found: ProofOnly<List<Placed>>,
+) -> Placed? {
+  proved require is_section_of(copies, found)
+  proved require has_later_sections == any placed in found { placed.section.number > 1 }
+  claim (result is not none) == counts_once(copies[0].section.number, found, register)
+  claim if result is some(chosen) {
+    copies.has(chosen) and may_be_chosen(chosen, found, register)
+  }
+
+  usable = copies.first_where(placed => can_read(placed, register))
+  chosen = try (usable else copies.first_where(has_no_fault))
+  if are_copies_of(chosen, copies, has_later_sections, register) { chosen } else { none }
 }
 
 // A file that fits on one tape can be read from any copy. With several sections, a second copy of
@@ -218,16 +289,26 @@ fn share_family(a: Placed, b: Placed, register: Register) -> Bool {
     and register.family(one) == register.family(other)
 }
 
-fn spare_tapes(chosen: Placed, copies: [Placed], register: Register) -> List<Text> {
+fn spare_tapes(
+  chosen: Placed,
+  copies: [Placed],
+  register: Register,
+  found: ProofOnly<List<Placed>>,
+) -> List<Text> {
+  proved require is_section_of(copies, found) and copies.has(chosen)
   claim every serial: Text {
-    result.has(serial)
-      == (chosen.place != :on(serial) and any placed in copies {
-        is_readable(placed, register) and placed.place == :on(serial)
-      })
+    result.has(serial) == is_spare(serial, chosen, found, register)
   }
 
   var spares = List<Text>()
-  for placed in copies {
+  for at, placed in copies {
+    invariant every serial: Text {
+      spares.has(serial)
+        == (chosen.place != :on(serial) and any i in 0..at {
+          copies[i].place == :on(serial) and is_readable(copies[i], register)
+        })
+    }
+
     if placed.place != chosen.place and can_read(placed, register) and placed.place is :on(serial) {
       spares.push(serial)
     }

@@ -79,6 +79,9 @@ pub fn Recovery.of(
     }
   }
 
+  // Nobody is sent for a tape that's lost or unreadable.
+  claim every mount in result.mounts { register.state(mount.serial) is not :lost | :unreadable }
+
   entries = survey.inventory_of(tapes, rows, register)
   answers = selection.answer_all(requests, entries)
   files = recovered_files(answers)
@@ -104,7 +107,14 @@ pub fn Recovery.of(
     nothing_newer_is_shown(answers[i], requests[i], entries, rows)
   }
 
-  Recovery { mounts: mounting.plan(files), answers, files }
+  prove every file in files { chain.is_at_hand(file, register) }
+  mounts = mounting.plan(files)
+  prove every mount in mounts { register.state(mount.serial) is not :lost | :unreadable } by {
+    prove mount.reads.has(mount.reads[0])
+    prove chain.is_readable(mount.reads[0], register)
+  }
+
+  Recovery { mounts, answers, files }
 }
 
 fn recovered_files(answers: [Answer]) -> List<Chain> {

@@ -21,10 +21,42 @@ pub type Register {
 
 pub fn Register.empty() -> Register { Register { serials: Set(), states: Map(), origins: Map() } }
 
+// The tape has the state in its row, and the family of the tape that it was copied from, if any.
+spec fn Register.follows(self, row: Row) -> Bool {
+  @state(row.serial) == row.state
+    and @family(row.serial)
+      == if row.copy_of is some(original) { @family(original) } else { row.serial }
+}
+
 // Each serial has to have one row at most.
 pub fn Register.of(rows: [Row]) -> Register {
+  claim if succeeds and rows.all_distinct(row => row.serial) {
+    every row in rows { result.follows(row) }
+  }
+
+  // A tape needs no row.
+  claim if succeeds {
+    every serial: Text {
+      (any row in rows { row.serial == serial })
+        or (result.state(serial) == :ok and result.family(serial) == serial)
+    }
+  }
+
   var serials = Set<Text>(), states = Map<Text, State>(), copied_from = Map<Text, Text>()
-  for row in rows {
+  for at, row in rows {
+    invariant if rows.all_distinct(other => other.serial) {
+      every i in 0..at {
+        states.get(rows[i].serial) == rows[i].state
+          and copied_from.get(rows[i].serial) == rows[i].copy_of
+      }
+    }
+
+    invariant every serial, _ in states {
+      any i in 0..at { rows[i].serial == serial }
+    }
+
+    invariant every serial, _ in copied_from { states.has(serial) }
+
     serials.add(row.serial)
     states[row.serial] = row.state
     if row.copy_of is some(original) {
@@ -57,19 +89,49 @@ pub fn Register.warning(self, tapes: [Tape]) -> Text? {
     + if more > 0 { " and {more.with_commas()} more" } else { "" }
 }
 
+spec fn are_origins(origins: Map<Text, Text>, copied_from: Map<Text, Text>) -> Bool {
+  every serial, origin in origins {
+    copied_from.get(serial) is some(original)
+      and if copied_from.has(original) {
+        origins.get(original) == origin
+      } else {
+        original == origin
+      }
+  }
+}
+
 // Each link is followed only once, since a family may be one long line of copies.
 fn find_origins(copied_from: Map<Text, Text>) -> Map<Text, Text> {
+  claim if succeeds { are_origins(result, copied_from) }
+  claim if succeeds {
+    every serial, _ in copied_from { result.has(serial) }
+  }
+
   var origins = Map<Text, Text>()
   for start, _ in copied_from {
+    invariant are_origins(origins, copied_from)
+    invariant every copied, _ in copied_from { _rest.has(copied) or origins.has(copied) }
+
     var trail = Set<Text>(), serial = start
     while not origins.has(serial) and copied_from.get(serial) is some(original) {
+      invariant serial == start or trail.has(start)
+      invariant every copied in trail {
+        not origins.has(copied)
+          and copied_from.get(copied) is some(next)
+          and (next == serial or trail.has(next))
+      }
+
       if trail.has(serial) { fail CopyLoop { serial } }
       trail.add(serial)
       serial = original
     }
 
     origin = origins.get(serial) else serial
+    spec before = origins
     for copied in trail { origins[copied] = origin }
+    prove every copied in trail { origins.get(copied) == origin }
+    prove every other: Text { trail.has(other) or origins.get(other) == before.get(other) }
+    prove origins.has(start)
   }
 
   origins

@@ -78,6 +78,14 @@ pub fn inventory_of(tapes: [Tape], rows: [Listing], register: Register) -> List<
     }
   }
 
+  // Of those, the complete ones are just those that need no lost or unreadable tape.
+  claim every entry in result {
+    if entry.status() is :complete | :unavailable {
+      entry.chain is some(file)
+        and (entry.status() == :complete) == chain.is_at_hand(file, register)
+    }
+  }
+
   // Nothing that's in a dump or in the catalog drops out.
   claim every tape in tapes {
     every section in tape.sections { lists_version(result, section) }

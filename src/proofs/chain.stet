@@ -1,0 +1,177 @@
+// Why choosing among the copies of each section in turn gives the right chain.
+part of chain
+
+// These are all the copies that were found of one section.
+spec fn is_section_of(copies: [Placed], found: [Placed]) -> Bool {
+  copies.size > 0
+    and (every placed in copies {
+      found.has(placed) and placed.section.number == copies[0].section.number
+    })
+    and every placed in found {
+      if placed.section.number == copies[0].section.number {
+        copies.has(placed) and copies.count_of(placed) == found.count_of(placed)
+      }
+    }
+}
+
+spec fn are_sections_of(sections: [[Placed]], found: [Placed]) -> Bool {
+  (every copies in sections { is_section_of(copies, found) })
+    and (every j in 0..sections.size {
+      every i in 0..j {
+        sections[i][0].section.number < sections[j][0].section.number
+      }
+    })
+    and every placed in found {
+      any copies in sections { copies[0].section.number == placed.section.number }
+    }
+}
+
+proof fn chunks_are_sections(sorted: [Placed]) {
+  require every j in 0..sorted.size {
+    every i in 0..j { sorted[i].section.number <= sorted[j].section.number }
+  }
+
+  decreases sorted.size
+  claim are_sections_of(sorted.chunks_by(placed => placed.section.number), sorted)
+
+  if sorted.size > 0 {
+    chunks = sorted.chunks_by(placed => placed.section.number)
+    size = chunks[0].size
+    first = sorted[..size]
+    rest = sorted[size..]
+    later = rest.chunks_by(placed => placed.section.number)
+    prove chunks == [first] + later
+    prove sorted == first + rest
+    prove every placed in first { placed.section.number == sorted[0].section.number }
+    prove every placed in rest { placed.section.number > sorted[0].section.number }
+    chunks_are_sections(rest)
+    section_goes_in_front(first, rest, later)
+  }
+}
+
+proof fn section_goes_in_front(first: [Placed], rest: [Placed], later: [[Placed]]) {
+  require first.size > 0, are_sections_of(later, rest)
+  require every placed in first { placed.section.number == first[0].section.number }
+  require every placed in rest { placed.section.number > first[0].section.number }
+  claim are_sections_of([first] + later, first + rest)
+
+  prove is_section_of(first, first + rest)
+  prove every copies in later { copies[0].section.number > first[0].section.number }
+  prove every copies in later { is_section_of(copies, first + rest) }
+}
+
+// The links are right for the first `count` sections, and have nothing of the others.
+spec fn is_chained_up_to(
+  count: Int,
+  sections: [[Placed]],
+  links: [Placed],
+  found: [Placed],
+  register: Register,
+) -> Bool {
+  are_chosen_in_order(links, found, register)
+    and (every link in links { is_before(link, count, sections) })
+    and every placed in found {
+      if is_before(placed, count, sections) { is_kept(placed, links, found, register) }
+    }
+}
+
+spec fn is_before(placed: Placed, count: Int, sections: [[Placed]]) -> Bool {
+  next = sections.get(count)?.first() else return true
+  placed.section.number < next.section.number
+}
+
+proof fn no_section_is_skipped(at: Int, sections: [[Placed]], found: [Placed]) {
+  require 0 <= at < sections.size, are_sections_of(sections, found)
+  claim every placed in found {
+    is_before(placed, at + 1, sections) == (placed.section.number <= sections[at][0].section.number)
+  }
+}
+
+proof fn rivals_are_added(
+  at: Int,
+  sections: [[Placed]],
+  links: [Placed],
+  spares: [Text],
+  found: [Placed],
+  register: Register,
+) {
+  require 0 <= at < sections.size, are_sections_of(sections, found)
+  require is_chained_up_to(at, sections, links, found, register)
+  require are_spares(spares, links, found, register)
+  require not counts_once(sections[at][0].section.number, found, register)
+  claim is_chained_up_to(at + 1, sections, links + sections[at], found, register)
+  claim are_spares(spares, links + sections[at], found, register)
+  claim strands_none(links + sections[at], found, register) == strands_none(links, found, register)
+
+  no_section_is_skipped(at, sections, found)
+  prove is_section_of(sections[at], found)
+  prove are_chosen_in_order(links + sections[at], found, register)
+}
+
+proof fn copy_is_added(
+  at: Int,
+  sections: [[Placed]],
+  links: [Placed],
+  chosen: Placed,
+  found: [Placed],
+  register: Register,
+) {
+  require 0 <= at < sections.size, are_sections_of(sections, found)
+  require is_chained_up_to(at, sections, links, found, register)
+  require sections[at].has(chosen), may_be_chosen(chosen, found, register)
+  claim is_chained_up_to(at + 1, sections, links + [chosen], found, register)
+  claim counts_once(chosen.section.number, found, register)
+
+  no_section_is_skipped(at, sections, found)
+  prove is_section_of(sections[at], found)
+  prove counts_once(chosen.section.number, found, register)
+  prove are_chosen_in_order(links + [chosen], found, register)
+}
+
+proof fn spares_are_added(
+  spares: [Text],
+  others: [Text],
+  links: [Placed],
+  chosen: Placed,
+  found: [Placed],
+  register: Register,
+) {
+  require are_spares(spares, links, found, register)
+  require counts_once(chosen.section.number, found, register)
+  require every serial: Text {
+    others.has(serial) == is_spare(serial, chosen, found, register)
+  }
+
+  claim are_spares(spares + others, links + [chosen], found, register)
+}
+
+proof fn every_section_is_chained(
+  sections: [[Placed]],
+  links: [Placed],
+  found: [Placed],
+  register: Register,
+) {
+  require is_chained_up_to(sections.size, sections, links, found, register)
+  claim every placed in found { is_kept(placed, links, found, register) }
+  claim if is_whole(links) {
+    every link in links { counts_once(link.section.number, found, register) }
+  }
+
+  claim every placed in found {
+    links.has(placed) or any chosen in links {
+      is_copy_of(placed, chosen)
+        and (are_related(placed, chosen, register) or is_only_section(chosen, links))
+    }
+  }
+
+  prove every placed in found { is_kept(placed, links, found, register) }
+  prove every placed in found {
+    counts_once(placed.section.number, found, register) or links.has(placed)
+  }
+
+  prove every link in links {
+    if is_whole(links) { counts_once(link.section.number, found, register) }
+  } by {
+    prove counts_once(link.section.number, found, register) or stands_for_all(link, found, register)
+  }
+}
