@@ -1,6 +1,6 @@
 // Separates the sections into versions, and chains each version's sections together.
 import ./label { SectionNumber, Version }
-import ./register { Register, State }
+import ./register { Register, State, has_same_families, only_marks }
 import ./shelf { Placed }
 
 part proofs/chain
@@ -190,6 +190,10 @@ pub fn chain_sections(sections: [Placed], register: Register) -> List<Chain> {
     )
   }
 
+  // Their order doesn't depend on the register.
+  claim result.size == by_version(sections).size
+  claim every i in 0..result.size { result[i].version == by_version(sections).keys()[i] }
+
   // No section is made up, and no rival is lost.
   claim every chain in result {
     every link in chain.links { sections.has(link) }
@@ -200,8 +204,11 @@ pub fn chain_sections(sections: [Placed], register: Register) -> List<Chain> {
     if is_whole(chain.links) { chain.stranded.is_empty() == is_at_hand(chain, register) }
   }
 
-  by_version = sections.group_by(placed => placed.section.version)
-  by_version.map((version, found) => chain_version(version, found, register))
+  by_version(sections).map((version, found) => chain_version(version, found, register))
+}
+
+fn by_version(sections: [Placed]) -> Map<Version, List<Placed>> {
+  sections.group_by(placed => placed.section.version)
 }
 
 fn chain_version(version: Version, found: [Placed], register: Register) -> Chain {

@@ -6,6 +6,8 @@ import ./pairing
 import ./pattern { Pattern, describes, matches }
 import ./sheets { Listing }
 
+part proofs/inventory
+
 // A version that's on the tapes, or a row of the catalog that isn't.
 pub data Entry { file: Pattern, chain: Chain?, verdict: Verdict }
 
@@ -111,13 +113,24 @@ pub fn compare(chains: [Chain], rows: [Listing]) -> List<Entry> {
     }
   }
 
+  // This names that pairing, for the proof that marking a tape doesn't change it.
+  claim pairing_of(chains, rows) returns _
+  claim shows_missing(result, chains, rows, pairing_of(chains, rows))
+
+  // A chain has just one entry.
+  claim every a in result {
+    every b in result {
+      if a.chain is not none and a.chain == b.chain { a == b }
+    }
+  }
+
   // No row drops out: a request that matches one always finds an entry of that row's date.
   claim every row in rows {
     any entry in result { matches(row.file, entry.file) }
   }
 
   listed = Catalog.of(rows)
-  var entries = chains.map(found => found_entry(found, listed))
+  var entries = found_entries(chains, listed)
   prove every entry in entries {
     is_judged_rightly(entry, rows) and entry.chain is some(found) and chains.has(found)
   }
@@ -129,8 +142,7 @@ pub fn compare(chains: [Chain], rows: [Listing]) -> List<Entry> {
   unmet = unmet_rows(entries, listed)
   prove every row in rows { unmet.has(row) == not has_intact_version(row, chains, rows) }
 
-  in_turn = unmet.sorted_by(row => -row.file.field_count())
-  stands_for = pairing.pair(in_turn, broken_versions(entries))
+  stands_for = pair_rows(unmet, broken_versions(entries))
   paired = Set.of(stands_for.values())
   missing = unmet.filter(row => not paired.has(row))
   prove every row in rows {
@@ -153,6 +165,16 @@ pub fn compare(chains: [Chain], rows: [Listing]) -> List<Entry> {
   entries
 }
 
+fn found_entries(chains: [Chain], listed: Catalog) -> List<Entry> {
+  claim every rows: List<Listing> {
+    if every row: Listing { listed.rows.has(row) == rows.has(row) } {
+      are_entries_of(result, chains, rows)
+    }
+  }
+
+  chains.map(found => found_entry(found, listed))
+}
+
 fn found_entry(found: Chain, listed: Catalog) -> Entry {
   verdict = listed.verdict(found.version, found.blocks())
   Entry { file: pattern.exactly(found.version), chain: found, verdict }
@@ -172,6 +194,7 @@ spec fn meets(entry: Entry, row: Listing) -> Bool {
 // Returns the rows that match no intact version with their total, in the catalog's order.
 fn unmet_rows(entries: [Entry], listed: Catalog) -> List<Listing> {
   claim result.all_distinct(row => row)
+  claim result == not_met(listed.rows.keys(), entries)
   claim every row: Listing {
     result.has(row) == (listed.rows.has(row) and every entry in entries { not meets(entry, row) })
   }
@@ -191,6 +214,12 @@ fn unmet_rows(entries: [Entry], listed: Catalog) -> List<Listing> {
   listed.rows.keys().filter(row => not met.has((row.file, some(row.blocks))))
 }
 
+fn pair_rows(unmet: [Listing], broken: [Version]) -> Map<Version, Listing> {
+  proved require unmet.all_distinct(row => row)
+
+  pairing.pair(unmet.sorted_by(row => -row.file.field_count()), broken)
+}
+
 // Returns them in the inventory's order.
 fn broken_versions(entries: [Entry]) -> List<Version> {
   claim every version: Version {
@@ -199,9 +228,11 @@ fn broken_versions(entries: [Entry]) -> List<Version> {
     }
   }
 
-  entries
-    .filter_map(entry => if entry.status() == :broken { entry.chain?.version } else { none })
-    .sorted_by(version => sort_key(pattern.exactly(version)))
+  entries.filter_map(broken_version).sorted_by(version => sort_key(pattern.exactly(version)))
+}
+
+fn broken_version(entry: Entry) -> Version? {
+  if entry.status() == :broken { entry.chain?.version } else { none }
 }
 
 // Returns the blocks on the tapes, or none unless there's a whole chain.

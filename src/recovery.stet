@@ -4,7 +4,7 @@ import ./dump { Tape }
 import ./inventory { Entry }
 import ./mounting { Mount }
 import ./pattern { Pattern, could_be, describes, exactly, matches }
-import ./register { Register }
+import ./register { Register, only_marks }
 import ./selection { Answer, is_later_day, supersedes }
 import ./sheets { Listing, Request }
 import ./survey
@@ -117,6 +117,37 @@ pub fn Recovery.of(
   Recovery { mounts, answers, files }
 }
 
+// Marking tapes lost or unreadable gets the same version as before, or a refusal.
+pub proof fn marking_gets_no_other_version(
+  requests: [Request],
+  tapes: [Tape],
+  rows: [Listing],
+  before: Register,
+  after: Register,
+) {
+  require only_marks(before, after)
+  claim if Recovery.of(requests, tapes, rows, before) returns first
+      and Recovery.of(requests, tapes, rows, after) returns second {
+    every i in 0..requests.size { is_same_or_refused(first.answers[i], second.answers[i]) }
+  }
+
+  if Recovery.of(requests, tapes, rows, before) returns first
+      and Recovery.of(requests, tapes, rows, after) returns second
+      and survey.inventory_of(tapes, rows, before) returns a
+      and survey.inventory_of(tapes, rows, after) returns b {
+    survey.marking_keeps_inventory(tapes, rows, before, after)
+    prove every i in 0..requests.size {
+      is_same_or_refused(first.answers[i], second.answers[i])
+    } by {
+      same_entries_give_same_version(requests[i], first.answers[i], second.answers[i], a, b)
+    }
+  }
+}
+
+spec fn is_same_or_refused(before: Answer, after: Answer) -> Bool {
+  if after is :recover(entry) { before is :recover(earlier) and earlier.file == entry.file }
+}
+
 fn recovered_files(answers: [Answer]) -> List<Chain> {
   claim result.size == answers.count(answer => answer is :recover(_))
   claim every answer in answers {
@@ -177,5 +208,23 @@ proof fn nothing_newer_is_shown(
     if answer is :recover(entry) and could_be(request.file, shown.file) {
       not supersedes(shown.file, entry.file)
     }
+  }
+}
+
+proof fn same_entries_give_same_version(
+  request: Request,
+  first: Answer,
+  second: Answer,
+  before: [Entry],
+  after: [Entry],
+) {
+  require selection.is_right(first, request, before), selection.is_right(second, request, after)
+  require inventory.have_same_entries(before, after), survey.lists_versions_once(before)
+  claim is_same_or_refused(first, second)
+
+  if second is :recover(entry)
+      and before.first_where(other => inventory.is_same_entry(other, entry)) is some(earlier) {
+    prove selection.is_newest(earlier, request.file, before)
+    selection.is_met_if_it_can_be(first, request, before, earlier)
   }
 }

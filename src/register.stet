@@ -28,7 +28,7 @@ spec fn Register.follows(self, row: Row) -> Bool {
       == if row.copy_of is some(original) { @family(original) } else { row.serial }
 }
 
-// Each serial has to have one row at most.
+// Each serial has to have one row at most. Fails if the copies form a loop.
 pub fn Register.of(rows: [Row]) -> Register {
   claim if succeeds and rows.all_distinct(row => row.serial) {
     every row in rows { result.follows(row) }
@@ -75,6 +75,17 @@ pub fn Register.is_usable(self, serial: Str) -> Bool { @state(serial) == :ok }
 // A family goes by the serial of the tape that all the others come from.
 pub fn Register.family(self, serial: Str) -> Str {
   if @origins.get(serial) is some(origin) { origin } else { serial }
+}
+
+pub spec fn has_same_families(a: Register, b: Register) -> Bool {
+  every serial: Text { a.family(serial) == b.family(serial) }
+}
+
+// All that has changed is that some tapes are marked lost or unreadable.
+pub spec fn only_marks(before: Register, after: Register) -> Bool {
+  has_same_families(before, after) and every serial: Text {
+    if after.state(serial) == :ok { before.state(serial) == :ok }
+  }
 }
 
 // A serial that no dump has may be misspelled, which would leave a lost tape in use.

@@ -5,7 +5,7 @@ import ./inventory { Entry }
 import ./label { Version }
 import ./mounting
 import ./pattern { describes, matches }
-import ./register { Register }
+import ./register { Register, only_marks }
 import ./sheets { Listing }
 import ./shelf { Placed, fit_together, is_dumped, is_held, place_of }
 
@@ -42,6 +42,14 @@ pub spec fn bears_out(section: Section, file: Chain) -> Bool {
     and if section.header_blocks is some(blocks) { blocks == 0 or blocks == end.blocks }
 }
 
+pub spec fn lists_versions_once(entries: [Entry]) -> Bool {
+  every a in entries {
+    every b in entries {
+      if a.chain is not none and b.chain is not none and a.file == b.file { a == b }
+    }
+  }
+}
+
 pub spec fn lists_version(entries: [Entry], section: Section) -> Bool {
   any entry in entries {
     entry.chain is some(found) and found.version == section.version
@@ -69,6 +77,7 @@ pub fn inventory_of(tapes: [Tape], rows: [Listing], register: Register) -> List<
   claim result
     == inventory.compare(chain.chain_sections(shelf.place_sections(tapes), register), rows)
   claim is_consistent(result)
+  claim lists_versions_once(result)
   claim every entry in result { inventory.is_judged_rightly(entry, rows) }
 
   // No file is called complete, or just unavailable, if the dumps or the catalog speak against it.
@@ -155,4 +164,25 @@ proof fn every_row_is_accounted_for(
   }
 
   claim every row in rows { accounts_for(entries, row, stands_for) }
+}
+
+// Marking tapes can make a complete file unavailable, but adds no entry and removes none.
+pub proof fn marking_keeps_inventory(
+  tapes: [Tape],
+  rows: [Listing],
+  before: Register,
+  after: Register,
+) {
+  require only_marks(before, after)
+  claim if inventory_of(tapes, rows, before) returns a
+      and inventory_of(tapes, rows, after) returns b {
+    inventory.have_same_entries(a, b)
+  }
+
+  if shelf.place_sections(tapes) returns placed
+      and chain.chain_sections(placed, before) returns one
+      and chain.chain_sections(placed, after) returns other {
+    chain.marking_keeps_chains(placed, before, after)
+    inventory.marking_keeps_entries(one, other, rows)
+  }
 }

@@ -1,4 +1,5 @@
-// Why choosing among the copies of each section in turn gives the right chain.
+// Why choosing among the copies of each section in turn gives the right chain, and why marking a
+// tape changes nothing but the choice.
 part of chain
 
 // These are all the copies that were found of one section.
@@ -173,5 +174,128 @@ proof fn every_section_is_chained(
     if is_whole(links) { counts_once(link.section.number, found, register) }
   } by {
     prove counts_once(link.section.number, found, register) or stands_for_all(link, found, register)
+  }
+}
+
+// The chains differ at most in their tapes, as far as the catalog and the requests can tell. If the
+// second is whole and can be read, so can the first.
+pub spec fn is_marked(before: Chain, after: Chain) -> Bool {
+  before.version == after.version
+    and is_whole(before.links) == is_whole(after.links)
+    and if is_whole(after.links) {
+      have_same_ends(before.links, after.links)
+        and (before.stranded.is_empty() or not after.stranded.is_empty())
+    }
+}
+
+spec fn have_same_ends(a: [Placed], b: [Placed]) -> Bool {
+  a.size == b.size and every i in 0..a.size { a[i].section.end == b[i].section.end }
+}
+
+pub spec fn are_marked(before: [Chain], after: [Chain]) -> Bool {
+  before.size == after.size and every i in 0..before.size { is_marked(before[i], after[i]) }
+}
+
+pub proof fn marking_keeps_chains(sections: [Placed], before: Register, after: Register) {
+  require only_marks(before, after)
+  claim are_marked(chain_sections(sections, before), chain_sections(sections, after))
+
+  a = chain_sections(sections, before)
+  b = chain_sections(sections, after)
+  prove a.size == b.size
+  prove every i in 0..a.size { a[i].version == b[i].version }
+  prove every i in 0..a.size { is_marked(a[i], b[i]) } by {
+    found = sections.filter(placed => placed.section.version == a[i].version)
+    prove is_made_from(a[i], found, before)
+    prove is_made_from(b[i], found, after)
+    marking_keeps_chain(a[i], b[i], found, before, after)
+  }
+}
+
+proof fn marking_keeps_chain(
+  a: Chain,
+  b: Chain,
+  found: [Placed],
+  before: Register,
+  after: Register,
+) {
+  require only_marks(before, after), a.version == b.version
+  require is_made_from(a, found, before), is_made_from(b, found, after)
+  claim is_marked(a, b)
+
+  if is_whole(a.links) { stays_whole(a, b, found, before, after) }
+  if is_whole(b.links) {
+    stays_whole(b, a, found, after, before)
+    whole_counts_once(a, found, before)
+    whole_counts_once(b, found, after)
+    if b.stranded.is_empty() {
+      prove every i in 0..a.links.size { is_readable(a.links[i], before) } by {
+        prove is_readable(b.links[i], after)
+        prove is_readable(b.links[i], before) and found.has(b.links[i])
+        prove may_be_chosen(a.links[i], found, before)
+      }
+    }
+  }
+}
+
+proof fn whole_counts_once(chain: Chain, found: [Placed], register: Register) {
+  require is_made_from(chain, found, register), is_whole(chain.links)
+  claim every link in chain.links { found.has(link) and may_be_chosen(link, found, register) }
+  claim every link in chain.links { counts_once(link.section.number, found, register) }
+  claim every placed in found { placed.section.number <= chain.links.size }
+
+  prove every placed in found {
+    counts_once(placed.section.number, found, register) or chain.links.has(placed)
+  }
+
+  prove every link in chain.links { counts_once(link.section.number, found, register) } by {
+    prove counts_once(link.section.number, found, register) or stands_for_all(link, found, register)
+  }
+}
+
+proof fn stays_whole(a: Chain, b: Chain, found: [Placed], one: Register, other: Register) {
+  require has_same_families(one, other), is_whole(a.links)
+  require is_made_from(a, found, one), is_made_from(b, found, other)
+  claim is_whole(b.links) and have_same_ends(a.links, b.links)
+
+  whole_counts_once(a, found, one)
+  prove every link in a.links { stands_for_all(link, found, other) }
+  prove every link in a.links { counts_once(link.section.number, found, other) }
+  prove every link in b.links { link.section.number <= a.links.size }
+  prove every link in b.links { counts_once(link.section.number, found, other) } by {
+    prove a.links[link.section.number - 1].section.number == link.section.number
+  }
+
+  prove every i in 0..a.links.size { has_number(b.links, i + 1) } by {
+    prove is_kept(a.links[i], b.links, found, other)
+  }
+
+  numbers_count_up(b.links, a.links.size, a.links.size)
+  prove b.links.size == a.links.size
+  prove every i in 0..a.links.size {
+    is_sound(b.links[i]) and a.links[i].section.end == b.links[i].section.end
+  } by {
+    prove stands_for_all(b.links[i], found, other) and found.has(b.links[i])
+    prove is_copy_of(a.links[i], b.links[i])
+  }
+}
+
+spec fn has_number(links: [Placed], number: Int) -> Bool {
+  any link in links { link.section.number == number }
+}
+
+// Rising numbers that include each from 1 to `size` start with those.
+proof fn numbers_count_up(links: [Placed], size: Int, count: Int) {
+  require 0 <= count <= size, every i in 0..size { has_number(links, i + 1) }
+  require every j in 0..links.size {
+    every i in 0..j { links[i].section.number < links[j].section.number }
+  }
+
+  decreases count
+  claim count <= links.size and every i in 0..count { links[i].section.number == i + 1 }
+
+  if count > 0 {
+    numbers_count_up(links, size, count - 1)
+    prove has_number(links, count)
   }
 }
