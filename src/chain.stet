@@ -225,12 +225,12 @@ fn chain_version(version: Version, found: [Placed], register: Register) -> Chain
   has_later_sections = found.any(placed => placed.section.number > 1)
   var links = List<Placed>(), spares = List<Text>(), stranded = List<Stranded>()
   for at, copies in sections {
+    // The three lists are right for the sections so far.
     invariant is_chained_up_to(at, sections, links, found, register)
     invariant are_spares(spares, links, found, register)
     invariant stranded.is_empty() == strands_none(links, found, register)
 
     spec before = links
-    prove is_section_of(copies, found)
     match choose_copy(copies, has_later_sections, register, proof_only(found)) {
       none => {
         links.extend(copies)

@@ -97,6 +97,14 @@ pub spec fn shows_missing(
   }
 }
 
+pub spec fn has_chains_once(entries: [Entry]) -> Bool {
+  every a in entries {
+    every b in entries {
+      if a.chain is not none and a.chain == b.chain { a == b }
+    }
+  }
+}
+
 // Returns the entries in order of name and date.
 pub fn compare(chains: [Chain], rows: [Listing]) -> List<Entry> {
   claim every entry in result { is_judged_rightly(entry, rows) }
@@ -117,12 +125,7 @@ pub fn compare(chains: [Chain], rows: [Listing]) -> List<Entry> {
   claim pairing_of(chains, rows) returns _
   claim shows_missing(result, chains, rows, pairing_of(chains, rows))
 
-  // A chain has just one entry.
-  claim every a in result {
-    every b in result {
-      if a.chain is not none and a.chain == b.chain { a == b }
-    }
-  }
+  claim has_chains_once(result)
 
   // No row drops out: a request that matches one always finds an entry of that row's date.
   claim every row in rows {
@@ -166,6 +169,7 @@ pub fn compare(chains: [Chain], rows: [Listing]) -> List<Entry> {
 }
 
 fn found_entries(chains: [Chain], listed: Catalog) -> List<Entry> {
+  claim has_chains_once(result)
   claim every rows: List<Listing> {
     if every row: Listing { listed.rows.has(row) == rows.has(row) } {
       are_entries_of(result, chains, rows)

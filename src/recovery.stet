@@ -107,11 +107,9 @@ pub fn Recovery.of(
     nothing_newer_is_shown(answers[i], requests[i], entries, rows)
   }
 
-  prove every file in files { chain.is_at_hand(file, register) }
   mounts = mounting.plan(files)
   prove every mount in mounts { register.state(mount.serial) is not :lost | :unreadable } by {
     prove mount.reads.has(mount.reads[0])
-    prove chain.is_readable(mount.reads[0], register)
   }
 
   Recovery { mounts, answers, files }
@@ -224,7 +222,6 @@ proof fn same_entries_give_same_version(
 
   if second is :recover(entry)
       and before.first_where(other => inventory.is_same_entry(other, entry)) is some(earlier) {
-    prove selection.is_newest(earlier, request.file, before)
     selection.is_met_if_it_can_be(first, request, before, earlier)
   }
 }

@@ -142,7 +142,6 @@ fn find_origins(copied_from: Map<Text, Text>) -> Map<Text, Text> {
     for copied in trail { origins[copied] = origin }
     prove every copied in trail { origins.get(copied) == origin }
     prove every other: Text { trail.has(other) or origins.get(other) == before.get(other) }
-    prove origins.has(start)
   }
 
   origins

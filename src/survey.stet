@@ -110,21 +110,9 @@ pub fn inventory_of(tapes: [Tape], rows: [Listing], register: Register) -> List<
   }
 
   placed = shelf.place_sections(tapes)
-  prove every tape in tapes {
-    every at, section in tape.sections {
-      any item in placed { item.section == section }
-    }
-  } by {
-    prove placed.has(Placed { section, place: place_of(tape, at, tapes) })
-  }
-
   chains = chain.chain_sections(placed, register)
   prove every file in chains {
     if inventory.is_intact(file, rows) { is_recoverable(file, tapes, rows) }
-  } by {
-    prove every item in placed {
-      if item.section.version == file.version { bears_out(item.section, file) }
-    }
   }
 
   // This carries the reader's claim about each Tape to the chains, where the plan needs it.

@@ -41,10 +41,6 @@ proof fn chunks_are_sections(sorted: [Placed]) {
     first = sorted[..size]
     rest = sorted[size..]
     later = rest.chunks_by(placed => placed.section.number)
-    prove chunks == [first] + later
-    prove sorted == first + rest
-    prove every placed in first { placed.section.number == sorted[0].section.number }
-    prove every placed in rest { placed.section.number > sorted[0].section.number }
     chunks_are_sections(rest)
     section_goes_in_front(first, rest, later)
   }
@@ -55,10 +51,6 @@ proof fn section_goes_in_front(first: [Placed], rest: [Placed], later: [[Placed]
   require every placed in first { placed.section.number == first[0].section.number }
   require every placed in rest { placed.section.number > first[0].section.number }
   claim are_sections_of([first] + later, first + rest)
-
-  prove is_section_of(first, first + rest)
-  prove every copies in later { copies[0].section.number > first[0].section.number }
-  prove every copies in later { is_section_of(copies, first + rest) }
 }
 
 // The links are right for the first `count` sections, and have nothing of the others.
@@ -81,13 +73,6 @@ spec fn is_before(placed: Placed, count: Int, sections: [[Placed]]) -> Bool {
   placed.section.number < next.section.number
 }
 
-proof fn no_section_is_skipped(at: Int, sections: [[Placed]], found: [Placed]) {
-  require 0 <= at < sections.size, are_sections_of(sections, found)
-  claim every placed in found {
-    is_before(placed, at + 1, sections) == (placed.section.number <= sections[at][0].section.number)
-  }
-}
-
 proof fn rivals_are_added(
   at: Int,
   sections: [[Placed]],
@@ -103,10 +88,6 @@ proof fn rivals_are_added(
   claim is_chained_up_to(at + 1, sections, links + sections[at], found, register)
   claim are_spares(spares, links + sections[at], found, register)
   claim strands_none(links + sections[at], found, register) == strands_none(links, found, register)
-
-  no_section_is_skipped(at, sections, found)
-  prove is_section_of(sections[at], found)
-  prove are_chosen_in_order(links + sections[at], found, register)
 }
 
 proof fn copy_is_added(
@@ -122,11 +103,6 @@ proof fn copy_is_added(
   require sections[at].has(chosen), may_be_chosen(chosen, found, register)
   claim is_chained_up_to(at + 1, sections, links + [chosen], found, register)
   claim counts_once(chosen.section.number, found, register)
-
-  no_section_is_skipped(at, sections, found)
-  prove is_section_of(sections[at], found)
-  prove counts_once(chosen.section.number, found, register)
-  prove are_chosen_in_order(links + [chosen], found, register)
 }
 
 proof fn spares_are_added(
@@ -165,11 +141,6 @@ proof fn every_section_is_chained(
     }
   }
 
-  prove every placed in found { is_kept(placed, links, found, register) }
-  prove every placed in found {
-    counts_once(placed.section.number, found, register) or links.has(placed)
-  }
-
   prove every link in links {
     if is_whole(links) { counts_once(link.section.number, found, register) }
   } by {
@@ -202,12 +173,8 @@ pub proof fn marking_keeps_chains(sections: [Placed], before: Register, after: R
 
   a = chain_sections(sections, before)
   b = chain_sections(sections, after)
-  prove a.size == b.size
-  prove every i in 0..a.size { a[i].version == b[i].version }
   prove every i in 0..a.size { is_marked(a[i], b[i]) } by {
     found = sections.filter(placed => placed.section.version == a[i].version)
-    prove is_made_from(a[i], found, before)
-    prove is_made_from(b[i], found, after)
     marking_keeps_chain(a[i], b[i], found, before, after)
   }
 }
@@ -225,14 +192,13 @@ proof fn marking_keeps_chain(
 
   if is_whole(a.links) { stays_whole(a, b, found, before, after) }
   if is_whole(b.links) {
+    // Being whole depends only on the families, so it carries both ways.
     stays_whole(b, a, found, after, before)
     whole_counts_once(a, found, before)
     whole_counts_once(b, found, after)
     if b.stranded.is_empty() {
       prove every i in 0..a.links.size { is_readable(a.links[i], before) } by {
         prove is_readable(b.links[i], after)
-        prove is_readable(b.links[i], before) and found.has(b.links[i])
-        prove may_be_chosen(a.links[i], found, before)
       }
     }
   }
@@ -243,14 +209,6 @@ proof fn whole_counts_once(chain: Chain, found: [Placed], register: Register) {
   claim every link in chain.links { found.has(link) and may_be_chosen(link, found, register) }
   claim every link in chain.links { counts_once(link.section.number, found, register) }
   claim every placed in found { placed.section.number <= chain.links.size }
-
-  prove every placed in found {
-    counts_once(placed.section.number, found, register) or chain.links.has(placed)
-  }
-
-  prove every link in chain.links { counts_once(link.section.number, found, register) } by {
-    prove counts_once(link.section.number, found, register) or stands_for_all(link, found, register)
-  }
 }
 
 proof fn stays_whole(a: Chain, b: Chain, found: [Placed], one: Register, other: Register) {
@@ -259,25 +217,11 @@ proof fn stays_whole(a: Chain, b: Chain, found: [Placed], one: Register, other: 
   claim is_whole(b.links) and have_same_ends(a.links, b.links)
 
   whole_counts_once(a, found, one)
-  prove every link in a.links { stands_for_all(link, found, other) }
   prove every link in a.links { counts_once(link.section.number, found, other) }
   prove every link in b.links { link.section.number <= a.links.size }
-  prove every link in b.links { counts_once(link.section.number, found, other) } by {
-    prove a.links[link.section.number - 1].section.number == link.section.number
-  }
-
-  prove every i in 0..a.links.size { has_number(b.links, i + 1) } by {
-    prove is_kept(a.links[i], b.links, found, other)
-  }
 
   numbers_count_up(b.links, a.links.size, a.links.size)
   prove b.links.size == a.links.size
-  prove every i in 0..a.links.size {
-    is_sound(b.links[i]) and a.links[i].section.end == b.links[i].section.end
-  } by {
-    prove stands_for_all(b.links[i], found, other) and found.has(b.links[i])
-    prove is_copy_of(a.links[i], b.links[i])
-  }
 }
 
 spec fn has_number(links: [Placed], number: Int) -> Bool {
@@ -294,8 +238,5 @@ proof fn numbers_count_up(links: [Placed], size: Int, count: Int) {
   decreases count
   claim count <= links.size and every i in 0..count { links[i].section.number == i + 1 }
 
-  if count > 0 {
-    numbers_count_up(links, size, count - 1)
-    prove has_number(links, count)
-  }
+  if count > 0 { numbers_count_up(links, size, count - 1) }
 }

@@ -24,10 +24,6 @@ proof fn same_are_unmet(a: [Entry], b: [Entry], rows: [Listing]) {
   require look_alike(a, b)
   claim not_met(rows, a) == not_met(rows, b)
 
-  prove every row in rows {
-    (every entry in a { not meets(entry, row) }) == every entry in b { not meets(entry, row) }
-  }
-
   filter_same(
     rows,
     row => every entry in a { not meets(entry, row) },
@@ -65,13 +61,6 @@ proof fn marking_keeps_looks(
   require chain.are_marked(before, after)
   require are_entries_of(a, before, rows), are_entries_of(b, after, rows)
   claim look_alike(a, b)
-
-  prove every i in 0..before.size {
-    is_intact(before[i], rows) == is_intact(after[i], rows)
-      and if is_intact(after[i], rows) { total_of(before[i]) == total_of(after[i]) }
-  } by {
-    marking_keeps_verdict(before[i], after[i], rows)
-  }
 }
 
 proof fn marking_keeps_pairing(before: [Chain], after: [Chain], rows: [Listing]) {
@@ -124,10 +113,7 @@ pub proof fn marking_keeps_entries(before: [Chain], after: [Chain], rows: [Listi
   if compare(before, rows) returns a and compare(after, rows) returns b {
     marking_keeps_pairing(before, after, rows)
     if pairing_of(before, rows) returns one and pairing_of(after, rows) returns other {
-      prove one == other
       same_rows_are_missing(before, after, rows, one, other)
-      prove is_inventory_of(a, before, rows, one)
-      prove is_inventory_of(b, after, rows, other)
       same_entries_are_listed(a, b, before, after, rows, one, other)
     }
   }
@@ -148,12 +134,6 @@ proof fn same_rows_are_missing(
   prove every i in 0..before.size {
     is_intact(before[i], rows) == is_intact(after[i], rows)
       and if is_intact(after[i], rows) { total_of(before[i]) == total_of(after[i]) }
-  } by {
-    marking_keeps_verdict(before[i], after[i], rows)
-  }
-
-  prove every row in rows {
-    has_intact_version(row, before, rows) == has_intact_version(row, after, rows)
   }
 }
 
@@ -206,23 +186,7 @@ proof fn same_entries_are_listed(
     marking_keeps_verdict(before[i], after[i], rows)
   }
 
-  prove every row in rows {
-    (any x in a { reports_missing(x, row) }) == any y in b { reports_missing(y, row) }
-  }
-
-  prove every i in 0..before.size {
-    (any x in a { x.chain == before[i] }) and any y in b { y.chain == after[i] }
-  }
-
   prove every x in a {
     any y in b { is_same_entry(x, y) }
-  } by {
-    cases x.chain is none
-  }
-
-  prove every y in b {
-    any x in a { is_same_entry(x, y) }
-  } by {
-    cases y.chain is none
   }
 }
