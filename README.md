@@ -1,6 +1,6 @@
 # tapechain
 
-Reads text dumps of tape labels, chains the sections of files that span several tapes, and compares them with a catalog. It prints an inventory of complete, broken and missing files, or the tapes to mount to recover some of them. It changes no files.
+Reads text dumps of tape labels, chains the sections of files that span several tapes, and compares them with a catalog. It prints an inventory of complete, unavailable, broken and missing files, or the tapes to mount to recover some of them. It changes no files.
 
 Build it with `stet release -o out/tapechain`, and try it on the sample:
 
@@ -30,6 +30,41 @@ MOUNT  TAPE    SEQUENCE  NAME         DATE        GENERATION  REVISION  SET     
 
 The exit code is 0 if all is well, and 1 if `inventory` found damage or a file that isn't complete, or `mount` refused a request. It's 2 if an argument or an input can't be used, 3 if the output couldn't be written, and 141 if the program that was reading it has gone.
 
+## Lost tapes and safety copies
+Both commands take a register of tapes, with `-t` or `--tapes`. Keep the dump of a tape that's lost, and mark the tape there, since removing its dump can get you an older version. In this one, A00018 can't be read but has a copy, and B00203 is lost:
+
+```
+$ cat sample/tapes.csv
+serial,state,copy_of
+A00018,unreadable,
+B00203,lost,
+C00018,ok,A00018
+
+$ out/tapechain inventory sample/dumps sample/copies -c sample/catalog.csv -t sample/tapes.csv
+STATUS       NAME         DATE        GENERATION  REVISION  SET     SEQUENCE  BLOCKS  CATALOG  TAPES
+complete     CALIB.DAT    1987-03-13           1         0  A00017         1     310  agrees   1:A00017
+unavailable  CALIB.DAT    1988-01-10           1         0  B00203         1     325  agrees   1:B00203
+  - section 1 has no usable tape: B00203 is lost
+complete     RUN0042.RAW  1987-03-14           1         0  A00017         2   22500  agrees   1:A00017 2:C00018
+broken       RUN0043.RAW  1987-03-15           1         0  A00017         3          listed   1:C00018
+  - section 1 continues on a tape that wasn't found
+missing      RUN0044.RAW  1987-03-16                                                  listed
+  - it's in the catalog, with a block count of 9000, but not on the tapes
+
+2 complete, 1 unavailable, 1 broken, 1 missing
+
+$ out/tapechain mount sample/dumps sample/copies -c sample/catalog.csv -t sample/tapes.csv -n RUN0042.RAW
+MOUNT  TAPE    SEQUENCE  NAME         DATE        GENERATION  REVISION  SET     SECTION  BLOCKS
+    1  A00017         2  RUN0042.RAW  1987-03-14           1         0  A00017  1 of 2    18000
+    2  C00018         2  RUN0042.RAW  1987-03-14           1         0  A00017  2 of 2     4500
+
+2 tapes to mount, for 1 of 1 request
+```
+
+A section that's on several tapes of one family counts once, if one copy is sound and no count or kind of trailer differs. It's read from the usable sound copy with the lowest serial, and TAPES lists the other usable ones after `also on`. A file that would be complete, but has a section with no usable sound copy, is `unavailable`. So here a request for CALIB.DAT is refused, and doesn't get the version from 1987.
+
+**The register is trusted.** A copy that was made before a rewrite that left the labels the same is taken for a good one.
+
 ## Inputs
 **Dumps** are files, or folders of them, with one ANSI or IBM standard label on each line. A file can hold several tapes, each starting with its VOL1. Other standard labels, blank lines and lines that start with `#` or `*` are passed over.
 
@@ -42,7 +77,9 @@ With a blank century, the years 60 to 99 are 19yy, and 00 to 59 are 20yy. A cent
 
 **The catalog** is a CSV file with the columns `name`, `date` (YYYY-MM-DD or `undated`) and `blocks`, the total of all the file's sections. It may also have `generation`, `revision`, `set` and `sequence`, to tell apart versions from the same day.
 
-**Requests** have the same columns, but need only `name`, so rows from a CSV inventory will do. A request gets the newest version that has the name and the other label fields that are filled in. It's refused if that version is broken or missing, if its total isn't the request's `blocks`, or if nothing shows which is newest. It's also refused if a missing row of the catalog is newer than that version, and agrees with the request in every label field that both give. Giving the date, generation or revision then gets the older version.
+**The register** is a CSV file with the columns `serial`, `state` and `copy_of`, and any others are ignored. The state is `lost`, `unreadable`, `ok` or empty, in any letter case. A tape needs no row, and is usable unless it's lost or unreadable. `copy_of` is empty, or names the tape that this one was copied from. Tapes that it links, directly or through others, dumped or not, are a family. An empty serial, one that no label could hold, another state, a second row for a serial or a loop of copies stops the command. Serials that no dump has get one warning, which doesn't change the exit code.
+
+**Requests** have the catalog's columns, but need only `name`, so rows from a CSV inventory will do. A request gets the newest version that has the name and the other label fields that are filled in. It's refused if that version is unavailable, broken or missing, if its total isn't the request's `blocks`, or if nothing shows which is newest. It's also refused if a missing row of the catalog is newer than that version, and agrees with the request in every label field that both give. Giving the date, generation or revision then gets the older version.
 
 NOTES.md has the finer rules.
 
@@ -52,23 +89,26 @@ NOTES.md has the finer rules.
 **That a dump has lost a change of tape.** If it lost several lines in a row, including a VOL1, a file can be listed under the tape before. That happens if the file's sequence number is higher and no damage shows, or if it's the next file in the same set. Keeping one tape to a dump file avoids it.
 
 ## What's proved, and what's tested
-The proofs start from the tapes and sections that the reader has made of the dumps, and from the rows of the catalog and the requests. They hold for any of those.
+The proofs start from the tapes and sections that the reader has made of the dumps, and from the rows of the catalog, the register and the requests. They hold for any of those.
+
+**The register** (src/register.stet): if it's accepted, each tape has the state in its row, and the family of the tape that it was copied from. A tape that isn't a copy starts a family of its own, and one with no row is usable.
 
 **The inventory** (src/survey.stet, and the modules that it joins):
 - Every version in any dump is in the inventory, with one chain. A chain holds only sections that were read, and never mixes versions.
-- No section of a version is left out of its chain, unless the file fits on one tape and that section is another copy, with no count that differs.
+- A section counts once exactly when one copy is sound, no count or kind of trailer differs, and the copies are in one family or the file fits on one tape. The chain then has one sound copy, on a usable tape if any sound one is, and its spares are the other usable sound ones. No other section of a version is left out of its chain.
 - A section is taken to be on a tape exactly when all the dumps of that tape are the same up to and including it. So every one of them holds it.
-- A file is complete exactly when its chain runs from section 1 without a gap to an end-of-file trailer, each section is on a known tape and has a header and a trailer whose counts agree, and, if the catalog lists the file, a row there has the same total.
-- A row of the catalog is shown as missing exactly when it matches no complete version with its total, and no broken version stands for it. A broken version stands for one row at most, which matches it. A row isn't missing while a broken version that it matches stands for none.
+- A file is complete or unavailable exactly when its chain runs from section 1 without a gap to an end-of-file trailer, each section is on a known tape and has a header and a trailer whose counts agree, and, if the catalog lists the file, a row there has the same total. It's then complete exactly when all those tapes are usable.
+- A row of the catalog is shown as missing exactly when it matches no complete or unavailable version with its total, and no broken version stands for it. A broken version stands for one row at most, which matches it. A row isn't missing while a broken version that it matches stands for none.
 - The inventory has nothing but the versions and the missing rows.
 
 **Requests** (src/selection.stet and src/recovery.stet):
 - A request is met exactly when one match is newer than all the others, is complete, has the request's block count if it gives one, and no missing row that could be the file is newer. It gets that one. The claims have their own definitions of a match and of newer, by date, generation and revision.
 - The version that it gets is newer than every other match in any dump, and no row of the catalog that has the request's values has a later date. Nothing in the inventory, on the tapes or missing, is newer than it and agrees with the request in every label field that both give.
 - Any other request gets the right kind of refusal, and a warning is made for it. A tie names only matches that no other is newer than. The same goes for the missing row that stops a request, among the rows that could be its file.
+- Marking tapes lost or unreadable, in a register whose families stay the same, gets each request the same version or a refusal. One that was refused is still refused.
 
 **The mounting list** (src/mounting.stet and src/mounting_report.stet):
-- It has each tape once. It has every section of the files that the requests get, once and under that section's tape, and nothing else.
+- It has each tape once, and none that's lost or unreadable. It has every section of the files that the requests get, once and under that section's tape, and nothing else.
 - A file's tapes come one right after another, and each tape's files are in order of their sequence numbers.
 - Working out that plan always ends, and never panics. This rests on the reader, which is proved to keep each known tape's sections, of those that have both labels, in an order that could have been written.
 - The cells of the table are those of the plan, and name each tape once. The command's output is that table and a last line, and all of it has been printed if the exit code is 0 or 1.
@@ -78,10 +118,12 @@ Only tested:
 - Pairing headers with trailers, that every label ends up in a section, and deciding which tape a section is on after damage. Lines that were lost across a change of tape can leave a file on the wrong one, as above.
 - That main passes the inputs that it read to these steps, runs the command that was asked for, and gives `inventory` the right exit code.
 - Which row a broken version stands for, if there's a choice. That's compared with a slow model on generated catalogs.
-- Which of several sound copies is read, which problems a broken file is said to have, that the inventory is in order and repeats no entry, and the order of tapes that no file links.
+- That a register is refused just for the mistakes above, that changing a state leaves its families the same, and the warning about its serials.
+- That the copy with the lowest serial is the one that's read or shown, the order of the spares, and the reasons for an unavailable file. Those are compared with a slow model on generated copies.
+- Which problems a broken file is said to have, that the inventory is in order and repeats no entry, and the order of tapes that no file links.
 - Lining up the mounting list's columns, and its last line. The inventory's text and CSV, and the wording and printing of warnings.
 - Speed and memory.
 
 Outside the plan, the proofs are about runs that finish. Indexes, sums and a few lookups are checked at run time, and a failed check stops the command with exit code 101.
 
-The tests include generated histories of tapes that are written, lost and garbled, which are checked against the printed list. Scripts run the built program on 20,000 dumps with 200,000 files, where each command takes about 2 seconds or less, and 500 MB, and on 50,000 versions that share a name and a day. None of them uses a real laboratory's dumps.
+The tests include generated histories of tapes that are written, copied, lost and garbled, which are checked against the printed list. Scripts run the built program on 20,000 dumps with 200,000 files, where each command takes about 2 seconds or less, and about 500 MB, on 50,000 versions that share a name and a day, and on a register of 20,000 tapes in one family. None of them uses a real laboratory's dumps.
