@@ -1,7 +1,8 @@
 # Notes
 
 ## Open questions
-None.
+1. **Should a file that runs past the last tape of `--max-tapes` leave its first sections on the list?** The ticket says that the tapes up to the limit keep their rows. But that would list part of a file, and could fetch tapes that recover nothing, against rule 5. So for now the file is put off whole, as under Mounting below.
+2. **Should a file that has more tapes than the limit be passed over?** For now the list stops at it, so it and all that come after it are put off on every run, until the limit is raised or it's left out of the requests.
 
 ## Rules that must always hold
 1. A file is called complete only if its sections run from 1, without a gap, to an end-of-file trailer.
@@ -10,11 +11,13 @@ None.
 4. Each tape appears once in a mounting list.
 5. A mounting list has every section of each file that it recovers, under the tape that holds it, and no tape that isn't needed. README.md says how lines that were lost from a dump can break this.
 6. I never get an older version, or a broken one, in place of the one that I asked for. Damage in the dumps can hide a newer version, and gets a warning.
-7. Nothing drops out unseen: every version on the tapes is in the inventory, and every request is either recovered or refused with a reason.
+7. Nothing drops out unseen: every version on the tapes is in the inventory, and every request is either recovered, or refused or put off with a reason.
 8. I never get a version when the inventory shows a newer one, on the tapes or missing, that could be the file I asked for.
 9. No broken version stands for more than one row of the catalog, and every other row either has a complete or unavailable version with its total or is shown as missing.
 10. A mounting list never names a lost or unreadable tape.
-11. Marking a tape lost or unreadable never gets me a different version, or one that was refused before. I get the same version or a refusal.
+11. Marking a tape lost or unreadable never gets me a different version, or one that was refused before. I get the same version or a refusal. With a limit, marking can change whether that version is put off.
+12. A mounting list never has more tapes than the limit.
+13. The limit never gets me a different version or copy, or a file that's refused without it.
 
 ## Other rules
 **Dumps**
@@ -59,4 +62,7 @@ None.
 - A missing row that leaves out some of those fields stops a request that would otherwise be met, if it agrees in the rest and is newer than the version. The refusal names the newest such row. One that can't be ordered against the version stops nothing, and any other reason for a refusal comes first.
 - If two rows give all six fields of a complete version, with different totals, one is missing and ties with it. The version can't be recovered until that row is removed.
 - Tapes are in order of their serials, except that a tape that continues a requested file comes right after the one before it.
+- `--max-tapes` cuts the list after the versions, the copies and the order of the tapes have been worked out. The tapes that stay keep their numbers, and the columns are only as wide as their rows need.
+- A request is put off if any section of its file is beyond the limit. None of that file's rows are shown, nor is a tape that was there only for it. So a list can be shorter than the limit, or empty, and no later tape moves up to fill it.
+- Each request that's put off gets a line, among the refusals in the order of the requests, and no warning that its file isn't in the catalog. One that's refused keeps its reason, and isn't put off. A file that's asked for twice counts as two requests.
 - A recovered file that the catalog doesn't list, and damage in the dumps, each get a warning, and don't change the exit code.
