@@ -1,5 +1,6 @@
 // Lists the tapes to mount to recover some files.
 import ./chain { Chain }
+import ./label { Version }
 import ./runs { keeps_runs, never_merge, starts_run }
 import ./shelf { Placed, fit_together }
 
@@ -7,6 +8,9 @@ part proofs/mounting
 
 // A tape, and the sections to read from it, in the order in which they pass the head.
 pub data Mount { serial: Text, reads: List<Placed> }
+
+// How many tapes can be fetched at once.
+pub type MaxTapes = Int where 1 <= it <= 999_999, "has to be a whole number from 1 to 999999"
 
 // They're the same file or different versions, and could be on their tapes at the same time.
 pub spec fn go_together(one: Chain, other: Chain) -> Bool {
@@ -100,6 +104,25 @@ pub fn plan(files: [Chain]) -> List<Mount> {
   }
 
   mounts
+}
+
+// Stops a plan at the limit, and returns the versions that drop off it. Part of a file is no use,
+// so one that runs past the limit drops off whole, with any tapes that were there only for it.
+pub fn cut(edit mounts: List<Mount>, max_tapes: MaxTapes) -> Set<Version> {
+  var dropped = Set<Version>()
+  if mounts.size <= max_tapes { return dropped }
+
+  for mount in mounts[max_tapes..] {
+    for link in mount.reads { dropped.add(link.section.version) }
+  }
+
+  mounts.truncate(max_tapes)
+  for edit mount in mounts {
+    mount.reads.retain(link => not dropped.has(link.section.version))
+  }
+
+  mounts.truncate(mounts.find_where(mount => mount.reads.is_empty()) else max_tapes)
+  dropped
 }
 
 // A file that was asked for twice is read once.

@@ -11,19 +11,23 @@ const archive = tape("T1", a.last(2, 5) + b.last(1, 5) + c.continued(1, 5))
   + tape("T5", c.last(2, 5))
   + tape("T9", a.continued(1, 5))
 
-// Takes one letter for each file, and describes the plan as in "T9: A1, T1: A2".
-fn plan_for(letters: Str) -> Text {
+// Takes one letter for each file.
+fn files_named(letters: Str) -> List<Chain> {
   chains = read_chains(archive)
-  files = letters.char_list()
-    .flat_map(letter => { chains.filter(found => found.version.name == "{letter}") })
+  letters.char_list().flat_map(letter => chains.filter(found => found.version.name == "{letter}"))
+}
 
-  mounts = plan(files).map(mount => {
+// Describes a plan as in "T9: A1, T1: A2".
+fn describe(mounts: [Mount]) -> Text {
+  tapes = mounts.map(mount => {
     reads = mount.reads.map(link => "{link.section.version.name}{link.section.number}")
     "{mount.serial}: {reads.join(" ")}"
   })
 
-  mounts.join(", ")
+  tapes.join(", ")
 }
+
+fn plan_for(letters: Str) -> Text { describe(plan(files_named(letters))) }
 
 test "a file's tapes are in order of its sections" { expect plan_for("A") == "T9: A1, T1: A2" }
 
@@ -53,4 +57,30 @@ test "labels that would make tapes loop or fork leave a file broken, and not a p
     expect whole.size == 1
     expect plan(whole).map(mount => mount.serial).join(" ") == serials
   }
+}
+
+// Describes what's left of the plan, and gives the letters of the files that dropped off.
+fn cut_for(letters: Str, max_tapes: MaxTapes) -> (Text, Text) {
+  var mounts = plan(files_named(letters))
+  dropped = cut(edit mounts, max_tapes)
+  (describe(mounts), dropped.map(version => version.name).sorted().join(""))
+}
+
+test "a plan within the limit is left alone" {
+  expect cut_for("ABC", each(3, 4, 999_999)) == ("T9: A1, T1: A2 B1 C1, T5: C2", "")
+  expect cut_for("", 1) == ("", "")
+}
+
+test "a plan stops after the last tape that the limit allows" {
+  expect cut_for("CD", 2) == ("T1: C1, T5: C2", "D")
+  expect cut_for("ABD", 1) == ("T3: D1", "AB")
+}
+
+test "a file that runs past the limit drops off whole, and the others on its tape stay" {
+  expect cut_for("ABC", 2) == ("T9: A1, T1: A2 B1", "C")
+}
+
+test "a tape that was only there for such a file goes too, and no later one takes its place" {
+  expect cut_for("ABCD", 2) == ("T3: D1", "ABC")
+  expect cut_for("CD", 1) == ("", "CD")
 }
