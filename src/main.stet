@@ -5,6 +5,7 @@ import system
 import ./inputs { BadInput }
 import ./inventory { Entry }
 import ./inventory_report
+import ./mounting { MaxTapes }
 import ./mounting_report
 import ./recovery { Recovery }
 import ./sheets { Request }
@@ -27,10 +28,11 @@ data InventoryOptions {
 }
 
 data MountOptions {
-  catalog: cli.File,    // a CSV file with the columns name, date and blocks
-  tapes: cli.File?,     // a CSV register of tapes, with the columns serial, state and copy_of
-  names: List<Text>,    // recover the newest version of this file
-  requests: cli.File?,  // a CSV file of files to recover, with the column name and perhaps date
+  catalog: cli.File,     // a CSV file with the columns name, date and blocks
+  tapes: cli.File?,      // a CSV register of tapes, with the columns serial, state and copy_of
+  names: List<Text>,     // recover the newest version of this file
+  requests: cli.File?,   // a CSV file of files to recover, with the column name and perhaps date
+  max_tapes: MaxTapes?,  // list at most this many tapes, and put off the requests that need more
 }
   where not names.is_empty() or requests is not none,
     "say what to recover, with --name or --requests"
@@ -43,6 +45,7 @@ MountOptions is cli.Cli {
   tapes as "-t --tapes FILE"
   names as "-n --name NAME"
   requests as "-r --requests FILE"
+  max_tapes as "-m --max-tapes N"
 }
 
 data Outcome { output: Text, warnings: List<Text>, is_all_well: Bool }
@@ -85,7 +88,9 @@ fn read_recovery(
   register = inputs.read_register(options.tapes)
   dumps = inputs.read_dumps(names)
   remarks = Remarks { damage: take dumps.damage, on_register: register.warning(dumps.tapes) }
-  (Recovery.of(requests, dumps.tapes, catalog, register), remarks)
+  var planned = Recovery.of(requests, dumps.tapes, catalog, register)
+  if options.max_tapes is some(max_tapes) { planned.stop_at(max_tapes) }
+  (planned, remarks)
 }
 
 fn list_mounts(names: [cli.File], options: MountOptions) -> Outcome {

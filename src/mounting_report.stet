@@ -94,7 +94,9 @@ pub fn as_text(planned: Recovery) -> Text {
 fn summary(planned: Recovery) -> Text {
   tapes = planned.mounts.size.with_noun("tape")
   requests = planned.answers.size.with_noun("request")
-  "{tapes} to mount, for {planned.files.size.with_commas()} of {requests}\n"
+  put_off = planned.answers.count(answer => answer is :put_off(_))
+  rest = if put_off == 0 { "" } else { ", {put_off.with_commas()} put off" }
+  "{tapes} to mount, for {planned.files.size.with_commas()} of {requests}{rest}\n"
 }
 
 fn table_rows(planned: Recovery) -> List<List<Text>> {
@@ -164,7 +166,7 @@ fn section_cells(link: Placed, section_counts: Map<Version, Int>) -> List<Text> 
 }
 
 pub fn warnings(requests: [Request], answers: [Answer]) -> List<Text> {
-  // No request is refused in silence.
+  // No request is refused or put off in silence.
   claim every i in 0..answers.size {
     answers[i] is :recover(_)
       or (i < requests.size and warning(requests[i], answers[i]) is some(text) and result.has(text))
@@ -210,6 +212,8 @@ fn warning(request: Request, answer: Answer) -> Text? {
       "{refusal}: nothing shows which of these is newest, so ask for one of them" + indented(lines)
     }
     :not_found => "{refusal}: it's neither on the tapes nor in the catalog"
+    :put_off(max_tapes) =>
+      "put off {describe(request.file)}: it's beyond the limit of {max_tapes.with_noun("tape")}"
   }
 }
 

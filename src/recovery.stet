@@ -2,7 +2,7 @@
 import ./chain { Chain }
 import ./dump { Tape }
 import ./inventory { Entry }
-import ./mounting { Mount }
+import ./mounting { MaxTapes, Mount }
 import ./pattern { Pattern, could_be, describes, exactly, matches }
 import ./register { Register, only_marks }
 import ./selection { Answer, is_later_day, supersedes }
@@ -164,6 +164,17 @@ fn recovered_files(answers: [Answer]) -> List<Chain> {
   }
 
   files
+}
+
+// Stops the list at the limit, and puts off the requests whose files drop off it.
+pub fn Recovery.stop_at(edit self, max_tapes: MaxTapes) {
+  dropped = mounting.cut(edit @mounts, max_tapes)
+  @files.retain(file => not dropped.has(file.version))
+  for edit answer in @answers {
+    if answer is :recover(entry) and entry.chain is some(file) and dropped.has(file.version) {
+      answer = :put_off(max_tapes)
+    }
+  }
 }
 
 pub fn Recovery.meets_every_request(self) -> Bool {

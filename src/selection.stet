@@ -16,6 +16,7 @@ pub type Answer =
   | newer_missing(row: Box<Entry>, older: Entry)  // The row isn't a match, but could be the file.
   | ambiguous(rivals: List<Entry>, more: Int)  // Nothing shows which of these is the newest.
   | not_found
+  | put_off(max_tapes: Int)  // It would be met, but the mounting list stops short of its file.
 
 // The rule in NOTES.md, which the claims use in place of `is_newer`: the latest date, then the
 // highest generation, then the highest revision. Two files of the same day are ordered by revision
@@ -89,7 +90,7 @@ spec fn is_right_for_matches(answer: Answer, request: Request, entries: [Entry])
     :ambiguous(rivals, _) => rivals.size > 1
       and (every rival in rivals { may_be_newest(rival, wanted, entries) })
       and every entry in entries { not is_newest(entry, wanted, entries) }
-    :newer_missing(_, _) => false
+    :newer_missing(_, _) | :put_off(_) => false
     :not_found => every entry in entries { not matches(wanted, entry.file) }
   }
 }

@@ -24,6 +24,7 @@ fn ask(
     :newer_missing(row, older) => "{row.file.set else "?"} stops {older.file.set else "?"}"
     :ambiguous(rivals, _) => rivals.map(entry => entry.file.set else "?").join(" or ")
     :not_found => "not found"
+    :put_off(_) => panic("only a limit puts a request off")
   }
 }
 
