@@ -340,3 +340,37 @@ test "marking a tape gets the same version or a refusal, and never mounts that t
     }
   }
 }
+
+// The slow model reads the printed list that has no limit, and strikes out each file that has a
+// row beyond it.
+test "a limit leaves the rows of the files that are wholly within it, and puts off the rest" (
+  history: History,
+  fates: Fates,
+  picks: List<u8>,
+) {
+  archive = play(history)
+  if archive.files.is_empty() { return }
+
+  // A file may be asked for several times, or not at all.
+  wanted = picks.first_items(8).map(pick => archive.files[Int(pick) % archive.files.size])
+  requests = wanted.map(file => Request { file: file.request() })
+  whole = recover_from(archive.shelve(fates), requests, archive.catalog)
+  (all_serials, all_reads) = read_list(mounting_report.as_text(whole))
+
+  for max_tapes in 1..=all_serials.size + 1 {
+    var limited = copy whole
+    limited.stop_at(max_tapes)
+    (serials, reads) = read_list(mounting_report.as_text(limited))
+
+    beyond = all_reads.filter(read => read.turn > max_tapes).map(read => (read.set, read.sequence))
+    expect reads == all_reads.filter(read => not beyond.has((read.set, read.sequence)))
+    expect serials.size <= max_tapes and serials == all_serials[..serials.size]
+    for index, file in wanted {
+      is_beyond = beyond.has((file.sample.set, "{file.sample.sequence}"))
+      expect limited.answers[index]
+        == if is_beyond { :put_off(max_tapes) } else { whole.answers[index] }
+    }
+
+    expect limited.files.size == limited.answers.count(answer => answer is :recover(_))
+  }
+}

@@ -21,9 +21,13 @@ def write_tape(serial, text):
         dump.write(f"VOL1{serial}\n{text}")
 
 
-def run(*arguments):
+def result_of(*arguments):
     command = [os.environ["PROGRAM"], *arguments, "dumps", "--catalog", "catalog.csv"]
-    result = subprocess.run(command, capture_output=True, text=True)
+    return subprocess.run(command, capture_output=True, text=True)
+
+
+def run(*arguments):
+    result = result_of(*arguments)
     assert (result.returncode, result.stderr) == (0, ""), (result.returncode, result.stderr[:999])
     return result.stdout.splitlines()
 
@@ -60,3 +64,20 @@ assert len(run("inventory", "--csv")) == len(catalog) + 1
 lines = run("mount", "--requests", "catalog.csv")
 assert lines[-1] == f"{len(tapes):,} tapes to mount, for {len(catalog):,} of {len(catalog):,} requests"
 assert [line.split()[1] for line in lines[1:-2] if not line[:5].isspace()] == tapes
+assert run("mount", "--requests", "catalog.csv", "--max-tapes", "999999") == lines
+
+# One limit falls inside the longest file, which is first. The other falls between a set's two tapes.
+for limit, shown, met in [
+    (LONGEST - 1, 0, 0),
+    (LONGEST + 201, LONGEST + 201, 1 + 101 * FILES_IN_A_SET - 1),
+]:
+    result = result_of("mount", "--requests", "catalog.csv", "--max-tapes", str(limit))
+    *table, last = result.stdout.splitlines()
+    put_off = catalog[met:]
+    assert result.returncode == 1
+    assert last == f"{shown:,} tapes to mount, for {met:,} of {len(catalog):,} requests, {len(put_off):,} put off"
+    assert [line.split()[1] for line in table[1:-1] if not line[:5].isspace()] == tapes[:shown]
+    assert result.stderr.splitlines() == [
+        f"tapechain: put off {name} (date {day}): it's beyond the limit of {limit:,} tapes"
+        for name, day, _ in put_off
+    ]
