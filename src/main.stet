@@ -94,13 +94,19 @@ fn read_recovery(
 }
 
 fn list_mounts(names: [cli.File], options: MountOptions) -> Outcome {
-  // The output lists the recovery that was planned, and all is well only if every request is met.
+  // The output lists the recovery that was planned, as far as any limit, and all is well only if
+  // every request is met.
   claim if succeeds {
     any Recovery.of(_, _, _, _) returned planned {
-      result.is_all_well == planned.meets_every_request()
-        and any mounting_report.as_text(listed) returned text {
-          listed == planned and result.output == text
-        }
+      any mounting_report.as_text(listed) returned text {
+        result.output == text
+          and result.is_all_well == listed.meets_every_request()
+          and if options.max_tapes is some(max_tapes) {
+            listed.mounts.size <= max_tapes and recovery.is_stopped_at(listed, planned, max_tapes)
+          } else {
+            listed == planned
+          }
+      }
     }
   }
 

@@ -106,23 +106,77 @@ pub fn plan(files: [Chain]) -> List<Mount> {
   mounts
 }
 
+// A section of this version is to be read from a tape that's beyond the limit.
+pub spec fn is_beyond(version: Version, mounts: [Mount], max_tapes: Int) -> Bool {
+  any turn, mount in mounts {
+    turn >= max_tapes and any link in mount.reads { link.section.version == version }
+  }
+}
+
+// The tape has just those of its reads whose files are wholly within the limit.
+spec fn is_left_of(after: Mount, before: Mount, mounts: [Mount], max_tapes: Int) -> Bool {
+  after.serial == before.serial and is_in_tape_order(after.reads) and every link: Placed {
+    after.reads.has(link)
+      == (before.reads.has(link) and not is_beyond(link.section.version, mounts, max_tapes))
+  }
+}
+
+// Each tape keeps its turn. The plan ends at the limit, or at the first tape with nothing left.
+pub spec fn is_cut_of(after: [Mount], before: [Mount], max_tapes: Int) -> Bool {
+  after.size <= min(before.size, max_tapes)
+    and (every turn, mount in after {
+      mount.reads.size > 0 and is_left_of(mount, before[turn], before, max_tapes)
+    })
+    and if after.size < before.size {
+      every link in before[after.size].reads { is_beyond(link.section.version, before, max_tapes) }
+    }
+}
+
 // Stops a plan at the limit, and returns the versions that drop off it. Part of a file is no use,
 // so one that runs past the limit drops off whole, with any tapes that were there only for it.
 pub fn cut(edit mounts: List<Mount>, max_tapes: MaxTapes) -> Set<Version> {
-  var dropped = Set<Version>()
-  if mounts.size <= max_tapes { return dropped }
-
-  for mount in mounts[max_tapes..] {
-    for link in mount.reads { dropped.add(link.section.version) }
+  proved require every mount in mounts { mount.reads.size > 0 and is_in_tape_order(mount.reads) }
+  claim is_cut_of(mounts, old mounts, max_tapes)
+  claim every version: Version {
+    result.has(version) == is_beyond(version, old mounts, max_tapes)
   }
 
+  claim if (old mounts).size <= max_tapes { mounts == old mounts }
+
+  if mounts.size <= max_tapes { return Set() }
+
+  dropped = versions_beyond(mounts, max_tapes)
   mounts.truncate(max_tapes)
-  for edit mount in mounts {
+  for turn, edit mount in mounts {
+    invariant every i in 0..mounts.size {
+      if i < turn {
+        is_left_of(mounts[i], (old mounts)[i], old mounts, max_tapes)
+      } else {
+        mounts[i] == (old mounts)[i]
+      }
+    }
+
     mount.reads.retain(link => not dropped.has(link.section.version))
   }
 
   mounts.truncate(mounts.find_where(mount => mount.reads.is_empty()) else max_tapes)
   dropped
+}
+
+fn versions_beyond(mounts: [Mount], max_tapes: MaxTapes) -> Set<Version> {
+  claim every version: Version { result.has(version) == is_beyond(version, mounts, max_tapes) }
+
+  var versions = Set<Version>()
+  for turn in max_tapes..mounts.size {
+    invariant every version in versions { is_beyond(version, mounts, max_tapes) }
+    invariant every done in max_tapes..min(turn, mounts.size) {
+      every link in mounts[done].reads { versions.has(link.section.version) }
+    }
+
+    versions.extend(mounts[turn].reads.map(link => link.section.version))
+  }
+
+  versions
 }
 
 // A file that was asked for twice is read once.

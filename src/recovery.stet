@@ -24,6 +24,7 @@ pub type Recovery {
     any answer in @answers { answer is :recover(entry) and entry.chain == file }
   }
 
+  claim mounting.can_be_planned(@files)
   claim mounting.is_plan_for(@mounts, @files)
 
 // The file is one that was asked for, and it's newer than any other such version in any dump. No
@@ -166,15 +167,49 @@ fn recovered_files(answers: [Answer]) -> List<Chain> {
   files
 }
 
+// A request is put off just when it was met, and a section of its file is beyond the limit. Every
+// other answer is as it was, and so is each tape's turn.
+pub spec fn is_stopped_at(after: Recovery, before: Recovery, max_tapes: MaxTapes) -> Bool {
+  after.answers.size == before.answers.size
+    and (every i, answer in before.answers {
+      if answer is :recover(entry)
+          and entry.chain is some(file)
+          and mounting.is_beyond(file.version, before.mounts, max_tapes) {
+        after.answers[i] == :put_off(max_tapes)
+      } else {
+        after.answers[i] == answer
+      }
+    })
+    and mounting.is_cut_of(after.mounts, before.mounts, max_tapes)
+}
+
 // Stops the list at the limit, and puts off the requests whose files drop off it.
 pub fn Recovery.stop_at(edit self, max_tapes: MaxTapes) {
+  claim is_stopped_at(self, old self, max_tapes)
+  claim if (old @mounts).size <= max_tapes { @mounts == old @mounts and @answers == old @answers }
+
+  // Nobody is sent for more tapes than they can fetch.
+  claim @mounts.size <= max_tapes
+
+  // Nobody gets another version or copy, or a file that was refused.
+  claim every i, answer in @answers {
+    if answer is :recover(_) { answer == (old @answers)[i] }
+  }
+
+  claim every turn, mount in @mounts {
+    mount.serial == (old @mounts)[turn].serial
+      and every link in mount.reads { (old @mounts)[turn].reads.has(link) }
+  }
+
   dropped = mounting.cut(edit @mounts, max_tapes)
-  @files.retain(file => not dropped.has(file.version))
   for edit answer in @answers {
     if answer is :recover(entry) and entry.chain is some(file) and dropped.has(file.version) {
       answer = :put_off(max_tapes)
     }
   }
+
+  @files = recovered_files(@answers)
+  proof mounting.cut_is_a_plan(@mounts, old @mounts, @files, old @files, max_tapes)
 }
 
 pub fn Recovery.meets_every_request(self) -> Bool {

@@ -149,3 +149,102 @@ proof fn file_is_a_run(
     }
   }
 }
+
+// A file's sections are as far apart in the plan as they are in the file.
+proof fn turns_follow(file: Chain, mounts: [Mount], a: Int, a_turn: Int, b: Int, b_turn: Int) {
+  require is_unbroken_run(file, mounts), mounts.all_distinct(mount => mount.serial)
+  require 0 <= a <= b < file.links.size, 0 <= a_turn < mounts.size, 0 <= b_turn < mounts.size
+  require file.links[a].place == :on(mounts[a_turn].serial)
+  require file.links[b].place == :on(mounts[b_turn].serial)
+  decreases b - a
+  claim b_turn - a_turn == b - a
+
+  if a < b {
+    prove b_turn > 0 and file.links[b - 1].place == :on(mounts[b_turn - 1].serial)
+    turns_follow(file, mounts, a, a_turn, b - 1, b_turn - 1)
+  }
+}
+
+// A file fills every tape between two of its own.
+proof fn fills_tapes_between(
+  mounts: [Mount],
+  files: [Chain],
+  file: Chain,
+  a: Int,
+  a_turn: Int,
+  b: Int,
+  b_turn: Int,
+  turn: Int,
+) {
+  require can_be_planned(files), is_plan_for(mounts, files), files.has(file)
+  require 0 <= a < file.links.size, 0 <= b < file.links.size
+  require 0 <= a_turn < turn < b_turn < mounts.size
+  require file.links[a].place == :on(mounts[a_turn].serial)
+  require file.links[b].place == :on(mounts[b_turn].serial)
+  decreases turn - a_turn
+  claim every link in mounts[turn].reads { link.section.version == file.version }
+
+  if a <= b {
+    turns_follow(file, mounts, a, a_turn, b, b_turn)
+  } else {
+    turns_follow(file, mounts, b, b_turn, a, a_turn)
+  }
+
+  prove file.links[a + 1].place == :on(mounts[a_turn + 1].serial)
+  if a_turn + 1 < turn {
+    fills_tapes_between(mounts, files, file, a + 1, a_turn + 1, b, b_turn, turn)
+  } else {
+    prove every other in files {
+      every j in 0..other.links.size {
+        if other.links[j].place == :on(mounts[turn].serial) { other == file }
+      }
+    } by {
+      links_on_one_tape(files, file, a + 1, other, j)
+    }
+  }
+}
+
+// Once a tape has a section of a file that's beyond the limit, no later tape has any other kind.
+proof fn rest_is_beyond(mounts: [Mount], files: [Chain], max_tapes: Int, first: Int, turn: Int) {
+  require can_be_planned(files), is_plan_for(mounts, files), 0 <= first < turn < mounts.size
+  require is_beyond(mounts[first].reads[0].section.version, mounts, max_tapes)
+  claim every link in mounts[turn].reads { is_beyond(link.section.version, mounts, max_tapes) }
+
+  early = mounts[first].reads[0]
+  if turn < max_tapes
+      and files.first_where(each => each.links.has(early)) is some(file)
+      and file.links.find(early) is some(a) {
+    prove every last in max_tapes..mounts.size {
+      every b in 0..file.links.size {
+        if file.links[b].place == :on(mounts[last].serial) {
+          every link in mounts[turn].reads { link.section.version == file.version }
+        }
+      }
+    } by {
+      fills_tapes_between(mounts, files, file, a, first, b, last, turn)
+    }
+  }
+}
+
+// What's left of a plan is a plan for the files that are wholly within the limit.
+pub proof fn cut_is_a_plan(
+  after: [Mount],
+  before: [Mount],
+  kept: [Chain],
+  files: [Chain],
+  max_tapes: Int,
+) {
+  require can_be_planned(files), is_plan_for(before, files), is_cut_of(after, before, max_tapes)
+  require every file: Chain {
+    kept.has(file) == (files.has(file) and not is_beyond(file.version, before, max_tapes))
+  }
+
+  claim can_be_planned(kept)
+  claim is_plan_for(after, kept)
+
+  prove every turn in after.size..before.size {
+    every link in before[turn].reads { is_beyond(link.section.version, before, max_tapes) }
+  } by {
+    if after.size < turn { rest_is_beyond(before, files, max_tapes, after.size, turn) }
+  }
+}
