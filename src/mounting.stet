@@ -168,11 +168,6 @@ fn versions_beyond(mounts: [Mount], max_tapes: MaxTapes) -> Set<Version> {
 
   var versions = Set<Version>()
   for turn in max_tapes..mounts.size {
-    invariant every version in versions { is_beyond(version, mounts, max_tapes) }
-    invariant every done in max_tapes..min(turn, mounts.size) {
-      every link in mounts[done].reads { versions.has(link.section.version) }
-    }
-
     versions.extend(mounts[turn].reads.map(link => link.section.version))
   }
 

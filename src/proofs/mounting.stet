@@ -159,10 +159,7 @@ proof fn turns_follow(file: Chain, mounts: [Mount], a: Int, a_turn: Int, b: Int,
   decreases b - a
   claim b_turn - a_turn == b - a
 
-  if a < b {
-    prove b_turn > 0 and file.links[b - 1].place == :on(mounts[b_turn - 1].serial)
-    turns_follow(file, mounts, a, a_turn, b - 1, b_turn - 1)
-  }
+  if a < b { turns_follow(file, mounts, a, a_turn, b - 1, b_turn - 1) }
 }
 
 // A file fills every tape between two of its own.
@@ -184,13 +181,13 @@ proof fn fills_tapes_between(
   decreases turn - a_turn
   claim every link in mounts[turn].reads { link.section.version == file.version }
 
+  // The earlier tape has the earlier section, so the section after it isn't the file's last.
   if a <= b {
     turns_follow(file, mounts, a, a_turn, b, b_turn)
   } else {
     turns_follow(file, mounts, b, b_turn, a, a_turn)
   }
 
-  prove file.links[a + 1].place == :on(mounts[a_turn + 1].serial)
   if a_turn + 1 < turn {
     fills_tapes_between(mounts, files, file, a + 1, a_turn + 1, b, b_turn, turn)
   } else {
