@@ -28,7 +28,22 @@ MOUNT  TAPE    SEQUENCE  NAME         DATE        GENERATION  REVISION  SET     
 
 `inventory --csv` writes the same table for a spreadsheet. `mount --name CALIB.DAT` asks for a file without a file of requests, and is the only option that can be repeated. Damage in the dumps, and the reason for each refused request, go to standard error.
 
-The exit code is 0 if all is well, and 1 if `inventory` found damage or a file that isn't complete, or `mount` refused a request. It's 2 if an argument or an input can't be used, 3 if the output couldn't be written, and 141 if the program that was reading it has gone.
+The exit code is 0 if all is well, and 1 if `inventory` found damage or a file that isn't complete, or `mount` refused or put off a request. It's 2 if an argument or an input can't be used, 3 if the output couldn't be written, and 141 if the program that was reading it has gone.
+
+## A trolley at a time
+`mount` takes `-m N` or `--max-tapes N`, from 1 to 999999, and stops the list after its Nth tape. The versions, the copies and the order of the tapes are the same as without it. Each request whose file drops off is put off, with a line on standard error, so those are the ones to ask for next time:
+
+```
+$ out/tapechain mount sample/dumps -c sample/catalog.csv -n RUN0042.RAW -n CALIB.DAT --max-tapes 2
+tapechain: put off CALIB.DAT: it's beyond the limit of 2 tapes
+MOUNT  TAPE    SEQUENCE  NAME         DATE        GENERATION  REVISION  SET     SECTION  BLOCKS
+    1  A00017         2  RUN0042.RAW  1987-03-14           1         0  A00017  1 of 2    18000
+    2  A00018         2  RUN0042.RAW  1987-03-14           1         0  A00017  2 of 2     4500
+
+2 tapes to mount, for 1 of 2 requests, 1 put off
+```
+
+**A list never has part of a file.** One that runs past the limit is put off whole, and the tapes that were there only for it are left out, so a list can be shorter than the limit. A file that has more than N tapes holds up itself and all that come after it, until you raise the limit or leave it out of the requests.
 
 ## Lost tapes and safety copies
 Both commands take a register of tapes, with `-t` or `--tapes`. Keep the dump of a tape that's lost, and mark the tape there, since removing its dump can get you an older version. In this one, A00018 can't be read but has a copy, and B00203 is lost:
@@ -101,20 +116,25 @@ The proofs start from the tapes and sections that the reader has made of the dum
 - A row of the catalog is shown as missing exactly when it matches no complete or unavailable version with its total, and no broken version stands for it. A broken version stands for one row at most, which matches it. A row isn't missing while a broken version that it matches stands for none.
 - The inventory has nothing but the versions and the missing rows.
 
-**Requests** (src/selection.stet and src/recovery.stet):
+**Requests** (src/selection.stet and src/recovery.stet), before any limit puts some off:
 - A request is met exactly when one match is newer than all the others, is complete, has the request's block count if it gives one, and no missing row that could be the file is newer. It gets that one. The claims have their own definitions of a match and of newer, by date, generation and revision.
 - The version that it gets is newer than every other match in any dump, and no row of the catalog that has the request's values has a later date. Nothing in the inventory, on the tapes or missing, is newer than it and agrees with the request in every label field that both give.
 - Any other request gets the right kind of refusal, and a warning is made for it. A tie names only matches that no other is newer than. The same goes for the missing row that stops a request, among the rows that could be its file.
 - Marking tapes lost or unreadable, in a register whose families stay the same, gets each request the same version or a refusal. One that was refused is still refused.
 
-**The mounting list** (src/mounting.stet and src/mounting_report.stet):
+**The mounting list** (src/mounting.stet and src/mounting_report.stet), with a limit or without:
 - It has each tape once, and none that's lost or unreadable. It has every section of the files that the requests get, once and under that section's tape, and nothing else.
 - A file's tapes come one right after another, and each tape's files are in order of their sequence numbers.
-- Working out that plan always ends, and never panics. This rests on the reader, which is proved to keep each known tape's sections, of those that have both labels, in an order that could have been written.
+- Working out that plan, before it's cut at any limit, always ends, and never panics. This rests on the reader, which is proved to keep each known tape's sections, of those that have both labels, in an order that could have been written.
 - The cells of the table are those of the plan, and name each tape once. The command's output is that table and a last line, and all of it has been printed if the exit code is 0 or 1.
 
+**The limit** (src/mounting.stet and src/recovery.stet):
+- The list never has more tapes than the limit. If it had no more than that anyway, its tapes, rows and answers are unchanged.
+- A request is put off exactly when it would be met, and a section of its file is on a tape beyond the limit. A warning is made for it. Every other request gets the same version and copies, or the same refusal, as without the limit.
+- Each tape that stays keeps its number, and just the rows of the files that aren't put off.
+
 Only tested:
-- Finding and reading the files, and parsing labels and CSV.
+- Finding and reading the files, and parsing the command line, labels and CSV.
 - Pairing headers with trailers, that every label ends up in a section, and deciding which tape a section is on after damage. Lines that were lost across a change of tape can leave a file on the wrong one, as above.
 - That main passes the inputs that it read to these steps, runs the command that was asked for, and gives `inventory` the right exit code.
 - Which row a broken version stands for, if there's a choice. That's compared with a slow model on generated catalogs.
@@ -126,4 +146,4 @@ Only tested:
 
 Outside the plan, the proofs are about runs that finish. Indexes, sums and a few lookups are checked at run time, and a failed check stops the command with exit code 101.
 
-The tests include generated histories of tapes that are written, copied, lost and garbled, which are checked against the printed list. Scripts run the built program on 20,000 dumps with 200,000 files, where each command takes about 2 seconds or less, and about 500 MB, on 50,000 versions that share a name and a day, and on a register of 20,000 tapes in one family. None of them uses a real laboratory's dumps.
+The tests include generated histories of tapes that are written, copied, lost and garbled, which are checked against the printed list. Cutting that list at each limit is compared with a slow model. Scripts run the built program on 20,000 dumps with 200,000 files, where each command takes about 2 seconds or less, and about 500 MB, on 50,000 versions that share a name and a day, and on a register of 20,000 tapes in one family. None of them uses a real laboratory's dumps.
