@@ -94,56 +94,64 @@ With a blank century, the years 60 to 99 are 19yy, and 00 to 59 are 20yy. A cent
 
 **The register** is a CSV file with the columns `serial`, `state` and `copy_of`, and any others are ignored. The state is `lost`, `unreadable`, `ok` or empty, in any letter case. A tape needs no row, and is usable unless it's lost or unreadable. `copy_of` is empty, or names the tape that this one was copied from. Tapes that it links, directly or through others, dumped or not, are a family. An empty serial, one that no label could hold, another state, a second row for a serial or a loop of copies stops the command. Serials that no dump has get one warning, which doesn't change the exit code.
 
-**Requests** have the catalog's columns, but need only `name`, so rows from a CSV inventory will do. A request gets the newest version that has the name and the other label fields that are filled in. It's refused if that version is unavailable, broken or missing, if its total isn't the request's `blocks`, or if nothing shows which is newest. It's also refused if a missing row of the catalog is newer than that version, and agrees with the request in every label field that both give. Giving the date, generation or revision then gets the older version.
+**Requests** have the catalog's columns, but need only `name`, so rows from a CSV inventory will do. A request gets the newest version that has the name and the other label fields that are filled in. It's refused if that version is unavailable, broken or missing, if its total isn't the request's `blocks`, or if nothing shows which is newest. It's also refused if a missing row of the catalog is newer than that version, and agrees with the request in every label field that both give. Giving the older version's date, generation and revision then gets it.
 
 NOTES.md has the finer rules.
 
 ## What the labels can't show
 **Which of several rows a broken version is.** It stands for one row only, and the rest are shown as missing. That row is chosen by a fixed order, so the one that's shown as missing may really be the broken version, and the lost file another. Giving the rows their generation, revision, set and sequence tells them apart.
 
-**That a dump has lost a change of tape.** If it lost several lines in a row, including a VOL1, a file can be listed under the tape before. That happens if the file's sequence number is higher and no damage shows, or if it's the next file in the same set. Keeping one tape to a dump file avoids it.
+**That a dump has lost a change of tape.** If a VOL1 is lost, garbled or joined to the line before it, a file can be listed under the tape before. That happens if the file's sequence number is higher and no damage shows, or if it's the next file in the same set. Keeping one tape to a dump file avoids it.
 
 ## What's proved, and what's tested
-The proofs start from the tapes and sections that the reader has made of the dumps, and from the rows of the catalog, the register and the requests. They hold for any of those.
+The proofs start from what was read: the tapes and sections in the dumps, and the rows of the catalog, the register and the requests. Reading those is only tested. Four limits apply to all the rules below:
+- **A version whose labels are all lost or garbled isn't seen.** Unless the catalog lists it, a request gets the older one, with exit code 0. There's a warning if the dumps show damage.
+- **A version is known only by its labels:** the name, date, generation, revision, set and sequence. Two writings that share all six are one version, so their sections can be joined.
+- **A header's count of 0 agrees with any trailer,** and 0 is what a header normally says. So the catalog's total is usually the only check on a file's blocks.
+- **Newer means a later date, then a higher generation, then a higher revision.** If the field that would decide is left out of either file, or is `undated` or generation 0, neither is newer.
 
-**The register** (src/register.stet): if it's accepted, each tape has the state in its row, and the family of the tape that it was copied from. A tape that isn't a copy starts a family of its own, and one with no row is usable.
+**The register** (src/register.stet), given one row at most for each serial: each tape has the state in its row, and the family of the tape that it was copied from. A tape that isn't a copy starts a family of its own, and one with no row is usable.
 
 **The inventory** (src/survey.stet, and the modules that it joins):
-- Every version in any dump is in the inventory, with one chain. A chain holds only sections that were read, and never mixes versions.
-- A section counts once exactly when one copy is sound, no count or kind of trailer differs, and the copies are in one family or the file fits on one tape. The chain then has one sound copy, on a usable tape if any sound one is, and its spares are the other usable sound ones. No other section of a version is left out of its chain.
-- A section is taken to be on a tape exactly when all the dumps of that tape are the same up to and including it. So every one of them holds it.
-- A file is complete or unavailable exactly when its chain runs from section 1 without a gap to an end-of-file trailer, each section is on a known tape and has a header and a trailer whose counts agree, and, if the catalog lists the file, a row there has the same total. It's then complete exactly when all those tapes are usable.
-- A row of the catalog is shown as missing exactly when it matches no complete or unavailable version with its total, and no broken version stands for it. A broken version stands for one row at most, which matches it. A row isn't missing while a broken version that it matches stands for none.
-- The inventory has nothing but the versions and the missing rows.
+- It has every version that was read, the missing rows of the catalog, and nothing else.
+- Each version has one chain of sections. A chain holds only sections that were read, and never mixes versions.
+- A section is taken to be on a tape exactly when all the dumps of that tape have the same sections, up to and including it.
+- A copy of a section is sound if it's on a known tape, and has a header and a trailer whose counts agree. Copies count as one section exactly when at least one is sound, no count or kind of trailer differs, and they're in one family or the file fits on one tape.
+- For such a section, the chain has one sound copy, on a usable tape if there is one. The other usable sound copies are its spares. Any other section is in the chain as often as it was found.
+- A file is complete exactly when its sections are sound, are on usable tapes, and run from 1 without a gap to an end-of-file trailer. If the catalog lists the file, a row there also has to have the same total. It's unavailable exactly when all that's wrong is a tape that isn't usable.
+- A row of the catalog is missing exactly when it matches no complete or unavailable version with its total, and no broken version stands for it.
+- A broken version stands for one row at most, which matches it. A row is missing only if every broken version that it matches stands for another row.
 
 **Requests** (src/selection.stet and src/recovery.stet), before any limit puts some off:
-- A request is met exactly when one match is newer than all the others, is complete, has the request's block count if it gives one, and no missing row that could be the file is newer. It gets that one. The claims have their own definitions of a match and of newer, by date, generation and revision.
-- The version that it gets is newer than every other match in any dump, and no row of the catalog that has the request's values has a later date. Nothing in the inventory, on the tapes or missing, is newer than it and agrees with the request in every label field that both give.
-- Any other request gets the right kind of refusal, and a warning is made for it. A tie names only matches that no other is newer than. The same goes for the missing row that stops a request, among the rows that could be its file.
-- Marking tapes lost or unreadable, in a register whose families stay the same, gets each request the same version or a refusal. One that was refused is still refused.
+- A request's matches are the versions and missing rows that have all the label fields that it gives. It's met exactly when one match is newer than all the others, is complete, has the request's block count if it gives one, and no missing row that could be the file is newer. It gets that match.
+- A version or row could be the file if it agrees with the request in every label field that both give. Nothing in the inventory that could be the file is newer than the version that the request gets. No row of the catalog that the request matches has a later date.
+- Any other request gets the right kind of refusal. A tie names only matches that no other is newer than. If a missing row stops the request, no other missing row that could be the file is newer than the one that's named.
+- Marking tapes lost or unreadable, while the families stay the same, gets each request the same version or a refusal. One that was refused is still refused.
 
 **The mounting list** (src/mounting.stet and src/mounting_report.stet), with a limit or without:
-- It has each tape once, and none that's lost or unreadable. It has every section of the files that the requests get, once and under that section's tape, and nothing else.
+- It has each tape once, and none that the register has as lost or unreadable.
+- It has every section of the files that the requests get, once and under that section's tape, and nothing else.
 - A file's tapes come one right after another, and each tape's files are in order of their sequence numbers.
-- Working out that plan, before it's cut at any limit, always ends, and never panics. This rests on the reader, which is proved to keep each known tape's sections, of those that have both labels, in an order that could have been written.
-- The cells of the table are those of the plan, and name each tape once. The command's output is that table and a last line, and all of it has been printed if the exit code is 0 or 1.
+- Putting the tapes in that order always ends, and never panics, however damaged the dumps are.
+- The table has a row for each of those sections, in that order. If `mount` exits with 0 or 1, it has printed the whole table and a last line. The code is then 0 exactly when every request is met.
 
 **The limit** (src/mounting.stet and src/recovery.stet):
 - The list never has more tapes than the limit. If it had no more than that anyway, its tapes, rows and answers are unchanged.
-- A request is put off exactly when it would be met, and a section of its file is on a tape beyond the limit. A warning is made for it. Every other request gets the same version and copies, or the same refusal, as without the limit.
+- A request is put off exactly when it would be met, and a section of its file is on a tape beyond the limit. Every other request gets the same version and copies, or the same refusal, as without the limit.
 - Each tape that stays keeps its number, and just the rows of the files that aren't put off.
 
 Only tested:
 - Finding and reading the files, and parsing the command line, labels and CSV.
-- Pairing headers with trailers, that every label ends up in a section, and deciding which tape a section is on after damage. Lines that were lost across a change of tape can leave a file on the wrong one, as above.
+- Pairing headers with trailers, that every label ends up in a section, and deciding which tape a section is on after damage. A VOL1 that's missed can leave a file on the wrong tape, as above.
 - That main passes the inputs that it read to these steps, runs the command that was asked for, and gives `inventory` the right exit code.
 - Which row a broken version stands for, if there's a choice. That's compared with a slow model on generated catalogs.
 - That a register is refused just for the mistakes above, that changing a state leaves its families the same, and the warning about its serials.
 - That the copy with the lowest serial is the one that's read or shown, the order of the spares, and the reasons for an unavailable file. Those are compared with a slow model on generated copies.
 - Which problems a broken file is said to have, that the inventory is in order and repeats no entry, and the order of tapes that no file links.
-- Lining up the mounting list's columns, and its last line. The inventory's text and CSV, and the wording and printing of warnings.
+- The mounting list's headings, dates and last line, and lining up its columns. The inventory's text and CSV.
+- The wording of warnings, and that they reach standard error. It's proved only that there's a message for each request that's refused or put off.
 - Speed and memory.
 
-Outside the plan, the proofs are about runs that finish. Indexes, sums and a few lookups are checked at run time, and a failed check stops the command with exit code 101.
+Apart from putting the tapes in order, the proofs are about runs that finish. Indexes, sums and a few lookups are checked at run time, and a failed check stops the command with exit code 101.
 
 The tests include generated histories of tapes that are written, copied, lost and garbled, which are checked against the printed list. Cutting that list at each limit is compared with a slow model. Scripts run the built program on 20,000 dumps with 200,000 files, where each command takes about 2 seconds or less, and about 500 MB, on 50,000 versions that share a name and a day, and on a register of 20,000 tapes in one family. None of them uses a real laboratory's dumps.
