@@ -1,8 +1,7 @@
 # Notes
 
 ## Open questions
-1. **Should a file that runs past the last tape of `--max-tapes` leave its first sections on the list?** The ticket says that the tapes up to the limit keep their rows. But that would list part of a file, and could fetch tapes that recover nothing, against rule 5. So for now the file is put off whole, as under Mounting below.
-2. **Should a file that has more tapes than the limit be passed over?** For now the list stops at it, so it and all that come after it are put off on every run, until the limit is raised or it's left out of the requests.
+None.
 
 ## Rules that must always hold
 1. A file is called complete only if its sections run from 1, without a gap, to an end-of-file trailer.
@@ -63,6 +62,6 @@
 - If two rows give all six fields of a complete version, with different totals, one is missing and ties with it. The version can't be recovered until that row is removed.
 - Tapes are in order of their serials, except that a tape that continues a requested file comes right after the one before it.
 - `--max-tapes` cuts the list after the versions, the copies and the order of the tapes have been worked out. The tapes that stay keep their numbers, and the columns are only as wide as their rows need.
-- A request is put off if any section of its file is beyond the limit. None of that file's rows are shown, nor is a tape that was there only for it. So a list can be shorter than the limit, or empty, and no later tape moves up to fill it.
+- A request is put off if any section of its file is beyond the limit. None of that file's rows are shown, nor is a tape that was there only for it. So a list can be shorter than the limit, or empty, and no later tape moves up to fill it. A file with more tapes than the limit holds up those after it.
 - Each request that's put off gets a line, among the refusals in the order of the requests, and no warning that its file isn't in the catalog. One that's refused keeps its reason, and isn't put off. A file that's asked for twice counts as two requests.
 - A recovered file that the catalog doesn't list, and damage in the dumps, each get a warning, and don't change the exit code.
