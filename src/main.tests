@@ -1,6 +1,6 @@
 // These tests run the real main on a simulated machine.
 import server/scenarios { CommandResult, run_command, start_command, write_file }
-import ./samples { Sample, tape }
+import ./samples { Sample, tape, unused_tape }
 
 const run_file = Sample {}
 const calibration = Sample { name: "CALIB", sequence: 2 }
@@ -795,4 +795,78 @@ test "a limit is one whole number from 1 to 999999, and only for a mounting list
   )
   result = run_on(command, three_runs, three_rows)
   expect result.exit_code == 2 and result.stdout == ""
+}
+
+const x_file = Sample { ..on_a, name: "X" }
+const y_file = Sample { ..on_a, name: "Y", sequence: 2 }
+
+// Has a row of 100 blocks for each name.
+fn catalog_of(names: [Str]) -> Text {
+  "name,date,blocks\n" + names.map(name => "{name},1987-03-14,100\n").join("")
+}
+
+test "a VOL1 that's joined to a trailer is damage, and none of its line is read" with scenarios {
+  stdout = """
+    STATUS    NAME  DATE        GENERATION  REVISION  SET     SEQUENCE  BLOCKS  CATALOG     TAPES
+    broken    X     1987-03-14           1         0  A00001         1          not listed  1:A00001
+      - section 1 has no trailer
+    broken    Y     1987-03-14           1         0  A00001         2          not listed  1:?
+      - section 1 is on a tape whose volume label is lost
+    complete  Z     1987-03-14           1         0  A00003         1     100  not listed  1:A00003
+
+    1 complete, 2 broken, 0 missing
+
+    """
+  stderr = """
+    tapechain: dump:2: this header has no trailer
+    tapechain: dump:3: a VOL1 is joined to this line, so the tape is unknown from here
+
+    """
+  dump = tape("A00001", x_file.last(1, 100).trim_end() + each("", "DECFILE11A"))
+    + tape("A00002", y_file.last(1, 100))
+    + tape("A00003", Sample { name: "Z", set: "A00003" }.last(1, 100))
+  expect run_on("inventory", dump, catalog_of([])) == CommandResult { exit_code: 1, stdout, stderr }
+}
+
+test "no file is mounted after a VOL1 that's joined to another label or a byte-order mark"
+    with scenarios {
+  stdout = """
+    MOUNT  TAPE    SEQUENCE  NAME  DATE        GENERATION  REVISION  SET     SECTION  BLOCKS
+        1  A00001         1  X     1987-03-14           1         0  A00001  1 of 1      100
+        2  A00005         1  Z     1987-03-14           1         0  A00005  1 of 1      100
+
+    2 tapes to mount, for 2 of 5 requests
+
+    """
+  dump = "\u{feff}"
+    + tape("A00001", x_file.last(1, 100) + "EOF2F0204800080")
+    + tape("A00002", y_file.last(1, 100) + "VOL1A00003")
+    + tape("A00004", Sample { name: "W", set: "A00004" }.last(1, 100))
+    + tape("A00005", Sample { name: "Z", set: "A00005" }.last(1, 100) + "\u{feff}")
+    + tape("A00006", Sample { name: "U", set: "A00005", sequence: 2 }.last(1, 100))
+  result = run_on("mount -r catalog", dump, catalog_of(["U", "W", "X", "Y", "Z"]))
+  expect result.exit_code == 1 and result.stdout == stdout
+  expect result.stderr.contains("the dumps are damaged in 3 places")
+}
+
+test "VOL1 in a comment, a name or a set, or with no serial after it, is no damage" with scenarios {
+  stdout = """
+    STATUS    NAME               DATE        GENERATION  REVISION  SET     SEQUENCE  BLOCKS  CATALOG  TAPES
+    complete  ARCHIVE.DATA.VOL1  1987-03-14           1         0  A00001         1     100  agrees   1:VOL123
+    complete  VOL1BACKUP         1987-03-14           1         0  A00001         2     100  agrees   1:VOL123
+    complete  Y                  1987-03-14           1         0  MYVOL1         3     100  agrees   1:VOL123
+
+    3 complete, 0 broken, 0 missing
+
+    """
+  archived = Sample { ..on_a, name: "ARCHIVE.DATA.VOL1" }
+  labels = "# VOL1A00009 was next\n"
+    + archived.record("HDR1", 1, 0)
+    + "HDR2F020480008030BKUPVOL1/STEP1\n"
+    + archived.record("EOF1", 1, 100)
+    + Sample { ..on_a, name: "VOL1BACKUP", sequence: 2 }.last(1, 100)
+    + Sample { name: "Y", set: "MYVOL1", sequence: 3 }.last(1, 100)
+  dump = tape("VOL123", labels) + unused_tape("A00002")
+  expect run_on("inventory", dump, catalog_of(["ARCHIVE.DATA.VOL1", "VOL1BACKUP", "Y"]))
+    == CommandResult { stdout }
 }
