@@ -209,3 +209,36 @@ test "each label is in one section, with its own partner, and never on another t
     List.filled_by(lines.size, at => at).filter(at => lines[at] is :header(_) | :trailer(_, _))
   expect used == readable
 }
+
+fn text_of(steps: Steps) -> Text { steps.flat_map(lines_of).map(line => line.text(0)).join("") }
+
+fn placed_sections(text: Str) -> List<(Text?, Section)> {
+  read_dump(text).tapes.flat_map(found => found.sections.map(section => (found.serial, section)))
+}
+
+// The line gives no section, and what follows it reads like a new dump, whose tape is unknown until
+// its first VOL1.
+fn expect_tape_to_end(before: Str, line: Str, after: Str) {
+  expect placed_sections("{before}{line}\n{after}")
+    == placed_sections(before) + placed_sections(after)
+}
+
+const serial_characters = "ABCDEFGHIJKLMNOPQRSTUVWXYZ0123456789"
+
+test "nothing stays on the tape after a joined VOL1, whatever is left of the line before it" (
+  first: Steps,
+  last: Line,
+  kept_columns: u8,
+  picks: [u8; 6],
+  rest: Steps,
+) {
+  start = last.text(0).trim_end().pad_end(90)[..1 + Int(kept_columns) % 90]
+  is_file_label = ["HDR1", "EOF1", "EOV1"].any(kind => start.starts_with(kind))
+  if is_file_label and start.size < 27 { return }  // That could be a name or a set.
+
+  serial = picks.map(pick => "{Char(serial_characters[Int(pick) % 36])}").join("")
+  before = tape("T1", text_of(first))
+  line = "{start}VOL1{serial}"
+  expect_tape_to_end(before, line, text_of(rest))
+  expect read_dump(before + line).damage.any(found => found.line == before.count("\n") + 1)
+}
