@@ -17,12 +17,14 @@ None.
 11. Marking a tape lost or unreadable never gets me a different version, or one that was refused before. I get the same version or a refusal. With a limit, marking can change whether that version is put off.
 12. A mounting list never has more tapes than the limit.
 13. The limit never gets me a different version or copy, or a file that's refused without it.
+14. After a joined VOL1, no file is put on a known tape until the next VOL1. README.md says which joins go unseen.
 
 ## Other rules
 **Dumps**
 - Labels have the layout that ANSI X3.27 and IBM standard labels share, one record to a line.
 - Hidden files and folders inside a folder of dumps are passed over. A dump that can't be opened stops the command.
 - A line that can't be read, or is wider than 80 columns, is reported as damage, and reading goes on. So is a file with no labels.
+- A file's name and set, where a VOL1 isn't taken to be joined, are columns 5-27 of any line that starts with HDR1, EOF1 or EOV1, even if the rest of it can't be read. What counts is the column of the V.
 - Columns 77-80 count millions of blocks if they hold a number, which has to end in column 80. Any other text there is ignored.
 - A header and a trailer that differ in version or section number count as two sections, each lacking a label.
 - A section's tape is unknown, as is that of all up to the next VOL1, if it can't follow the section before it: it isn't a section 1, its sequence number isn't higher, or the one before was continued, even by a trailer that doesn't match its header. After any damage, it also has to be the very next file in the same set. After noise or a line that's too wide, the one before has to have ended too. Damage before a tape's first section makes the tape unknown, unless all that's wrong is that section's header. Mend or comment out the line to get those files back.

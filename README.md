@@ -81,7 +81,9 @@ A section that's on several tapes of one family counts once, if one copy is soun
 **The register is trusted.** A copy that was made before a rewrite that left the labels the same is taken for a good one.
 
 ## Inputs
-**Dumps** are files, or folders of them, with one ANSI or IBM standard label on each line. A file can hold several tapes, each starting with its VOL1. Other standard labels, blank lines and lines that start with `#` or `*` are passed over.
+**Dumps** are files, or folders of them, with one ANSI or IBM standard label on each line. A file can hold several tapes, each starting with its VOL1. Other standard labels, blank lines and lines that start with `#` or `*` are passed over, and so is a byte-order mark that starts a dump.
+
+A line is damage if `VOL1` and six capital letters or digits begin after its first column, other than in a comment or in a file's name or set. That happens when dumps are joined, and the first has no final line break. None of the line is read, and the tape is unknown until the next VOL1. Put the line break back to get those files.
 
 | Label | Columns that are read |
 |-|-|
@@ -101,7 +103,10 @@ NOTES.md has the finer rules.
 ## What the labels can't show
 **Which of several rows a broken version is.** It stands for one row only, and the rest are shown as missing. That row is chosen by a fixed order, so the one that's shown as missing may really be the broken version, and the lost file another. Giving the rows their generation, revision, set and sequence tells them apart.
 
-**That a dump has lost a change of tape.** If a VOL1 is lost, garbled or joined to the line before it, a file can be listed under the tape before. That happens if the file's sequence number is higher and no damage shows, or if it's the next file in the same set. Keeping one tape to a dump file avoids it.
+**That a dump has lost a change of tape.** If a VOL1 is lost or garbled, a file can be listed under the tape before. That happens if the file's sequence number is higher and no damage shows, or if it's the next file in the same set. Keeping one tape to a dump file avoids it. A VOL1 that's joined to the line before it still goes unseen, and is as good as lost, if:
+- that line is a comment.
+- its serial has fewer than six characters, or any that isn't a capital letter or a digit.
+- that line is a header or a trailer that was cut off before the end of its set, in column 27. The line then shows only as a label that can't be read.
 
 ## What's proved, and what's tested
 The proofs start from what was read: the tapes and sections in the dumps, and the rows of the catalog, the register and the requests. Reading those is only tested. Four limits apply to all the rules below:

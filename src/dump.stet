@@ -72,7 +72,7 @@ pub fn Reader.new() -> Reader { Reader {} }
 pub fn Reader.add_line(edit self, line: [u8]) {
   @line += 1
   record = label.parse(line) catch reason {
-    @skip(label.kind_of(line))
+    if reason == :joined_volume { @start_tape(none) } else { @skip(label.kind_of(line)) }
     @report(@line, reason.message)
     if reason == :too_wide { @doubt = :may_hide_tape }  // Any labels may follow the first.
     return

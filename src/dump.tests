@@ -223,7 +223,7 @@ fn expect_tape_to_end(before: Str, line: Str, after: Str) {
     == placed_sections(before) + placed_sections(after)
 }
 
-const serial_characters = "ABCDEFGHIJKLMNOPQRSTUVWXYZ0123456789"
+const capitals_and_digits = "ABCDEFGHIJKLMNOPQRSTUVWXYZ0123456789"
 
 test "nothing stays on the tape after a joined VOL1, whatever is left of the line before it" (
   first: Steps,
@@ -236,7 +236,7 @@ test "nothing stays on the tape after a joined VOL1, whatever is left of the lin
   is_file_label = ["HDR1", "EOF1", "EOV1"].any(kind => start.starts_with(kind))
   if is_file_label and start.size < 27 { return }  // That could be a name or a set.
 
-  serial = picks.map(pick => "{Char(serial_characters[Int(pick) % 36])}").join("")
+  serial = picks.map(pick => "{Char(capitals_and_digits[Int(pick) % 36])}").join("")
   before = tape("T1", text_of(first))
   line = "{start}VOL1{serial}"
   expect_tape_to_end(before, line, text_of(rest))

@@ -6,6 +6,7 @@ const record_width = 80
 pub const name_width = 17
 pub const set_width = 6
 pub const serial_width = 6
+const serial_characters = ascii_set_where(c => c is 'A'..='Z' | '0'..='9')
 
 // These stand for fields that were left blank. Each is wider than its field, so that no label can
 // really hold it.
@@ -46,6 +47,7 @@ pub type Kind = volume | header | end_of_file | end_of_volume | other | unknown
 
 pub table Unreadable | message: Str {
   not_a_label        | "this isn't a label record"
+  joined_volume      | "a VOL1 is joined to this line, so the tape is unknown from here"
   too_wide           | "the record is wider than 80 columns"
   bad_character      | "the label has a character that isn't printable ASCII"
   bad_serial         | "the volume serial in columns 5-10 is blank"
@@ -80,9 +82,11 @@ fn starts_with_any(line: [u8], prefixes: [Str]) -> Bool {
 }
 
 pub fn parse(line: [u8]) -> Record {
-  // This comes first, since a label may be hidden in what's past the last column.
-  is_comment = line.first() is some('#' | '*')
-  if line.trim_end().size > record_width and not is_comment { fail Unreadable.too_wide }
+  if line.first() is some('#' | '*') { return :other }
+
+  // These come first, since a label may be hidden in columns that aren't read, or past the last.
+  if has_joined_volume(line) { fail Unreadable.joined_volume }
+  if line.trim_end().size > record_width { fail Unreadable.too_wide }
 
   match kind_of(line) {
     :volume => :volume(serial(line))
@@ -92,6 +96,19 @@ pub fn parse(line: [u8]) -> Record {
     :other => :other
     :unknown => fail Unreadable.not_a_label
   }
+}
+
+// Looks for a VOL1 and a full serial after the first column. A file's name and set, which end in
+// column 27, may say anything.
+fn has_joined_volume(line: [u8]) -> Bool {
+  first = if kind_of(line) is :header | :end_of_file | :end_of_volume { 28 } else { 2 }
+  var rest = columns(line, first, line.size)
+  while rest.cut_bytes("VOL1") is (_, some(after)) {
+    if after.skip(0, serial_characters) >= serial_width { return true }
+    rest = after
+  }
+
+  false
 }
 
 // IBM's tape initializer writes a header of zeros on a tape that has no files yet.

@@ -96,13 +96,26 @@ test "records that say nothing about chains are passed over" {
 test "a header of zeros marks an unused tape" { expect parse("HDR1{"0".repeat(76)}") == :unused }
 
 test "damaged records are refused" {
-  expect parse(each("V0L1A00017", " VOL1A00017", "HDR", "EOF0")) fails :not_a_label
-  expect parse("{"HDR2".pad_end(80)}VOL1A00018") fails :too_wide
+  expect parse(each("V0L1A00017", " VOL1T1", "HDR", "EOF0")) fails :not_a_label
+  expect parse("{"HDR2".pad_end(80)}VOL1T2") fails :too_wide
+  expect parse(each(" VOL1A00017", "{"HDR2".pad_end(80)}VOL1A00018")) fails :joined_volume
   expect parse(altered(6, "\t")) fails :bad_character
   expect parse(altered(28, each("0000", "00O1", "+001"))) fails :bad_section
   expect parse(altered(32, "    ")) fails :bad_sequence
   expect parse(altered(each(36, 40), "?")) fails :bad_generation
   expect parse(altered(55, " ")) fails :bad_blocks
+}
+
+test "a joined VOL1 has six capitals or digits, and doesn't begin in a name or a set" {
+  expect parse(altered(each(28, 48, 61, 71), "VOL1A00002")) fails :joined_volume
+  expect parse(
+    each("EOF2VOL1VOL1A00002", "EOF2VOL1 VOL1A00002", "UHL1VOL1A00002 OWNER")
+  ) fails :joined_volume
+  expect parse(each("EOF2VOL1A0002", "EOF2VOL1A0002 X", "EOF2VOL1a00002", "* VOL1A00002")) == :other
+
+  expect fields(altered(each(5..=18), "VOL1A00002")).blocks == 12_345
+  expect fields(altered(25, "VOL1002")).section == 1002
+  expect parse(altered(27, "VOL1000000")) fails :bad_section
 }
 
 test "a record that's cut short before the end of its block count is refused" {
