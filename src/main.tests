@@ -870,3 +870,26 @@ test "VOL1 in a comment, a name or a set, or with no serial after it, is no dama
   expect run_on("inventory", dump, catalog_of(["ARCHIVE.DATA.VOL1", "VOL1BACKUP", "Y"]))
     == CommandResult { stdout }
 }
+
+const only_x = tape("A00001", x_file.last(1, 100))
+
+const ditto_mark = "a lone \" opens a cell that runs over a line break; if it's a ditto mark, "
+  + "write out what it stands for"
+
+test "ditto marks in the register don't hide a lost tape" with scenarios {
+  register = "serial,state,copy_of,note\nA00007,lost,,flood\nA00008,lost,,\"\nA00001,lost,,\"\n"
+  command = each("inventory", "mount -n X")
+  expect run_on("{command} -t tapes", only_x, catalog_of(["X"]), register: register)
+    == refused("tapes:3: {ditto_mark}")
+}
+
+test "ditto marks in the catalog don't hide a newer file" with scenarios {
+  catalog = "name,owner,date,blocks\r\nW,\"beam group,\r\nhall 2\",1987-03-14,100\r\n"
+    + "X,\",1987-03-14,100\r\nX,\",1988-01-10,200\r\n"
+  expect run_on("mount -n X", only_x, catalog) == refused("catalog:4: {ditto_mark}")
+}
+
+test "ditto marks don't hide a request" with scenarios {
+  expect run_on("mount -r wanted", only_x, catalog_of(["X"]), "name,problems\nX,\"\nY,\"\n")
+    == refused("wanted:2: {ditto_mark}")
+}
