@@ -131,3 +131,67 @@ test "a loop of copies is named by one of its own lines, and not by a copy that 
   expect register_mistake(top + each("A,,A", "A,,B\nB,,C\nC,,A"))
     == "3: the copies form a loop that leads back to A"
 }
+
+// What a person may type in a column of notes. A quoted note starts with a letter, with a quote of
+// its own, or with a comma if it stays on one line.
+type Piece = letter | comma | quote | line_break
+type Pieces = List<Piece> where it.size <= 3
+type Note = empty | inches | ditto | quoted(starts_with_quote: Bool, Pieces) | quoted_comma
+type NotedRows = List<(Note, Note, Note)> where 1 <= it.size <= 5
+type SheetKind = catalog | requests | register
+
+fn Note.text(self) -> Text {
+  match self {
+    :empty => ""
+    :inches => "\"9\"\" reel\""
+    :ditto => "\""
+    :quoted(starts_with_quote, pieces) => {
+      rest = pieces.map(piece => ["a", ",", "\"\"", "\n"][Int(piece)]).join("")
+      "\"{if starts_with_quote { "\"\"" } else { "a" }}{rest}\""
+    }
+    :quoted_comma => "\", as above\""
+  }
+}
+
+// Returns the names or serials of the rows that were read. Every tape is marked as lost.
+fn keys_read(kind: SheetKind, text: Str, keys: [Text]) -> List<Text> {
+  match kind {
+    :catalog => read_catalog(text).map(row => row.file.name)
+    :requests => read_requests(text).map(row => row.file.name)
+    :register => {
+      tapes = read_register(text)
+      keys.filter(serial => tapes.state(serial) == :lost)
+    }
+  }
+}
+
+test "every row is read, or else the line of the first ditto mark is named" (
+  kind: SheetKind,
+  rows: NotedRows,
+  has_cr: Bool,
+) {
+  (columns, cells) = match kind {
+    :catalog | :requests => ("name,date,blocks", "undated,1")
+    :register => ("serial,state,copy_of", "lost,")
+  }
+
+  // A ditto mark is its row's last note, since a quote later on its line would close it there.
+  var text = "tapes,catalog,{columns},problems\n", keys = List<Text>(), first_ditto: Int? = none
+  for at, (a, b, c) in rows {
+    keys.push("K{at}")
+    var has_ditto = false
+    for (note, after) in [(a, ","), (b, ",K{at},{cells},"), (c, "\n")] {
+      if note == :ditto { first_ditto = first_ditto else text.count("\n") + 1 }
+      text.add(if has_ditto { after } else { note.text() + after })
+      has_ditto = has_ditto or note == :ditto
+    }
+  }
+
+  sheet = if has_cr { text.replace("\n", "\r\n") } else { text }
+  read = keys_read(kind, sheet, keys) catch e {
+    expect e.line == first_ditto and e.message.contains("ditto mark")
+    return
+  }
+
+  expect read == keys and first_ditto is none
+}
