@@ -18,6 +18,7 @@ None.
 12. A mounting list never has more tapes than the limit.
 13. The limit never gets me a different version or copy, or a file that's refused without it.
 14. After a joined VOL1, no file is put on a known tape until the next VOL1. README.md says which joins go unseen.
+15. A lone ditto mark never hides a row.
 
 ## Other rules
 **Dumps**
@@ -52,6 +53,7 @@ None.
 - If several rows of the catalog match a version, one with the same total is enough. If none has it, the first ten totals are shown, and the other rows are counted.
 - Rows with the same label fields and total count once. Those that match a complete or unavailable version with their total are set aside. The others go in turn, those with the most label fields first, and then in the catalog's order. Each takes the first broken version, in the inventory's order, that it matches and that no row has taken. A row that gets none is missing. A version's status and CATALOG cell go by all the rows that match it.
 - The catalog and the requests are CSV, with named columns. The catalog's other columns are ignored. Requests may only have the inventory's columns.
+- A ditto mark is reported after any mistake in an earlier row, and before any in its own. One whose cell is never closed is reported in the same way. A line ends at LF or CR LF.
 - In a CSV inventory, a cell that a spreadsheet would run, or change into another number, has a `'` before it, which is dropped when the row is read back. Dates, and names such as MAR12 that look like dates, have none.
 
 **Mounting**

@@ -98,6 +98,8 @@ With a blank century, the years 60 to 99 are 19yy, and 00 to 59 are 20yy. A cent
 
 **Requests** have the catalog's columns, but need only `name`, so rows from a CSV inventory will do. A request gets the newest version that has the name and the other label fields that are filled in. It's refused if that version is unavailable, broken or missing, if its total isn't the request's `blocks`, or if nothing shows which is newest. It's also refused if a missing row of the catalog is newer than that version, and agrees with the request in every label field that both give. Giving the older version's date, generation and revision then gets it.
 
+**Ditto marks** can't be used in the register, the catalog or the requests, since CSV takes all that's between two of them for one cell. A quoted cell that runs over a line break stops the command if its opening `"` is followed at once by a comma or the line's end. **Other stray quotes can still hide rows,** with no warning. A cell that starts with `"wet`, or with a `"` and a blank, takes in every row up to the next quote that ends a cell.
+
 NOTES.md has the finer rules.
 
 ## What the labels can't show

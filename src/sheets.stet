@@ -1,6 +1,7 @@
 // Reads the CSV files that people keep. Their columns are found by name, in any order.
 import csv
 import time
+import ./ditto { Ditto }
 import ./label { Created }
 import ./pattern { Pattern }
 import ./register { Register, State }
@@ -17,10 +18,14 @@ pub data Request { file: Pattern, blocks: Int? = none }
 
 pub data Mistake { line: Int, message: Text }
 
+// The rows stop short of any ditto mark, which is reported after any mistake in them.
+data Sheet { rows: csv.Reader, ditto_mark: Ditto? }
+
 // Columns that aren't known are ignored, since a catalog has uses of its own.
 pub fn read_catalog(text: Str) -> List<Listing> {
-  var rows = open(text, required: ["name", "date", "blocks"]), listings = List<Listing>()
-  while next_row(edit rows) {
+  var sheet = open(text, required: ["name", "date", "blocks"]), listings = List<Listing>()
+  while sheet.next_row() {
+    rows = sheet.rows
     file = read_pattern(rows)
     if file.created is none { fail mistake(rows, "the date is empty") }
     blocks = number(rows, "blocks") else fail mistake(rows, "the block count is empty")
@@ -33,14 +38,15 @@ pub fn read_catalog(text: Str) -> List<Listing> {
 // Rows that were copied from a CSV inventory can be used as they are. Any other column is refused,
 // since a misspelled date column would otherwise turn every row into a request for the newest.
 pub fn read_requests(text: Str) -> List<Request> {
-  var rows = open(text, required: ["name"]), requests = List<Request>()
-  for column in rows.names {
+  var sheet = open(text, required: ["name"]), requests = List<Request>()
+  for column in sheet.rows.names {
     if not inventory_columns.has(column) {
-      fail mistake(rows, "there's an unknown column, \"{column}\"")
+      fail mistake(sheet.rows, "there's an unknown column, \"{column}\"")
     }
   }
 
-  while next_row(edit rows) {
+  while sheet.next_row() {
+    rows = sheet.rows
     requests.push(Request { file: read_pattern(rows), blocks: number(rows, "blocks") })
   }
 
@@ -50,9 +56,10 @@ pub fn read_requests(text: Str) -> List<Request> {
 
 // Columns that aren't known are ignored, as in the catalog.
 pub fn read_register(text: Str) -> Register {
-  var rows = open(text, required: ["serial", "state", "copy_of"])
+  var sheet = open(text, required: ["serial", "state", "copy_of"])
   var tapes = List<register.Row>(), lines = Map<Text, Int>()
-  while next_row(edit rows) {
+  while sheet.next_row() {
+    rows = sheet.rows
     serial = serial_in(rows, "serial") else fail mistake(rows, "the serial is empty")
     if lines.get(serial) is some(first) {
       fail mistake(rows, "{serial} already has a row, on line {first}")
@@ -68,23 +75,29 @@ pub fn read_register(text: Str) -> Register {
   }
 }
 
-fn open(text: Str, required: [Str]) -> csv.Reader {
-  var rows = csv.named_reader(text, ',') catch e { fail malformed(e) }
+fn open(text: Str, required: [Str]) -> Sheet {
+  ditto_mark = ditto.find(text)
+  var rows = csv.named_reader(ditto_mark?.rows_before else text, ',') catch e { fail malformed(e) }
+  if rows.names.is_empty() and ditto_mark is some(mark) { fail ditto_mistake(mark) }
+
   rows.rename_columns(name => name.trim().lower_ascii()) catch e { fail malformed(e) }
   for column in required {
     if not rows.names.has(column) { fail mistake(rows, "there's no column called {column}") }
   }
 
-  rows
+  Sheet { rows, ditto_mark }
 }
 
 // Passes over the rows of bare commas that spreadsheets leave.
-fn next_row(edit rows: csv.Reader) -> Bool {
+fn Sheet.next_row(edit self) -> Bool {
   loop {
-    has_row = rows.next() catch e { fail malformed(e) }
-    if not has_row { return false }
-    if not rows.row.all(text => text.is_blank()) { return true }
+    has_row = @rows.next() catch e { fail malformed(e) }
+    if not has_row { break }
+    if not @rows.row.all(text => text.is_blank()) { return true }
   }
+
+  if @ditto_mark is some(mark) { fail ditto_mistake(mark) }
+  false
 }
 
 fn read_pattern(rows: csv.Reader) -> Pattern {
@@ -162,4 +175,10 @@ fn mistake(rows: csv.Reader, message: Str) -> Mistake { Mistake { line: rows.lin
 
 fn malformed(error: csv.ParseError) -> Mistake {
   Mistake { line: error.line, message: "{error.kind.message()}" }
+}
+
+fn ditto_mistake(mark: Ditto) -> Mistake {
+  message = "a lone \" opens a cell that runs over a line break; if it's a ditto mark, "
+    + "write out what it stands for"
+  Mistake { line: mark.line, message }
 }

@@ -132,6 +132,22 @@ test "a loop of copies is named by one of its own lines, and not by a copy that 
     == "3: the copies form a loop that leads back to A"
 }
 
+test "a ditto mark is found among the headings too" {
+  top = each("\"\n", "\u{feff}\",name\n", "name,\",date,blocks\n")
+  expect catalog_mistake(top + "\"\n").starts_with("1: a lone \"")
+}
+
+test "a ditto mark is reported after a mistake in an earlier row, and before a loop of copies" {
+  top = "serial,state,copy_of,note\n"
+  expect register_mistake(top + "A,gone,,\nB,,,\"\nC,,,\"\n").starts_with("2: the state")
+  expect register_mistake(top + "A,,A,\nB,,,\"\nC,gone,,\"\n").starts_with("3: a lone \"")
+}
+
+test "a quote inside a cell is no ditto mark" {
+  expect register_mistake("serial,state,copy_of,note\nA,,,9\"\nB,,,9\"\n")
+    == "2: {csv.ErrorKind.bare_quote.message()}"
+}
+
 // What a person may type in a column of notes. A quoted note starts with a letter, with a quote of
 // its own, or with a comma if it stays on one line.
 type Piece = letter | comma | quote | line_break
