@@ -1,6 +1,6 @@
 // These tests run the real main on a simulated machine.
 import server/scenarios { CommandResult, run_command, start_command, write_file }
-import ./samples { Sample, tape, unused_tape }
+import ./samples { Sample, header_of_zeros, tape, unused_tape }
 
 const run_file = Sample {}
 const calibration = Sample { name: "CALIB", sequence: 2 }
@@ -892,4 +892,26 @@ test "ditto marks in the catalog don't hide a newer file" with scenarios {
 test "ditto marks don't hide a request" with scenarios {
   expect run_on("mount -r wanted", only_x, catalog_of(["X"]), "name,problems\nX,\"\nY,\"\n")
     == refused("wanted:2: {ditto_mark}")
+}
+
+test "the next files in a set don't stay on the tape after a header of zeros" with scenarios {
+  stdout = """
+    STATUS    NAME  DATE        GENERATION  REVISION  SET     SEQUENCE  BLOCKS  CATALOG  TAPES
+    complete  X     1987-03-14           1         0  A00001         1     100  agrees   1:A00001
+    broken    Y     1987-03-14           1         0  A00001         2          listed   1:?
+      - section 1 is on a tape whose volume label is lost
+    broken    Z     1987-03-14           1         0  A00001         3          listed   1:?
+      - section 1 is on a tape whose volume label is lost
+
+    1 complete, 2 broken, 0 missing
+
+    """
+  stderr =
+    "tapechain: dump:5: a volume label seems to be missing, so the tape is unknown from here\n"
+  dump = only_x
+    + "{header_of_zeros}\n"
+    + y_file.last(1, 100)
+    + Sample { ..on_a, name: "Z", sequence: 3 }.last(1, 100)
+  expect run_on("inventory", dump, catalog_of(["X", "Y", "Z"]))
+    == CommandResult { exit_code: 1, stdout, stderr }
 }

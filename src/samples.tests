@@ -35,7 +35,9 @@ pub fn Sample.last(self, section: Int, blocks: Int) -> Text {
 pub fn tape(serial: Str, labels: Str) -> Text { "VOL1{serial}\n{labels}" }
 
 // What IBM's tape initializer leaves on a tape.
-pub fn unused_tape(serial: Str) -> Text { tape(serial, "HDR1{"0".repeat(76)}\n") }
+pub const header_of_zeros = "HDR1{"0".repeat(76)}"
+
+pub fn unused_tape(serial: Str) -> Text { tape(serial, "{header_of_zeros}\n") }
 
 pub fn read_dump(text: Str) -> dump.Dump {
   var reader = dump.Reader.new()
