@@ -1,4 +1,4 @@
-import ./samples { Sample, read_dump, tape, unused_tape }
+import ./samples { Sample, header_of_zeros, read_dump, tape, unused_tape }
 
 const a = Sample { name: "A" }
 const b = Sample { name: "B", sequence: 2 }
@@ -241,4 +241,23 @@ test "nothing stays on the tape after a joined VOL1, whatever is left of the lin
   line = "{start}VOL1{serial}"
   expect_tape_to_end(before, line, text_of(rest))
   expect read_dump(before + line).damage.any(found => found.line == before.count("\n") + 1)
+}
+
+test "nothing stays on the tape after a header of zeros, wherever it comes" (
+  first: Steps,
+  rest: Steps,
+) {
+  // These would carry on from the lines before: with the next file, or with a header's trailer.
+  (last, next) =
+    each(("", ""), (a.last(1, 5), b.last(1, 5)), (a.record("HDR1", 1, 0), a.record("EOF1", 1, 5)))
+  before = tape("T1", text_of(first) + last)
+  after = each("", "noise\n", "HDR1\n", "EOF1\n") + next + text_of(rest)
+  expect_tape_to_end(before, header_of_zeros, after)
+
+  // It's damage if a file follows it, and none by itself.
+  if placed_sections(after).first() is some((none, _)) {
+    expect not damage("{before}{header_of_zeros}\n{after}").is_empty()
+  }
+
+  expect damage("{before}{header_of_zeros}\n") == damage(before)
 }
