@@ -17,7 +17,7 @@ None.
 11. Marking a tape lost or unreadable never gets me a different version, or one that was refused before. I get the same version or a refusal. With a limit, marking can change whether that version is put off.
 12. A mounting list never has more tapes than the limit.
 13. The limit never gets me a different version or copy, or a file that's refused without it.
-14. After a joined VOL1, no file is put on a known tape until the next VOL1. README.md says which joins go unseen.
+14. After a joined VOL1 or a header of zeros, no file is put on a known tape until the next VOL1. README.md says which joins go unseen.
 15. A lone ditto mark never hides a row.
 
 ## Other rules
@@ -32,7 +32,7 @@ None.
 - Otherwise a file stays on the tape before: if its sequence number is higher and there's no sign of damage, even if it's from another set, and after a lost label, if it's the next in the same set.
 - Identical dumps of a tape count once. If they differ, only the sections before the first difference can be used, until the stale dump is left out.
 - A blank name shows as `(blank file identifier)` and a blank set as `(blank)`, and they're asked for that way. A blank generation or revision is 0. A date of zeros or blanks is `undated`.
-- IBM's header of zeros marks an unused tape. It isn't a file, and files that follow it before a VOL1 are on an unknown tape.
+- IBM's header of zeros marks an unused tape. It isn't a file, and is no damage by itself. Files that follow it before a VOL1 are on an unknown tape, which is reported at the first of them, unless the tape was unknown already. A header before it is never paired with a trailer after it.
 
 **The register**
 - Serials are compared exactly, including case. Blanks around them are dropped. One that's longer than 6 characters, or isn't printable ASCII, is a mistake.

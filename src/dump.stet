@@ -41,7 +41,9 @@ pub type Reader {
   open: OpenHeader? = none,
   previous: Section? = none,  // The last section that began on the current tape.
   doubt: Doubt = :clear,      // The worst that has been seen since then.
+  is_closed: Bool = false,    // A header of zeros has said that the tape has no more files.
 }
+  claim if @is_closed { @open is none }
   claim if @open is some(open) { has_room(@dump, open.label.version, open.label.section) }
   // What can follow the previous section can follow all the others.
   claim every section in paired_so_far(@dump) {
@@ -82,7 +84,7 @@ pub fn Reader.add_line(edit self, line: [u8]) {
     :volume(serial) => @start_tape(serial)
     :header(header) => @add_header(header)
     :trailer(trailer) => @add_trailer(trailer)
-    :unused => @doubt = :may_hide_tape
+    :unused => @close_tape()
     :other => {}
   }
 }
@@ -109,6 +111,13 @@ fn Reader.start_tape(edit self, take serial: Text?) {
   @dump.tapes.push(Tape { serial })
   @previous = none
   @doubt = :clear
+  @is_closed = false
+}
+
+// That's no damage, unless a file follows before the next volume label.
+fn Reader.close_tape(edit self) {
+  @abandon_header()
+  @is_closed = true
 }
 
 // Closes what came before a header, whether or not the header can be read.
@@ -171,7 +180,8 @@ fn Reader.begin_section(edit self, next: FileLabel) {
 
   is_lost = match @dump.tapes.last() {
     none => true
-    some(tape) => tape.serial is not none and not can_follow(@previous, next, @doubt)
+    some(tape) =>
+      tape.serial is not none and (@is_closed or not can_follow(@previous, next, @doubt))
   }
 
   if is_lost {
@@ -180,6 +190,7 @@ fn Reader.begin_section(edit self, next: FileLabel) {
   }
 
   @doubt = :clear
+  @is_closed = false
 }
 
 // Only a tape's first section can continue a file, only its last can be continued, and sequence
