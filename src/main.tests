@@ -915,3 +915,23 @@ test "the next files in a set don't stay on the tape after a header of zeros" wi
   expect run_on("inventory", dump, catalog_of(["X", "Y", "Z"]))
     == CommandResult { exit_code: 1, stdout, stderr }
 }
+
+test "labels of 80 characters can have accents, and quoted notes can have commas and lines"
+    with scenarios {
+  stdout = """
+    STATUS    NAME  DATE        GENERATION  REVISION  SET     SEQUENCE   BLOCKS  CATALOG  TAPES
+    complete  X     1987-03-14           1         0  A00001         1  1000100  agrees   1:A00001
+    complete  Y     1987-03-14           1         0  A00001         2      100  agrees   1:A00001
+
+    2 complete, 0 broken, 0 missing
+
+    """
+  dump = "VOL1A00001{" ".repeat(27)}MÜLLER{" ".repeat(36)}3\n"
+    + x_file.record("HDR1", 1, 0)
+    + "UHL1µ{" ".repeat(74)}x\n"
+    + "{x_file.record("EOF1", 1, 100).trim_end()}MÜLLER{" ".repeat(10)}0001\n"
+    + y_file.last(1, 100)
+  catalog = "name,date,blocks,note\nX,1987-03-14,1000100,\"wet,\nthen dried\"\n"
+    + "Y,1987-03-14,100,\"\"\"\"\nY,1987-03-14,100,\", as above\"\n"
+  expect run_on("inventory", dump, catalog) == CommandResult { stdout }
+}
