@@ -143,3 +143,42 @@ test "no damage makes the reader panic" (column: u8, byte: u8, size: u8) {
   line.truncate(Int(size))
   _ = parse(line) catch _ { :other }
 }
+
+fn outcome(line: [u8]) -> Text {
+  "{parse(line)}" catch reason { reason.message }
+}
+
+// They take two, three and four bytes in UTF-8.
+const accents: List<Text> = ["Ü", "€", "\u{1f4fc}"]
+
+test "an accent takes one column, in UTF-8 or in Latin-1, as any byte that isn't ASCII does" (
+  places: List<u8>,
+) {
+  line = each(
+    altered(77, "0012"),
+    altered(77, "0012") + "X",
+    altered(5, "ARCHIVE.DATA.VOL1"),
+    altered(28, "VOL1A00002"),
+    "VOL1A00017".pad_end(79) + "3",
+    "UHL1".pad_end(79) + "X",
+  )
+  var utf8 = line.char_list().map(char => "{char}"), latin1 = copy line.bytes
+  for at, place in places.first_items(3) {
+    utf8[Int(place) % line.size] = accents[at]
+    latin1[Int(place) % line.size] = 0xdc
+  }
+
+  expect outcome(utf8.join("")) == outcome(latin1)
+}
+
+test "a line that isn't all UTF-8 has a column for each byte" {
+  start = concat([sample, "Ü", [0xdc]])
+  expect outcome(concat([start, "   0012"])) == outcome(altered(77, "0012"))
+  expect parse(concat([start, "    0012"])) fails :too_wide
+}
+
+test "a serial, a name or a set can't have an accent" {
+  expect parse(
+    each("VOL1A0000Ü", "{sample[..20]}Ü{sample[21..]}", "{sample[..26]}Ü{sample[27..]}")
+  ) fails :bad_character
+}
