@@ -85,6 +85,8 @@ A section that's on several tapes of one family counts once, if one copy is soun
 
 A line is damage if `VOL1` and six capital letters or digits begin after its first column, other than in a comment or in a file's name or set. That happens when dumps are joined, and the first has no final line break. None of the line is read, and the tape is unknown until the next VOL1. Put the line break back to get those files.
 
+A line that's valid UTF-8 has one column for each character, and any other line has one for each byte. A serial, a name or a set has to be printable ASCII.
+
 | Label | Columns that are read |
 |-|-|
 | VOL1 | 5-10 the tape's serial |

@@ -81,7 +81,18 @@ fn starts_with_any(line: [u8], prefixes: [Str]) -> Bool {
   prefixes.any(prefix => line.starts_with(prefix))
 }
 
+// A line has a column for each character if it's valid UTF-8, and otherwise one for each byte.
 pub fn parse(line: [u8]) -> Record {
+  if line.is_ascii() or line.utf8() is none { return parse_columns(line) }
+
+  // No field may hold a character that isn't ASCII, so its first byte can stand for all of it.
+  parse_columns(line.filter(byte => not continues_character(byte)))
+}
+
+fn continues_character(byte: u8) -> Bool { byte is 0x80..=0xbf }
+
+// Here and below, a line has one byte for each column.
+fn parse_columns(line: [u8]) -> Record {
   if line.first() is some('#' | '*') { return :other }
 
   // These come first, since a label may be hidden in columns that aren't read, or past the last.
