@@ -935,3 +935,51 @@ test "labels of 80 characters can have accents, and quoted notes can have commas
     + "Y,1987-03-14,100,\"\"\"\"\nY,1987-03-14,100,\", as above\"\n"
   expect run_on("inventory", dump, catalog) == CommandResult { stdout }
 }
+
+test "a broken version's reasons come with its first refusal only" with scenarios {
+  stdout = """
+    MOUNT  TAPE    SEQUENCE  NAME  DATE        GENERATION  REVISION  SET     SECTION  BLOCKS
+        1  A00001         1  X     1987-03-14           1         0  A00001  1 of 1      100
+
+    1 tape to mount, for 2 of 5 requests
+
+    """
+  stderr = """
+    tapechain: can't recover Y: the newest match is broken
+      Y (date 1987-03-14, generation 1, revision 0, set A00001, sequence 2)
+      section 1 continues on a tape that wasn't found
+    tapechain: can't recover Y: the newest match is broken
+      Y (date 1987-03-14, generation 1, revision 0, set A00001, sequence 2)
+    tapechain: can't recover Y: the newest match is broken
+      Y (date 1987-03-14, generation 1, revision 0, set A00001, sequence 2)
+
+    """
+  dump = only_x + y_file.continued(1, 100)
+  expect run_on("mount -n Y -n X -n Y -n Y -n X", dump, catalog_of(["X", "Y"]))
+    == CommandResult { exit_code: 1, stdout, stderr }
+}
+
+test "each version has its reasons once, however it's asked for, and a missing row has its each time"
+    with scenarios {
+  stderr = """
+    tapechain: can't recover X: the newest match is unavailable
+      X (date 1988-01-10, generation 1, revision 0, set A00001, sequence 2)
+      section 1 has no usable tape: A00001 is lost
+    tapechain: can't recover Y: the newest match is missing
+      Y (date 1987-03-14)
+      it's in the catalog, with a block count of 100, but not on the tapes
+    tapechain: can't recover X (date 1987-03-14): the newest match is unavailable
+      X (date 1987-03-14, generation 1, revision 0, set A00001, sequence 1)
+      section 1 has no usable tape: A00001 is lost
+    tapechain: can't recover X (date 1988-01-10): the newest match is unavailable
+      X (date 1988-01-10, generation 1, revision 0, set A00001, sequence 2)
+    tapechain: can't recover Y: the newest match is missing
+      Y (date 1987-03-14)
+      it's in the catalog, with a block count of 100, but not on the tapes
+
+    """
+  dump = only_x + Sample { ..x_file, sequence: 2, date: " 88010" }.last(1, 100)
+  requests = "name,date\nX,\nY,\nX,1987-03-14\nX,1988-01-10\nY,\n"
+  expect run_with("mount -r wanted", dump, "Y,1987-03-14,100", "A00001,lost,", requests)
+    == CommandResult { exit_code: 1, stdout: "0 tapes to mount, for 0 of 5 requests\n", stderr }
+}
