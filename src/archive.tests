@@ -374,3 +374,45 @@ test "a limit leaves the rows of the files that are wholly within it, and puts o
     expect limited.files.size == limited.answers.count(answer => answer is :recover(_))
   }
 }
+
+test "asking for a file again changes neither the tapes to mount nor their rows" (
+  history: History,
+  fates: Fates,
+  picks: List<(u8, Bool)>,
+) {
+  archive = play(history)
+  if archive.files.is_empty() { return }
+
+  // A file is asked for with or without its generation, so repeats needn't be worded alike.
+  var requests = List<Request>(), wanted = List<Pattern>()
+  for (pick, gives_generation) in picks.first_items(12) {
+    file = archive.files[Int(pick) % archive.files.size].request()
+    wanted.push_unique(file)
+    requests.push(Request {
+      file: Pattern { ..file, generation: if gives_generation { 1 } else { none } },
+    })
+  }
+
+  shelved = archive.shelve(fates)
+  var once = recover_from(shelved, wanted.map(file => Request { file }), archive.catalog)
+  var again = recover_from(shelved, requests, archive.catalog)
+  if each(none, 1, 2, 4) is some(max_tapes) {
+    once.stop_at(max_tapes)
+    again.stop_at(max_tapes)
+  }
+
+  (table, last) = cut_last_line(mounting_report.as_text(again))
+  expect table == cut_last_line(mounting_report.as_text(once)).0
+  expect again.meets_every_request() == once.meets_every_request()
+  expect last.contains(
+    "for {again.answers.count(answer => answer is :recover(_))} of {requests.size} "
+  )
+
+  // Nor is the file planned for again.
+  expect again.files == once.files
+}
+
+fn cut_last_line(text: Str) -> (Text, Text) {
+  lines = text.lines()
+  (lines[..lines.size - 1].join("\n"), lines[lines.size - 1])
+}
