@@ -68,4 +68,5 @@ None.
 - `--max-tapes` cuts the list after the versions, the copies and the order of the tapes have been worked out. The tapes that stay keep their numbers, and the columns are only as wide as their rows need.
 - A request is put off if any section of its file is beyond the limit. None of that file's rows are shown, nor is a tape that was there only for it. So a list can be shorter than the limit, or empty, and no later tape moves up to fill it. A file with more tapes than the limit holds up those after it.
 - Each request that's put off gets a line, among the refusals in the order of the requests, and no warning that its file isn't in the catalog. One that's refused keeps its reason, and isn't put off. A file that's asked for twice counts as two requests.
+- A broken or unavailable version's reasons come with its first refusal only, even if later requests are worded differently. Those keep just their first two lines. Every other refusal, such as one for a missing row, is given in full each time.
 - A recovered file that the catalog doesn't list, and damage in the dumps, each get a warning, and don't change the exit code.

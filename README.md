@@ -26,7 +26,7 @@ MOUNT  TAPE    SEQUENCE  NAME         DATE        GENERATION  REVISION  SET     
 2 tapes to mount, for 2 of 2 requests
 ```
 
-`inventory --csv` writes the same table for a spreadsheet. `mount --name CALIB.DAT` asks for a file without a file of requests, and is the only option that can be repeated. Damage in the dumps, and the reason for each refused request, go to standard error.
+`inventory --csv` writes the same table for a spreadsheet. `mount --name CALIB.DAT` asks for a file without a file of requests, and is the only option that can be repeated. Damage in the dumps, and the reason for each refused request, go to standard error. If a broken or unavailable version is refused several times, only the first refusal says what's wrong with it.
 
 The exit code is 0 if all is well, and 1 if `inventory` found damage or a file that isn't complete, or `mount` refused or put off a request. It's 2 if an argument or an input can't be used, 3 if the output couldn't be written, and 141 if the program that was reading it has gone.
 

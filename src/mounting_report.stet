@@ -169,19 +169,36 @@ pub fn warnings(requests: [Request], answers: [Answer]) -> List<Text> {
   // No request is refused or put off in silence.
   claim every i in 0..answers.size {
     answers[i] is :recover(_)
-      or (i < requests.size and warning(requests[i], answers[i]) is some(text) and result.has(text))
+      or (i < requests.size
+        and warning(requests[i], answers[i], repeats_refusal(answers, i)) is some(text)
+        and result.has(text))
   }
 
-  var texts = List<Text>()
+  var texts = List<Text>(), explained = Set<Version>()
   for index, answer in answers {
-    if warning(requests[index], answer) is some(text) { texts.push(text) }
+    refused = unusable_version(answer)
+    is_explained = refused is some(version) and explained.has(version)
+    if warning(requests[index], answer, is_explained) is some(text) { texts.push(text) }
+    if refused is some(version) { explained.add(version) }
   }
 
   texts
 }
 
-// Returns what the person who asked has to know about an answer, if anything.
-fn warning(request: Request, answer: Answer) -> Text? {
+// An earlier request was refused for the same broken or unavailable version.
+spec fn repeats_refusal(answers: [Answer], at: Int) -> Bool {
+  answers.get(at) is some(answer)
+    and unusable_version(answer) is some(version)
+    and any i in 0..at { unusable_version(answers[i]) == version }
+}
+
+fn unusable_version(answer: Answer) -> Version? {
+  if answer is :unusable(newest) { newest.chain?.version } else { none }
+}
+
+// Returns what the person who asked has to know about an answer, if anything. A version's reasons
+// may name thousands of tapes, so they're left out once it has been explained.
+fn warning(request: Request, answer: Answer, is_explained: Bool) -> Text? {
   claim result is not none or answer is :recover(_)
 
   refusal = "can't recover {describe(request.file)}"
@@ -190,7 +207,8 @@ fn warning(request: Request, answer: Answer) -> Text? {
       "{describe(entry.file)} isn't in the catalog, so its total of blocks wasn't checked"
     :recover(_) => none
     :unusable(newest) => "{refusal}: the newest match is {newest.status().name}"
-      + indented([describe(newest.file)] + inventory_report.reasons(newest))
+      + indented([describe(newest.file)])
+      + if is_explained { "" } else { indented(inventory_report.reasons(newest)) }
     :other_total(newest) => {
       found = newest.blocks() else panic("a complete file has a total")
       wanted = request.blocks else panic("only a request with a total is refused for it")
