@@ -19,6 +19,7 @@ None.
 13. The limit never gets me a different version or copy, or a file that's refused without it.
 14. After a joined VOL1 or a header of zeros, no file is put on a known tape until the next VOL1. README.md says which joins go unseen.
 15. A lone ditto mark never hides a row.
+16. Asking for a file again changes neither the tapes to mount nor their rows.
 
 ## Other rules
 **Dumps**

@@ -371,7 +371,8 @@ test "a limit leaves the rows of the files that are wholly within it, and puts o
         == if is_beyond { :put_off(max_tapes) } else { whole.answers[index] }
     }
 
-    expect limited.files.size == limited.answers.count(answer => answer is :recover(_))
+    met = limited.answers.count(answer => answer is :recover(_))
+    expect mounting_report.as_text(limited).contains("for {met} of {requests.size} request")
   }
 }
 

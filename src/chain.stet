@@ -12,10 +12,13 @@ pub type Chain {
   pub readonly spares: List<Text>,   // The tapes of the other usable copies, by section.
   pub readonly problems: List<Problem>,
   pub readonly stranded: List<Stranded>,
+  pub readonly blocks: Int?,  // The total of the whole file, or none if the chain is broken.
 }
   // Sections of different versions are never mixed.
   claim every link in @links { link.section.version == @version }
   claim @problems.is_empty() == is_whole(@links)
+  claim (@blocks is none) == not is_whole(@links)
+  claim if @blocks is some(total) { total == @links.sum(link => link.section.end?.blocks else 0) }
 
 // A section that counts once, but whose sound copies are all on lost or unreadable tapes.
 pub data Stranded { number: SectionNumber, copies: List<(Text, State)> }
@@ -248,7 +251,9 @@ fn chain_version(version: Version, found: [Placed], register: Register) -> Chain
   }
 
   proof every_section_is_chained(sections, links, found, register)
-  Chain { version, problems: find_problems(links), links, spares, stranded }
+  problems = find_problems(links)
+  blocks = if problems.is_empty() { add_up_blocks(links) } else { none }
+  Chain { version, links, spares, problems, stranded, blocks }
 }
 
 // Returns the first usable sound copy, or else the first sound one. Returns none unless the section
@@ -378,8 +383,6 @@ fn find_problems(links: [Placed]) -> List<Problem> {
   problems
 }
 
-// Returns the blocks in the whole file, or none if the chain is broken.
-pub fn Chain.blocks(self) -> Int? {
-  if not @problems.is_empty() { return none }
-  @links.sum(link => link.section.end?.blocks else panic("a whole chain has every trailer"))
+fn add_up_blocks(links: [Placed]) -> Int {
+  links.sum(link => link.section.end?.blocks else panic("a whole chain has every trailer"))
 }

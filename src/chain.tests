@@ -16,19 +16,19 @@ fn problems(labels: [Text], register_rows: [Str] = []) -> List<Problem> {
 
 test "sections are chained whatever order their tapes come in" {
   chains = on_tapes([run.last(3, 1), run.continued(1, 100), run.continued(2, 20)])
-  expect chains.size == 1 and chains[0].blocks() == 121
+  expect chains.size == 1 and chains[0].blocks == 121
   expect chains[0].links.map(link => link.place) == [:on("T2"), :on("T3"), :on("T1")]
 }
 
 test "a file can end with an empty section" {
-  expect on_tapes([run.continued(1, 100), run.last(2, 0)])[0].blocks() == 100
+  expect on_tapes([run.continued(1, 100), run.last(2, 0)])[0].blocks == 100
 }
 
 test "gaps" {
   expect problems([run.last(2, 5)]) == [:gap(1, 1)]
   expect problems([run.continued(1, 5), run.last(4, 5)]) == [:gap(2, 3)]
   expect problems([run.continued(2, 5), run.last(9999, 5)]) == [:gap(1, 1), :gap(3, 9998)]
-  expect on_tapes([run.last(2, 5)])[0].blocks() is none
+  expect on_tapes([run.last(2, 5)])[0].blocks is none
 }
 
 test "the last section, and no other, has to end the file" {
@@ -71,7 +71,7 @@ test "a section that's on two tapes may be from a rewrite, so it breaks a longer
 
 test "a file on one tape is read from a sound copy, and the other sound ones are spares" {
   chains = on_tapes([run.record("HDR1", 1, 0), run.last(1, 5), run.last(1, 5)])
-  expect chains[0].blocks() == 5
+  expect chains[0].blocks == 5
   expect chains[0].links.map(link => link.place) == [:on("T2")]
   expect chains[0].spares == ["T3"]
 }
@@ -94,7 +94,7 @@ test "a section counts once if its tapes are one family, even through one that w
   labels = [run.continued(1, 5), run.last(2, 7), run.last(2, 7), run.continued(1, 5)]
   second = each("T3,,T2", "T2,,T3", "T2,,X\nT3,,X", "T3,,X\nX,,T2")
   [only] = on_tapes(labels, ["T4,,T1", second]) else panic("these labels are of one version")
-  expect only.blocks() == 12
+  expect only.blocks == 12
   expect only.links.map(link => link.place) == [:on("T1"), :on("T2")]
   expect only.spares == ["T4", "T3"]
 }
@@ -122,14 +122,14 @@ test "a copy in the family is a rival if any count or kind of trailer differs" {
 test "a faulty copy in the family is passed over, if another is sound" {
   faulty = each(run.record("HDR1", 2, 0), run.record("HDR1", 2, 7), run.record("EOF1", 2, 7))
   only = on_tapes([run.continued(1, 5), faulty, run.last(2, 7)], ["T3,,T2"])[0]
-  expect only.blocks() == 12 and only.links[1].place == :on("T3") and only.spares.is_empty()
+  expect only.blocks == 12 and only.links[1].place == :on("T3") and only.spares.is_empty()
   expect problems([run.continued(1, 5), faulty, faulty], ["T3,,T2"]).has(:repeated(2))
 }
 
 test "a tape whose dumps differ is still in its family" {
   text = tape("T1", run.continued(1, 5)) + tape("T2", run.last(2, 7)) + tape("T2", "")
   only = read_chains(text + tape("T3", run.last(2, 7)), ["T3,,T2"])[0]
-  expect only.blocks() == 12 and only.links[1].place == :on("T3") and only.spares.is_empty()
+  expect only.blocks == 12 and only.links[1].place == :on("T3") and only.spares.is_empty()
 }
 
 test "the copies of a broken file's section count once too, and need a family" {
@@ -153,7 +153,7 @@ test "each section is read from the usable sound copy with the lowest serial" {
 test "a section with no usable sound copy shows the lowest sound one" {
   labels = [run.record("HDR1", 1, 0), run.last(1, 5), run.last(1, 5)]
   only = on_tapes(labels, ["T3,lost,", "T2,unreadable,", "X,ok,T2"])[0]
-  expect only.blocks() == 5 and only.links[0].place == :on("T2") and only.spares.is_empty()
+  expect only.blocks == 5 and only.links[0].place == :on("T2") and only.spares.is_empty()
   expect only.stranded == [Stranded { number: 1, copies: [("T2", :unreadable), ("T3", :lost)] }]
 }
 

@@ -8,8 +8,9 @@ import ./sheets { Listing }
 
 part proofs/inventory
 
-// A version that's on the tapes, or a row of the catalog that isn't.
-pub data Entry { file: Pattern, chain: Chain?, verdict: Verdict }
+// A version that's on the tapes, or a row of the catalog that isn't. A chain may have thousands of
+// sections or copies, so all the answers that name an entry share its chain.
+pub data Entry { file: Pattern, chain: Frozen<Chain>?, verdict: Verdict }
 
 pub type Status = complete | unavailable | broken | missing
 
@@ -180,8 +181,8 @@ fn found_entries(chains: [Chain], listed: Catalog) -> List<Entry> {
 }
 
 fn found_entry(found: Chain, listed: Catalog) -> Entry {
-  verdict = listed.verdict(found.version, found.blocks())
-  Entry { file: pattern.exactly(found.version), chain: found, verdict }
+  verdict = listed.verdict(found.version, found.blocks)
+  Entry { file: pattern.exactly(found.version), chain: Frozen.of(found), verdict }
 }
 
 fn missing_entry(row: Listing) -> Entry {
@@ -210,7 +211,7 @@ fn unmet_rows(entries: [Entry], listed: Catalog) -> List<Listing> {
     }
 
     if entry.chain is some(found) and entry.status() is :complete | :unavailable {
-      total = found.blocks()
+      total = found.blocks
       met.extend(listed.names_for(found.version).map(file => (file, total)))
     }
   }
@@ -240,7 +241,7 @@ fn broken_version(entry: Entry) -> Version? {
 }
 
 // Returns the blocks on the tapes, or none unless there's a whole chain.
-pub fn Entry.blocks(self) -> Int? { (try @chain).blocks() }
+pub fn Entry.blocks(self) -> Int? { (try @chain).blocks }
 
 // A field that a row of the catalog leaves out sorts first.
 fn sort_key(file: Pattern) -> (Text, Text, Int, Int, Text, Int) {

@@ -94,9 +94,10 @@ pub fn as_text(planned: Recovery) -> Text {
 fn summary(planned: Recovery) -> Text {
   tapes = planned.mounts.size.with_noun("tape")
   requests = planned.answers.size.with_noun("request")
+  met = planned.answers.count(answer => answer is :recover(_))
   put_off = planned.answers.count(answer => answer is :put_off(_))
   rest = if put_off == 0 { "" } else { ", {put_off.with_commas()} put off" }
-  "{tapes} to mount, for {planned.files.size.with_commas()} of {requests}{rest}\n"
+  "{tapes} to mount, for {met.with_commas()} of {requests}{rest}\n"
 }
 
 fn table_rows(planned: Recovery) -> List<List<Text>> {

@@ -2,6 +2,7 @@
 import ./chain { Chain }
 import ./dump { Tape }
 import ./inventory { Entry }
+import ./label { Version }
 import ./mounting { MaxTapes, Mount }
 import ./pattern { Pattern, could_be, describes, exactly, matches }
 import ./register { Register, only_marks }
@@ -11,11 +12,11 @@ import ./survey
 
 pub type Recovery {
   pub readonly answers: List<Answer>,  // One for each request.
-  pub readonly files: List<Chain>,     // One for each request that's met.
+  pub readonly files: List<Chain>,     // Each file that's recovered, however often it's asked for.
   pub readonly mounts: List<Mount>,
 }
   // The files are the ones that the answers give.
-  claim @files.size == @answers.count(answer => answer is :recover(_))
+  claim @files.all_distinct(file => file.version)
   claim every answer in @answers {
     if answer is :recover(entry) { entry.chain is some(file) and @files.has(file) }
   }
@@ -148,7 +149,7 @@ spec fn is_same_or_refused(before: Answer, after: Answer) -> Bool {
 }
 
 fn recovered_files(answers: [Answer]) -> List<Chain> {
-  claim result.size == answers.count(answer => answer is :recover(_))
+  claim result.all_distinct(file => file.version)
   claim every answer in answers {
     if answer is :recover(entry) { entry.chain is some(file) and result.has(file) }
   }
@@ -157,10 +158,14 @@ fn recovered_files(answers: [Answer]) -> List<Chain> {
     any answer in answers { answer is :recover(entry) and entry.chain == file }
   }
 
-  var files = List<Chain>()
+  var files = List<Chain>(), seen = Set<Version>()
   for answer in answers {
     if answer is :recover(entry) {
-      files.push(entry.chain else panic("a complete file has a chain"))
+      file = entry.chain else panic("a complete file has a chain")
+      if not seen.has(file.version) {
+        seen.add(file.version)
+        files.push(file.value)
+      }
     }
   }
 
