@@ -177,6 +177,10 @@ pub fn warnings(requests: [Request], answers: [Answer]) -> List<Text> {
 
   var texts = List<Text>(), explained = Set<Version>()
   for index, answer in answers {
+    invariant every version: Version {
+      explained.has(version) == any i in 0..index { unusable_version(answers[i]) == version }
+    }
+
     refused = unusable_version(answer)
     is_explained = refused is some(version) and explained.has(version)
     if warning(requests[index], answer, is_explained) is some(text) { texts.push(text) }

@@ -149,6 +149,16 @@ spec fn is_same_or_refused(before: Answer, after: Answer) -> Bool {
 }
 
 fn recovered_files(answers: [Answer]) -> List<Chain> {
+  proved require every a in answers {
+    every b in answers {
+      if a is :recover(one)
+          and b is :recover(other)
+          and one.chain?.version == other.chain?.version {
+        one.chain == other.chain
+      }
+    }
+  }
+
   claim result.all_distinct(file => file.version)
   claim every answer in answers {
     if answer is :recover(entry) { entry.chain is some(file) and result.has(file) }
@@ -159,7 +169,19 @@ fn recovered_files(answers: [Answer]) -> List<Chain> {
   }
 
   var files = List<Chain>(), seen = Set<Version>()
-  for answer in answers {
+  for at, answer in answers {
+    invariant every version: Version {
+      seen.has(version) == any file in files { file.version == version }
+    }
+
+    invariant every i in 0..at {
+      if answers[i] is :recover(entry) { entry.chain is some(file) and files.has(file) }
+    }
+
+    invariant every file in files {
+      any i in 0..at { answers[i] is :recover(entry) and entry.chain == file }
+    }
+
     if answer is :recover(entry) {
       file = entry.chain else panic("a complete file has a chain")
       if not seen.has(file.version) {
