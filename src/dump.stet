@@ -69,9 +69,22 @@ spec fn has_room(dump: Dump, version: Version, number: Int) -> Bool {
   every section in paired_so_far(dump) { leaves_room(section, version, number) }
 }
 
+// No section can be put on a known tape before the next VOL1.
+spec fn Reader.is_off_tape(self) -> Bool { @is_closed or @dump.tapes.last()?.serial is none }
+
+spec fn has_same_known_tapes(after: Dump, before: Dump) -> Bool {
+  every i, tape in after.tapes { tape.serial is none or before.tapes.get(i) == tape }
+}
+
 pub fn Reader.new() -> Reader { Reader {} }
 
 pub fn Reader.add_line(edit self, line: [u8]) {
+  // After a joined VOL1 or a header of zeros, no file is put on a known tape until the next VOL1.
+  claim if label.parse failed :joined_volume or label.parse returned :unused { @is_off_tape() }
+  claim if (old self).is_off_tape() and not (label.parse returned :volume(_)) {
+    @is_off_tape() and has_same_known_tapes(@dump, old @dump)
+  }
+
   @line += 1
   record = label.parse(line) catch reason {
     if reason == :joined_volume { @start_tape(none) } else { @skip(label.kind_of(line)) }
@@ -90,6 +103,8 @@ pub fn Reader.add_line(edit self, line: [u8]) {
 }
 
 pub fn Reader.finish(take self) -> Dump {
+  claim if (old self).is_off_tape() { has_same_known_tapes(result, old @dump) }
+
   @abandon_header()
   if @dump.tapes.is_empty() { @report(1, "this file has no tape labels") }
   @dump.damage.sort_by(damage => damage.line)
