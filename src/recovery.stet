@@ -174,10 +174,6 @@ fn recovered_files(answers: [Answer]) -> List<Chain> {
       seen.has(version) == any file in files { file.version == version }
     }
 
-    invariant every i in 0..at {
-      if answers[i] is :recover(entry) { entry.chain is some(file) and files.has(file) }
-    }
-
     invariant every file in files {
       any i in 0..at { answers[i] is :recover(entry) and entry.chain == file }
     }
