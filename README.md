@@ -113,11 +113,13 @@ NOTES.md has the finer rules.
 - that line is a header or a trailer that was cut off before the end of its set, in column 27. The line then shows only as a label that can't be read.
 
 ## What's proved, and what's tested
-The proofs start from what was read: the tapes and sections in the dumps, and the rows of the catalog, the register and the requests. Reading those is only tested. Four limits apply to all the rules below:
+The proofs start from what was read: the tapes and sections in the dumps, and the rows of the catalog, the register and the requests. Reading those is only tested, apart from the first rule. Four limits apply to all the rules below:
 - **A version whose labels are all lost or garbled isn't seen.** Unless the catalog lists it, a request gets the older one, with exit code 0. There's a warning if the dumps show damage.
 - **A version is known only by its labels:** the name, date, generation, revision, set and sequence. Two writings that share all six are one version, so their sections can be joined.
 - **A header's count of 0 agrees with any trailer,** and 0 is what a header normally says. So the catalog's total is usually the only check on a file's blocks.
 - **Newer means a later date, then a higher generation, then a higher revision.** If the field that would decide is left out of either file, or is `undated` or generation 0, neither is newer.
+
+**The dumps** (src/dump.stet): once a line is found to have a joined VOL1, or to be IBM's header of zeros, no known tape gains a section until a VOL1 is read. Finding such lines is only tested.
 
 **The register** (src/register.stet), given one row at most for each serial: each tape has the state in its row, and the family of the tape that it was copied from. A tape that isn't a copy starts a family of its own, and one with no row is usable.
 
@@ -150,8 +152,8 @@ The proofs start from what was read: the tapes and sections in the dumps, and th
 - Each tape that stays keeps its number, and just the rows of the files that aren't put off.
 
 Only tested:
-- Finding and reading the files, and parsing the command line, labels and CSV.
-- Pairing headers with trailers, that every label ends up in a section, and deciding which tape a section is on after damage. A VOL1 that's missed can leave a file on the wrong tape, as above.
+- Finding and reading the files, and parsing the command line, labels and CSV. That includes counting columns, and finding ditto marks.
+- Pairing headers with trailers, that every label ends up in a section, and deciding which tape a section is on after other damage. A VOL1 that's missed can leave a file on the wrong tape, as above.
 - That main passes the inputs that it read to these steps, runs the command that was asked for, and gives `inventory` the right exit code.
 - Which row a broken version stands for, if there's a choice. That's compared with a slow model on generated catalogs.
 - That a register is refused just for the mistakes above, that changing a state leaves its families the same, and the warning about its serials.
@@ -159,8 +161,9 @@ Only tested:
 - Which problems a broken file is said to have, that the inventory is in order and repeats no entry, and the order of tapes that no file links.
 - The mounting list's headings, dates and last line, and lining up its columns. The inventory's text and CSV.
 - The wording of warnings, and that they reach standard error. It's proved only that there's a message for each request that's refused or put off.
-- Speed and memory.
+- That asking for a file again changes neither the tapes to mount nor their rows.
+- Speed. Memory is measured by hand.
 
 Apart from putting the tapes in order, the proofs are about runs that finish. Indexes, sums and a few lookups are checked at run time, and a failed check stops the command with exit code 101.
 
-The tests include generated histories of tapes that are written, copied, lost and garbled, which are checked against the printed list. Cutting that list at each limit is compared with a slow model. Scripts run the built program on 20,000 dumps with 200,000 files, where each command takes about 2 seconds or less, and about 500 MB, on 50,000 versions that share a name and a day, and on a register of 20,000 tapes in one family. None of them uses a real laboratory's dumps.
+The tests include generated histories of tapes that are written, copied, lost and garbled, which are checked against the printed list. Cutting that list at each limit is compared with a slow model. Scripts run the built program on 20,000 dumps with 200,000 files, where each command takes about 2 seconds or less, and about 500 MB, on 50,000 versions that share a name and a day, on a register of 20,000 tapes in one family, and on 100,000 requests for a file that's on 5,000 tapes, which take about 0.2 seconds and 100 MB or less. None of them uses a real laboratory's dumps.
