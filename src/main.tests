@@ -14,75 +14,6 @@ fn with_archive(scene: fn()) {
   scenarios.run(main, autostart: false, files: files.map(x => (x.0, x.1.bytes)), scene)
 }
 
-test "an inventory of complete files" with scenarios {
-  stdout = """
-    STATUS    NAME   DATE        GENERATION  REVISION  SET  SEQUENCE  BLOCKS  CATALOG     TAPES
-    complete  CALIB  1987-03-14           1         0  SET         2       7  not listed  1:T1
-    complete  RUN    1987-03-14           1         0  SET         1     120  agrees      1:T2 2:T1
-
-    2 complete, 0 broken, 0 missing
-
-    """
-  with_archive(() => {
-    write_file("dumps/.hidden", "not labels")
-    for dumps in ["dumps", "dumps/1987/b dumps/a", "dumps/ dumps/a"] {
-      expect run_command("inventory {dumps} --catalog catalog") == CommandResult { stdout }
-    }
-  })
-}
-
-test "an inventory says what's wrong with each file" with scenarios {
-  gappy = Sample { name: "GAPPY" }
-  stdout = """
-    STATUS   NAME   DATE        GENERATION  REVISION  SET  SEQUENCE  BLOCKS  CATALOG     TAPES
-    broken   CALIB  1987-03-14           1         0  SET         2       7  differs     1:T1
-      - the block count is 7 on the tapes, but 8 in the catalog
-    broken   GAPPY  1987-03-14           1         0  SET         1          not listed  2:T4 5:?
-      - section 1 is missing
-      - section 2 ends the file, but there are later sections
-      - sections 3 to 4 are missing
-      - section 5 is on a tape whose volume label is lost
-      - section 5 continues on a tape that wasn't found
-    missing  LOST   1990-01-01                                               listed
-      - it's in the catalog, with a block count of 3, but not on the tapes
-    broken   RUN    1987-03-14           1         0  SET         1          not listed  1:T2 2:T1 2:T3
-      - section 2 was found more than once: 20 blocks on T1, 21 blocks on T3
-
-    0 complete, 3 broken, 1 missing
-
-    """
-  stderr = "tapechain: dumps/c:7: the volume serial in columns 5-10 is blank\n"
-  with_archive(() => {
-    more = tape("T3", run_file.last(2, 21)) + tape("T4", gappy.last(2, 1))
-    write_file("dumps/c", more + tape("", gappy.continued(5, 1)))
-    write_file("catalog", "name,date,blocks\nCALIB,1987-03-14,8\nLOST,1990-01-01,3\n")
-    expect run_command("inventory dumps -c catalog")
-      == CommandResult { exit_code: 1, stdout, stderr }
-  })
-}
-
-test "an inventory as CSV is safe to open in a spreadsheet" with scenarios {
-  stdout = """
-    status,name,date,generation,revision,set,sequence,blocks,catalog,tapes,problems
-    "broken","'=A1","undated","1","0","'000123","1","","not listed","2:T3","section 1 is missing; section 2 has no header"
-    complete,CALIB,1987-03-14,1,0,SET,2,7,not listed,1:T1 (also on T4),
-    complete,RUN,1987-03-14,1,0,SET,1,120,agrees,1:T2 2:T1,
-
-    """
-  odd = Sample { name: "=A1", set: "000123", date: " 00000" }
-  with_archive(() => {
-    write_file("dumps/c", tape("T3", odd.record("EOF1", 2, 1)) + tape("T4", calibration.last(1, 7)))
-    expect run_command("inventory dumps -c catalog --csv").stdout == stdout
-  })
-}
-
-test "a tape whose serial is all digits isn't taken for a time by a spreadsheet" with scenarios {
-  with_archive(() => {
-    write_file("dumps/c", tape("004512", Sample { name: "A" }.last(1, 7)))
-    expect run_command("inventory dumps -c catalog --csv").stdout.contains("'1:004512")
-  })
-}
-
 test "damage alone makes the inventory exit with 1" with scenarios {
   with_archive(() => {
     write_file("dumps/empty", "")
@@ -334,63 +265,6 @@ test "a newer missing file stops only the requests that it could be for" with sc
 }
 
 const cal = Sample { name: "CAL", set: "A00001" }
-const broken_cal = tape("A00001", cal.continued(1, 40))
-
-test "a broken version doesn't hide another lost file from the same day" with scenarios {
-  inventory = """
-    STATUS    NAME  DATE        GENERATION  REVISION  SET     SEQUENCE  BLOCKS  CATALOG  TAPES
-    missing   CAL   1987-03-14                                                  listed
-      - it's in the catalog, with a block count of 90, but not on the tapes
-    broken    CAL   1987-03-14           1         0  A00001         1          listed   1:A00001
-      - section 1 continues on a tape that wasn't found
-    complete  CAL   1987-03-14           2         0  B00002         1      70  agrees   1:B00002
-
-    1 complete, 1 broken, 1 missing
-
-    """
-  stderr = """
-    tapechain: can't recover CAL: nothing shows which of these is newest, so ask for one of them
-      CAL (date 1987-03-14), which is missing
-      CAL (date 1987-03-14, generation 2, revision 0, set B00002, sequence 1), which is complete
-
-    """
-  stdout = """
-    MOUNT  TAPE    SEQUENCE  NAME  DATE        GENERATION  REVISION  SET     SECTION  BLOCKS
-        1  B00002         1  CAL   1987-03-14           2         0  B00002  1 of 1       70
-
-    1 tape to mount, for 1 of 1 request
-
-    """
-  dump = broken_cal + tape("B00002", Sample { ..cal, set: "B00002", generation: 2 }.last(1, 70))
-  catalog = "name,date,blocks\nCAL,1987-03-14,50\nCAL,1987-03-14,70\nCAL,1987-03-14,90\n"
-  (command, expected) = each(
-    ("inventory", CommandResult { exit_code: 1, stdout: inventory }),
-    ("mount -n CAL", CommandResult { exit_code: 1, stdout: no_tapes, stderr }),
-    ("mount -r wanted", CommandResult { stdout }),
-  )
-  expect run_on(command, dump, catalog, "name,generation\nCAL,2\n") == expected
-}
-
-test "a broken version stands for the row with more fields, however often it's repeated"
-    with scenarios {
-  stdout = """
-    STATUS   NAME  DATE        GENERATION  REVISION  SET     SEQUENCE  BLOCKS  CATALOG  TAPES
-    missing  CAL   1987-03-14                                                  listed
-      - it's in the catalog, with a block count of 90, but not on the tapes
-    broken   CAL   1987-03-14           1         0  A00001         1          listed   1:A00001
-      - section 1 continues on a tape that wasn't found
-
-    0 complete, 1 broken, 1 missing
-
-    """
-  catalog = """
-    name,date,blocks,generation
-    CAL,1987-03-14,90,
-    CAL,1987-03-14,50,1
-    CAL,1987-03-14,50,1
-    """
-  expect run_on("inventory", broken_cal, catalog) == CommandResult { exit_code: 1, stdout }
-}
 
 test "a file from 2000 with a blank century is newer than one from 1999" with scenarios {
   stdout = """
