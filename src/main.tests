@@ -1,6 +1,6 @@
 // These tests run the real main on a simulated machine.
 import server/scenarios { CommandResult, run_command, start_command, write_file }
-import ./samples { Sample, header_of_zeros, tape, unused_tape }
+import ./samples { Sample, tape }
 
 const run_file = Sample {}
 const calibration = Sample { name: "CALIB", sequence: 2 }
@@ -12,15 +12,6 @@ fn with_archive(scene: fn()) {
   catalog = "name,date,blocks\nRUN,1987-03-14,120\n"
   files: List<(Str, Str)> = [("dumps/a", first), ("dumps/1987/b", second), ("catalog", catalog)]
   scenarios.run(main, autostart: false, files: files.map(x => (x.0, x.1.bytes)), scene)
-}
-
-test "damage alone makes the inventory exit with 1" with scenarios {
-  with_archive(() => {
-    write_file("dumps/empty", "")
-    result = run_command("inventory dumps -c catalog")
-    expect result.exit_code == 1 and result.stdout.ends_with("2 complete, 0 broken, 0 missing\n")
-    expect result.stderr == "tapechain: dumps/empty:1: this file has no tape labels\n"
-  })
 }
 
 const mounting_list = """
@@ -94,17 +85,6 @@ test "a request that gives a block count never gets a file with another" with sc
     write_file("catalog", "name,date,blocks\nRUN,1987-03-14,120\nRUN,1987-03-14,9\n")
     expect run_command("mount dumps -c catalog -r catalog")
       == CommandResult { exit_code: 1, stdout, stderr }
-  })
-}
-
-test "damage elsewhere gets one warning, and doesn't stop a recovery" with scenarios {
-  with_archive(() => {
-    write_file("dumps/c", "VOL1T3\nHDR1\nEOF1\n")
-    result = run_command("mount dumps -c catalog -n RUN")
-    expect result.exit_code == 0
-    expect result.stderr
-      == "tapechain: the dumps are damaged in 2 places, which could hide a newer "
-        + "version; the inventory command says where\n"
   })
 }
 
@@ -265,59 +245,6 @@ test "a newer missing file stops only the requests that it could be for" with sc
 }
 
 const cal = Sample { name: "CAL", set: "A00001" }
-
-test "a file from 2000 with a blank century is newer than one from 1999" with scenarios {
-  stdout = """
-    MOUNT  TAPE    SEQUENCE  NAME  DATE        GENERATION  REVISION  SET     SECTION  BLOCKS
-        1  B00002         1  RUN   2000-01-10           1         0  B00002  1 of 1      120
-
-    1 tape to mount, for 1 of 1 request
-
-    """
-  dump = tape("A00001", Sample { ..on_a, date: " 99365" }.last(1, 100))
-    + tape("B00002", Sample { set: "B00002", date: " 00010" }.last(1, 120))
-  result = run_on("mount -n RUN", dump, "name,date,blocks\nRUN,1999-12-31,100\n")
-  expect result.exit_code == 0 and result.stdout == stdout
-}
-
-test "a blank century gives a year from 1960 to 2059" with scenarios {
-  stdout = """
-    STATUS    NAME  DATE        GENERATION  REVISION  SET     SEQUENCE  BLOCKS  CATALOG  TAPES
-    complete  A     2000-12-31           1         0  A00001         1       1  agrees   1:A00001
-    complete  B     2059-12-31           1         0  A00001         2       2  agrees   1:A00001
-    complete  C     1960-01-01           1         0  A00001         3       3  agrees   1:A00001
-    complete  D     undated              1         0  A00001         4       4  agrees   1:A00001
-    complete  E     2060-01-01           1         0  A00001         5       5  agrees   1:A00001
-
-    5 complete, 0 broken, 0 missing
-
-    """
-  catalog = """
-    name,date,blocks
-    A,2000-12-31,1
-    B,2059-12-31,2
-    C,1960-01-01,3
-    D,undated,4
-    E,2060-01-01,5
-    """
-  files = [("A", " 00366"), ("B", " 59365"), ("C", " 60001"), ("D", " 00000"), ("E", "060001")]
-  var labels = ""
-  for at, (name, date) in files {
-    labels.add(Sample { ..on_a, name, date, sequence: at + 1 }.last(1, at + 1))
-  }
-
-  expect run_on("inventory", tape("A00001", labels), catalog) == CommandResult { stdout }
-}
-
-test "a file whose VOL1 is lost isn't put on the tape of another dump file" with scenarios {
-  with_archive(() => {
-    write_file("dumps/c", tape("T3", Sample { name: "A" }.last(1, 1)))
-    write_file("dumps/d", Sample { name: "B", sequence: 2 }.last(1, 1))
-    result = run_command("mount dumps -c catalog -n B")
-    expect result.exit_code == 1 and result.stdout == no_tapes
-    expect result.stderr.contains("section 1 is on a tape whose volume label is lost")
-  })
-}
 
 // Runs a command with a register of these rows.
 fn run_with(command: Str, dump: Str, catalog: Str, rows: Str, requests: Str = "") -> CommandResult {
@@ -679,72 +606,6 @@ fn catalog_of(names: [Str]) -> Text {
   "name,date,blocks\n" + names.map(name => "{name},1987-03-14,100\n").join("")
 }
 
-test "a VOL1 that's joined to a trailer is damage, and none of its line is read" with scenarios {
-  stdout = """
-    STATUS    NAME  DATE        GENERATION  REVISION  SET     SEQUENCE  BLOCKS  CATALOG     TAPES
-    broken    X     1987-03-14           1         0  A00001         1          not listed  1:A00001
-      - section 1 has no trailer
-    broken    Y     1987-03-14           1         0  A00001         2          not listed  1:?
-      - section 1 is on a tape whose volume label is lost
-    complete  Z     1987-03-14           1         0  A00003         1     100  not listed  1:A00003
-
-    1 complete, 2 broken, 0 missing
-
-    """
-  stderr = """
-    tapechain: dump:2: this header has no trailer
-    tapechain: dump:3: a VOL1 is joined to this line, so the tape is unknown from here
-
-    """
-  dump = tape("A00001", x_file.last(1, 100).trim_end() + each("", "DECFILE11A"))
-    + tape("A00002", y_file.last(1, 100))
-    + tape("A00003", Sample { name: "Z", set: "A00003" }.last(1, 100))
-  expect run_on("inventory", dump, catalog_of([])) == CommandResult { exit_code: 1, stdout, stderr }
-}
-
-test "no file is mounted after a VOL1 that's joined to another label or a byte-order mark"
-    with scenarios {
-  stdout = """
-    MOUNT  TAPE    SEQUENCE  NAME  DATE        GENERATION  REVISION  SET     SECTION  BLOCKS
-        1  A00001         1  X     1987-03-14           1         0  A00001  1 of 1      100
-        2  A00005         1  Z     1987-03-14           1         0  A00005  1 of 1      100
-
-    2 tapes to mount, for 2 of 5 requests
-
-    """
-  dump = "\u{feff}"
-    + tape("A00001", x_file.last(1, 100) + "EOF2F0204800080")
-    + tape("A00002", y_file.last(1, 100) + "VOL1A00003")
-    + tape("A00004", Sample { name: "W", set: "A00004" }.last(1, 100))
-    + tape("A00005", Sample { name: "Z", set: "A00005" }.last(1, 100) + "\u{feff}")
-    + tape("A00006", Sample { name: "U", set: "A00005", sequence: 2 }.last(1, 100))
-  result = run_on("mount -r catalog", dump, catalog_of(["U", "W", "X", "Y", "Z"]))
-  expect result.exit_code == 1 and result.stdout == stdout
-  expect result.stderr.contains("the dumps are damaged in 3 places")
-}
-
-test "VOL1 in a comment, a name or a set, or with no serial after it, is no damage" with scenarios {
-  stdout = """
-    STATUS    NAME               DATE        GENERATION  REVISION  SET     SEQUENCE  BLOCKS  CATALOG  TAPES
-    complete  ARCHIVE.DATA.VOL1  1987-03-14           1         0  A00001         1     100  agrees   1:VOL123
-    complete  VOL1BACKUP         1987-03-14           1         0  A00001         2     100  agrees   1:VOL123
-    complete  Y                  1987-03-14           1         0  MYVOL1         3     100  agrees   1:VOL123
-
-    3 complete, 0 broken, 0 missing
-
-    """
-  archived = Sample { ..on_a, name: "ARCHIVE.DATA.VOL1" }
-  labels = "# VOL1A00009 was next\n"
-    + archived.record("HDR1", 1, 0)
-    + "HDR2F020480008030BKUPVOL1/STEP1\n"
-    + archived.record("EOF1", 1, 100)
-    + Sample { ..on_a, name: "VOL1BACKUP", sequence: 2 }.last(1, 100)
-    + Sample { name: "Y", set: "MYVOL1", sequence: 3 }.last(1, 100)
-  dump = tape("VOL123", labels) + unused_tape("A00002")
-  expect run_on("inventory", dump, catalog_of(["ARCHIVE.DATA.VOL1", "VOL1BACKUP", "Y"]))
-    == CommandResult { stdout }
-}
-
 const only_x = tape("A00001", x_file.last(1, 100))
 
 const ditto_mark = "a lone \" opens a cell that runs over a line break; if it's a ditto mark, "
@@ -766,48 +627,6 @@ test "ditto marks in the catalog don't hide a newer file" with scenarios {
 test "ditto marks don't hide a request" with scenarios {
   expect run_on("mount -r wanted", only_x, catalog_of(["X"]), "name,problems\nX,\"\nY,\"\n")
     == refused("wanted:2: {ditto_mark}")
-}
-
-test "the next files in a set don't stay on the tape after a header of zeros" with scenarios {
-  stdout = """
-    STATUS    NAME  DATE        GENERATION  REVISION  SET     SEQUENCE  BLOCKS  CATALOG  TAPES
-    complete  X     1987-03-14           1         0  A00001         1     100  agrees   1:A00001
-    broken    Y     1987-03-14           1         0  A00001         2          listed   1:?
-      - section 1 is on a tape whose volume label is lost
-    broken    Z     1987-03-14           1         0  A00001         3          listed   1:?
-      - section 1 is on a tape whose volume label is lost
-
-    1 complete, 2 broken, 0 missing
-
-    """
-  stderr =
-    "tapechain: dump:5: a volume label seems to be missing, so the tape is unknown from here\n"
-  dump = only_x
-    + "{header_of_zeros}\n"
-    + y_file.last(1, 100)
-    + Sample { ..on_a, name: "Z", sequence: 3 }.last(1, 100)
-  expect run_on("inventory", dump, catalog_of(["X", "Y", "Z"]))
-    == CommandResult { exit_code: 1, stdout, stderr }
-}
-
-test "labels of 80 characters can have accents, and quoted notes can have commas and lines"
-    with scenarios {
-  stdout = """
-    STATUS    NAME  DATE        GENERATION  REVISION  SET     SEQUENCE   BLOCKS  CATALOG  TAPES
-    complete  X     1987-03-14           1         0  A00001         1  1000100  agrees   1:A00001
-    complete  Y     1987-03-14           1         0  A00001         2      100  agrees   1:A00001
-
-    2 complete, 0 broken, 0 missing
-
-    """
-  dump = "VOL1A00001{" ".repeat(27)}MÜLLER{" ".repeat(36)}3\n"
-    + x_file.record("HDR1", 1, 0)
-    + "UHL1µ{" ".repeat(74)}x\n"
-    + "{x_file.record("EOF1", 1, 100).trim_end()}MÜLLER{" ".repeat(10)}0001\n"
-    + y_file.last(1, 100)
-  catalog = "name,date,blocks,note\nX,1987-03-14,1000100,\"wet,\nthen dried\"\n"
-    + "Y,1987-03-14,100,\"\"\"\"\nY,1987-03-14,100,\", as above\"\n"
-  expect run_on("inventory", dump, catalog) == CommandResult { stdout }
 }
 
 test "a broken version's reasons come with its first refusal only" with scenarios {

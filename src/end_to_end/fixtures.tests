@@ -21,3 +21,11 @@ pub fn file_named(name: Str, sequence: Int = 1) -> Sample {
 
 // What `mount` prints if it refuses its only request.
 pub const empty_list = "0 tapes to mount, for 0 of 1 request\n"
+
+// Has a row of 100 blocks from 1987-03-14 for each name.
+pub fn catalog_of(names: [Str]) -> Text {
+  "name,date,blocks\n" + names.map(name => "{name},1987-03-14,100\n").join("")
+}
+
+// The tape A00001, whose one file is complete and has 100 blocks.
+pub fn tape_with(name: Str) -> Text { tape("A00001", file_named(name).last(1, 100)) }
