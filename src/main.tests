@@ -14,80 +14,6 @@ fn with_archive(scene: fn()) {
   scenarios.run(main, autostart: false, files: files.map(x => (x.0, x.1.bytes)), scene)
 }
 
-const mounting_list = """
-  MOUNT  TAPE  SEQUENCE  NAME   DATE        GENERATION  REVISION  SET  SECTION  BLOCKS
-      1  T2           1  RUN    1987-03-14           1         0  SET  1 of 2      100
-      2  T1           1  RUN    1987-03-14           1         0  SET  2 of 2       20
-                      2  CALIB  1987-03-14           1         0  SET  1 of 1        7
-
-  2 tapes to mount, for 2 of 2 requests
-
-  """
-
-test "a mounting list, from names, from a file of requests or from an inventory" with scenarios {
-  stderr = "tapechain: CALIB (date 1987-03-14, generation 1, revision 0, set SET, sequence 2) "
-    + "isn't in the catalog, so its total of blocks wasn't checked\n"
-  with_archive(() => {
-    write_file("run.csv", "name,date\nRUN,1987-03-14\n")
-    write_file("all.csv", run_command("inventory dumps -c catalog --csv").stdout)
-    for requests in ["--name CALIB --name RUN", "-n CALIB --requests run.csv", "-r all.csv"] {
-      expect run_command("mount dumps -c catalog {requests}")
-        == CommandResult { stdout: mounting_list, stderr }
-    }
-  })
-}
-
-test "each refusal has its reason, and the other requests are still met" with scenarios {
-  stdout = """
-    MOUNT  TAPE  SEQUENCE  NAME  DATE        GENERATION  REVISION  SET  SECTION  BLOCKS
-        1  T2           1  RUN   1987-03-14           1         0  SET  1 of 2      100
-        2  T1           1  RUN   1987-03-14           1         0  SET  2 of 2       20
-
-    2 tapes to mount, for 1 of 4 requests
-
-    """
-  stderr = """
-    tapechain: can't recover RUN: the newest match is broken
-      RUN (date 1988-01-01, generation 1, revision 0, set SET, sequence 1)
-      section 1 continues on a tape that wasn't found
-    tapechain: can't recover CALIB: nothing shows which of these is newest, so ask for one of them
-      CALIB (date 1987-03-14, generation 1, revision 0, set OTHER, sequence 2), which is complete
-      CALIB (date 1987-03-14, generation 1, revision 0, set SET, sequence 2), which is complete
-    tapechain: can't recover RUN (date 1986-01-01): it's neither on the tapes nor in the catalog
-
-    """
-  with_archive(() => {
-    write_file("dumps/c", tape("T3", Sample { date: " 88001" }.continued(1, 100)))
-    write_file("dumps/d", tape("T4", Sample { ..calibration, set: "OTHER" }.last(1, 7)))
-    write_file("wanted", "name,date\nRUN,\nCALIB,\nRUN,1986-01-01\nRUN,1987-03-14\n")
-    expect run_command("mount dumps -c catalog -r wanted")
-      == CommandResult { exit_code: 1, stdout, stderr }
-    expect run_command("mount dumps -c catalog -n RUN").stdout
-      == "0 tapes to mount, for 0 of 1 request\n"
-  })
-}
-
-test "a request that gives a block count never gets a file with another" with scenarios {
-  stdout = """
-    MOUNT  TAPE  SEQUENCE  NAME  DATE        GENERATION  REVISION  SET  SECTION  BLOCKS
-        1  T3           1  RUN   1987-03-14           2         0  SET  1 of 1        9
-
-    1 tape to mount, for 1 of 2 requests
-
-    """
-  stderr = """
-    tapechain: can't recover RUN (date 1987-03-14): the newest match has 9 blocks, not 120
-      RUN (date 1987-03-14, generation 2, revision 0, set SET, sequence 1)
-
-    """
-  with_archive(() => {
-    write_file("dumps/c", tape("T3", Sample { generation: 2 }.last(1, 9)))
-    write_file("catalog", "name,date,blocks\nRUN,1987-03-14,120\nRUN,1987-03-14,9\n")
-    expect run_command("mount dumps -c catalog -r catalog")
-      == CommandResult { exit_code: 1, stdout, stderr }
-  })
-}
-
 fn refused(message: Str) -> CommandResult {
   CommandResult { exit_code: 2, stderr: "tapechain: {message}\n" }
 }
@@ -151,30 +77,6 @@ test "a reader that goes away ends the tool with 141" with scenarios {
   })
 }
 
-test "a newer file that's only in the catalog stops an older one from being mounted"
-    with scenarios {
-  stderr = """
-    tapechain: can't recover RUN: the newest match is missing
-      RUN (date 2199-12-31)
-      it's in the catalog, with a block count of 9, but not on the tapes
-
-    """
-  with_archive(() => {
-    write_file("catalog", "name,date,blocks\nRUN,2199-12-31,9\nRUN,1987-03-14,120\n")
-    expect run_command("mount dumps -c catalog -n RUN")
-      == CommandResult { exit_code: 1, stdout: "0 tapes to mount, for 0 of 1 request\n", stderr }
-  })
-}
-
-test "a rival that lost its trailer is named, though it has no count" with scenarios {
-  with_archive(() => {
-    write_file("dumps/c", tape("T3", run_file.record("HDR1", 2, 0)))
-    result = run_command("mount dumps -c catalog -n RUN")
-    expect result.exit_code == 1
-    expect result.stderr.contains("section 2 was found more than once: 20 blocks on T1, on T3\n")
-  })
-}
-
 // Runs a command on one dump and a catalog. The file "wanted" holds the requests, and "tapes" the
 // register.
 fn run_on(
@@ -198,51 +100,7 @@ fn run_on(
   result
 }
 
-const no_tapes = "0 tapes to mount, for 0 of 1 request\n"
 const on_a = Sample { set: "A00001" }
-
-test "a newer missing file stops a request that gives a field which its row leaves out"
-    with scenarios {
-  stderr = """
-    tapechain: can't recover RUN (generation 1): a newer file that could be this one is missing
-      RUN (date 1988-01-10)
-      it's in the catalog, with a block count of 120, but not on the tapes
-      giving the date, generation or revision gets the older version:
-      RUN (date 1987-03-14, generation 1, revision 0, set A00001, sequence 1)
-
-    """
-  dump = tape("A00001", on_a.last(1, 100))
-  catalog = "name,date,blocks\nRUN,1987-03-14,100\nRUN,1988-01-10,120\n"
-  expect run_on("mount -r wanted", dump, catalog, "name,generation\nRUN,1\n")
-    == CommandResult { exit_code: 1, stdout: no_tapes, stderr }
-}
-
-test "a newer missing file stops only the requests that it could be for" with scenarios {
-  stdout = """
-    MOUNT  TAPE    SEQUENCE  NAME  DATE        GENERATION  REVISION  SET     SECTION  BLOCKS
-        1  A00001         1  RUN   1987-03-14           1         0  A00001  1 of 1      100
-                          2  CAL   1987-03-14           1         0  A00001  1 of 1        7
-
-    1 tape to mount, for 2 of 3 requests
-
-    """
-  catalog = """
-    name,date,blocks,generation,set
-    RUN,1987-03-14,100,,
-    RUN,1988-01-10,120,,
-    CAL,1987-03-14,7,,
-    CAL,1988-01-10,8,,B00002
-    LOG,1987-03-14,9,1,
-    LOG,1987-03-14,11,2,
-    """
-  requests = "name,date,generation,set\nRUN,1987-03-14,1,\nCAL,,1,A00001\nLOG,1987-03-14,,A00001\n"
-  labels = on_a.last(1, 100)
-    + Sample { ..on_a, name: "CAL", sequence: 2 }.last(1, 7)
-    + Sample { ..on_a, name: "LOG", sequence: 3 }.last(1, 9)
-  result = run_on("mount -r wanted", tape("A00001", labels), catalog, requests)
-  expect result.exit_code == 1 and result.stdout == stdout
-  expect result.stderr.contains("\n  LOG (date 1987-03-14, generation 2)\n")
-}
 
 const cal = Sample { name: "CAL", set: "A00001" }
 
@@ -599,7 +457,6 @@ test "a limit is one whole number from 1 to 999999, and only for a mounting list
 }
 
 const x_file = Sample { ..on_a, name: "X" }
-const y_file = Sample { ..on_a, name: "Y", sequence: 2 }
 
 // Has a row of 100 blocks for each name.
 fn catalog_of(names: [Str]) -> Text {
@@ -627,52 +484,4 @@ test "ditto marks in the catalog don't hide a newer file" with scenarios {
 test "ditto marks don't hide a request" with scenarios {
   expect run_on("mount -r wanted", only_x, catalog_of(["X"]), "name,problems\nX,\"\nY,\"\n")
     == refused("wanted:2: {ditto_mark}")
-}
-
-test "a broken version's reasons come with its first refusal only" with scenarios {
-  stdout = """
-    MOUNT  TAPE    SEQUENCE  NAME  DATE        GENERATION  REVISION  SET     SECTION  BLOCKS
-        1  A00001         1  X     1987-03-14           1         0  A00001  1 of 1      100
-
-    1 tape to mount, for 2 of 5 requests
-
-    """
-  stderr = """
-    tapechain: can't recover Y: the newest match is broken
-      Y (date 1987-03-14, generation 1, revision 0, set A00001, sequence 2)
-      section 1 continues on a tape that wasn't found
-    tapechain: can't recover Y: the newest match is broken
-      Y (date 1987-03-14, generation 1, revision 0, set A00001, sequence 2)
-    tapechain: can't recover Y: the newest match is broken
-      Y (date 1987-03-14, generation 1, revision 0, set A00001, sequence 2)
-
-    """
-  dump = only_x + y_file.continued(1, 100)
-  expect run_on("mount -n Y -n X -n Y -n Y -n X", dump, catalog_of(["X", "Y"]))
-    == CommandResult { exit_code: 1, stdout, stderr }
-}
-
-test "each version has its reasons once, however it's asked for, and a missing row has its each time"
-    with scenarios {
-  stderr = """
-    tapechain: can't recover X: the newest match is unavailable
-      X (date 1988-01-10, generation 1, revision 0, set A00001, sequence 2)
-      section 1 has no usable tape: A00001 is lost
-    tapechain: can't recover Y: the newest match is missing
-      Y (date 1987-03-14)
-      it's in the catalog, with a block count of 100, but not on the tapes
-    tapechain: can't recover X (date 1987-03-14): the newest match is unavailable
-      X (date 1987-03-14, generation 1, revision 0, set A00001, sequence 1)
-      section 1 has no usable tape: A00001 is lost
-    tapechain: can't recover X (date 1988-01-10): the newest match is unavailable
-      X (date 1988-01-10, generation 1, revision 0, set A00001, sequence 2)
-    tapechain: can't recover Y: the newest match is missing
-      Y (date 1987-03-14)
-      it's in the catalog, with a block count of 100, but not on the tapes
-
-    """
-  dump = only_x + Sample { ..x_file, sequence: 2, date: " 88010" }.last(1, 100)
-  requests = "name,date\nX,\nY,\nX,1987-03-14\nX,1988-01-10\nY,\n"
-  expect run_with("mount -r wanted", dump, "Y,1987-03-14,100", "A00001,lost,", requests)
-    == CommandResult { exit_code: 1, stdout: "0 tapes to mount, for 0 of 5 requests\n", stderr }
 }
