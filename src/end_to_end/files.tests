@@ -16,17 +16,15 @@ pub fn Files.with_dump(self, path: Str, text: Str) -> Files {
   Files { ..self, dumps: @dumps + [(path, text)] }
 }
 
-pub fn Files.by_path(self) -> List<(Text, Text)> {
-  @dumps.map(((path, text)) => ("dumps/{path}", text))
-    + [("dump", @dump), ("catalog", @catalog), ("requests", @requests), ("register", @register)]
-}
-
 pub fn Files.run(self, command: Str) -> CommandResult {
   var result = CommandResult {}
-  files = @by_path()
-  scenarios.run(main.main, autostart: false, files: files.map(x => (x.0[..], x.1.bytes)), () => {
-    result = run_command(command)
-  })
-
+  @on_new_machine(() => { result = run_command(command) })
   result
+}
+
+// Only a test that acts while the command is running needs this.
+pub fn Files.on_new_machine(self, scene: fn()) {
+  files = @dumps.map(((path, text)) => ("dumps/{path}", text))
+    + [("dump", @dump), ("catalog", @catalog), ("requests", @requests), ("register", @register)]
+  scenarios.run(main.main, autostart: false, files: files.map(x => (x.0[..], x.1.bytes)), scene)
 }
