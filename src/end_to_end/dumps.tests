@@ -69,6 +69,32 @@ test "labels of 80 characters can have accents, and quoted notes can have commas
   expect Files { dump, catalog }.run("inventory dump -c catalog") == CommandResult { stdout }
 }
 
+test "dumps of one tape count once, as far as they agree" with scenarios {
+  stdout = """
+    STATUS    NAME  DATE        GENERATION  REVISION  SET     SEQUENCE  BLOCKS  CATALOG  TAPES
+    complete  X     1987-03-14           1         0  A00001         1     100  agrees   1:A00001
+    broken    Y     1987-03-14           1         0  A00001         2          listed   1:A00001
+      - section 1 isn't in every dump of its tape
+    complete  Z     1987-03-14           1         0  B00001         1     100  agrees   1:B00001
+
+    2 complete, 1 broken, 0 missing
+
+    """
+  same = tape("B00001", Sample { name: "Z", set: "B00001" }.last(1, 100))
+  files = Files {
+    dumps: [
+      ("1987/a", tape_with("X") + file_named("Y", sequence: 2).last(1, 100)),
+      ("1995/a", tape_with("X")),
+      ("1987/b", same),
+      ("1995/b", same),
+      (".old/b", tape("B00001", "")),
+    ],
+    catalog: catalog_of(["X", "Y", "Z"]),
+  }
+
+  expect files.run("inventory dumps -c catalog") == CommandResult { exit_code: 1, stdout }
+}
+
 test "damage alone makes the inventory exit with 1" with scenarios {
   result = sound_folder.with_dump("empty", "").run("inventory dumps -c catalog")
   expect result.exit_code == 1 and result.stdout.ends_with("2 complete, 0 broken, 0 missing\n")
@@ -180,4 +206,28 @@ test "the next files in a set don't stay on the tape after a header of zeros" wi
     + file_named("Z", sequence: 3).last(1, 100)
   expect Files { dump, catalog: catalog_of(["X", "Y", "Z"]) }.run("inventory dump -c catalog")
     == CommandResult { exit_code: 1, stdout, stderr }
+}
+
+test "a header of zeros parts a header from its trailer" with scenarios {
+  stdout = """
+    STATUS    NAME  DATE        GENERATION  REVISION  SET     SEQUENCE  BLOCKS  CATALOG  TAPES
+    complete  X     1987-03-14           1         0  A00001         1     100  agrees   1:A00001
+    broken    Y     1987-03-14           1         0  A00001         2          listed   1:? 1:A00001
+      - section 1 has no header
+      - section 1 was found more than once: 100 blocks on ?, on A00001
+      - section 1 has no trailer
+    complete  Z     1987-03-14           1         0  A00002         1     100  agrees   1:A00002
+
+    2 complete, 1 broken, 0 missing
+
+    """
+  parted = file_named("Y", sequence: 2)
+  dump = tape_with("X")
+    + parted.record("HDR1", 1, 0)
+    + "{header_of_zeros}\n"
+    + parted.record("EOF1", 1, 100)
+    + tape("A00002", Sample { name: "Z", set: "A00002" }.last(1, 100))
+  result = Files { dump, catalog: catalog_of(["X", "Y", "Z"]) }.run("inventory dump -c catalog")
+  expect result.exit_code == 1 and result.stdout == stdout
+  expect result.stderr.contains("dump:4: this header has no trailer")
 }

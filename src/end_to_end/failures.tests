@@ -35,6 +35,13 @@ test "a register that can't be used stops either command" with scenarios {
     == stopped_with("register:3: the state isn't lost, unreadable, ok or empty")
 }
 
+test "a tape that's a copy of itself is a loop" with scenarios {
+  register = "serial,state,copy_of\nA00001,ok,\nC00001,ok,C00001\n"
+  files = Files { dump: tape_with("X"), catalog: catalog_of(["X"]), register }
+  expect files.run("inventory dump -c catalog -t register")
+    == stopped_with("register:3: the copies form a loop that leads back to C00001")
+}
+
 test "a name that no label can hold is a mistake, wherever it's given" with scenarios {
   expect sound_folder.run("mount dumps -c catalog -n RUN -n EIGHTEEN.LETTERS.X")
     == stopped_with("--name: the name is longer than the 17 characters on a label")

@@ -49,6 +49,41 @@ test "an inventory says what's wrong with each file" with scenarios {
     == CommandResult { exit_code: 1, stdout, stderr }
 }
 
+test "each way for a chain to break has its own reason" with scenarios {
+  stdout = """
+    STATUS  NAME   DATE        GENERATION  REVISION  SET     SEQUENCE  BLOCKS  CATALOG     TAPES
+    broken  COUNT  1987-03-14           1         0  A00001         1          not listed  1:A00001
+      - section 1 has different block counts in its header and trailer
+    broken  EARLY  1987-03-14           1         0  A00001         3          not listed  1:A00001 2:A00002
+      - section 1 ends the file, but there are later sections
+    broken  GAP    1987-03-14           1         0  B00001         1          listed      1:B00001 4:B00004
+      - sections 2 to 3 are missing
+    broken  TAIL   1987-03-14           1         0  C00001         1          not listed  1:C00001
+      - section 1 has no header
+    broken  TOTAL  1987-03-14           1         0  A00001         2     100  differs     1:A00001
+      - the block count is 100 on the tapes, but 101 in the catalog
+
+    0 complete, 5 broken, 0 missing
+
+    """
+  count = file_named("COUNT")
+  early = file_named("EARLY", sequence: 3)
+  gap = Sample { name: "GAP", set: "B00001" }
+  first = count.record("HDR1", 1, 4)
+    + count.record("EOF1", 1, 5)
+    + file_named("TOTAL", sequence: 2).last(1, 100)
+    + early.last(1, 10)
+  dump = tape("A00001", first)
+    + tape("A00002", early.last(2, 10))
+    + tape("B00001", gap.continued(1, 10))
+    + tape("B00004", gap.last(4, 10))
+    + tape("C00001", Sample { name: "TAIL", set: "C00001" }.record("EOF1", 1, 7))
+  catalog = "name,date,blocks\nGAP,1987-03-14,20\nTOTAL,1987-03-14,101\n"
+  stderr = "tapechain: dump:18: this trailer has no header\n"
+  expect Files { dump, catalog }.run("inventory dump -c catalog")
+    == CommandResult { exit_code: 1, stdout, stderr }
+}
+
 test "an inventory as CSV is safe to open in a spreadsheet" with scenarios {
   stdout = """
     status,name,date,generation,revision,set,sequence,blocks,catalog,tapes,problems
@@ -65,6 +100,33 @@ test "an inventory as CSV is safe to open in a spreadsheet" with scenarios {
 test "a tape whose serial is all digits isn't taken for a time by a spreadsheet" with scenarios {
   files = sound_folder.with_dump("c", tape("004512", Sample { name: "A" }.last(1, 7)))
   expect files.run("inventory dumps -c catalog --csv").stdout.contains("'1:004512")
+}
+
+test "blank fields and escaped cells can be asked for as the CSV inventory has them"
+    with scenarios {
+  sheet = """
+    status,name,date,generation,revision,set,sequence,blocks,catalog,tapes,problems
+    "complete","(blank file identifier)","undated","0","0","(blank)","1","3","not listed","1:A00001",""
+    "complete","'=A1","1987-03-14","1","0","'000123","2","4","not listed","1:A00001",""
+
+    """
+  stdout = """
+    MOUNT  TAPE    SEQUENCE  NAME                     DATE        GENERATION  REVISION  SET      SECTION  BLOCKS
+        1  A00001         1  (blank file identifier)  undated              0         0  (blank)  1 of 1        3
+                          2  =A1                      1987-03-14           1         0  000123   1 of 1        4
+
+    1 tape to mount, for 2 of 2 requests
+
+    """
+  blank = Sample { name: "", set: "", date: " 00000" }.last(1, 3).replace("000100 ", " ".repeat(7))
+  dump = tape("A00001", blank + Sample { name: "=A1", set: "000123", sequence: 2 }.last(1, 4))
+  expect Files { dump }.run("inventory dump -c catalog --csv") == CommandResult { stdout: sheet }
+
+  result = Files { dump, requests: sheet }.run("mount dump -c catalog -r requests")
+  expect result.exit_code == 0 and result.stdout == stdout
+  expect result.stderr.contains(
+    "=A1 (date 1987-03-14, generation 1, revision 0, set 000123, sequence 2) isn't in the catalog"
+  )
 }
 
 test "a broken version doesn't hide another lost file from the same day" with scenarios {

@@ -27,6 +27,38 @@ test "a mounting list, from names, from a file of requests or from an inventory"
     == CommandResult { stdout, stderr }
 }
 
+test "tapes are in order of their serials, except where a file continues" with scenarios {
+  stdout = """
+    MOUNT  TAPE    SEQUENCE  NAME  DATE        GENERATION  REVISION  SET     SECTION  BLOCKS
+        1  B00001         1  SOLO  1987-03-14           1         0  B00001  1 of 1        5
+        2  M00001         1  LONG  1987-03-14           1         0  M00001  1 of 2       10
+        3  A00005         1  LONG  1987-03-14           1         0  M00001  2 of 2       20
+                          3  NEXT  1987-03-14           1         0  M00001  1 of 2       30
+        4  Z00009         3  NEXT  1987-03-14           1         0  M00001  2 of 2        0
+        5  N00001         1  LAST  1987-03-14           1         0  N00001  1 of 1        6
+
+    5 tapes to mount, for 4 of 4 requests
+
+    """
+  long = Sample { name: "LONG", set: "M00001" }
+  skipped = Sample { ..long, name: "SKIP", sequence: 2 }
+  next = Sample { ..long, name: "NEXT", sequence: 3 }
+  dump = tape("A00005", long.last(2, 20) + skipped.last(1, 1) + next.continued(1, 30))
+    + tape("B00001", Sample { name: "SOLO", set: "B00001" }.last(1, 5))
+    + tape("M00001", long.continued(1, 10))
+    + tape("N00001", Sample { name: "LAST", set: "N00001" }.last(1, 6))
+    + tape("Z00009", next.last(2, 0))
+  catalog = """
+    name,date,blocks
+    LONG,1987-03-14,30
+    NEXT,1987-03-14,30
+    SOLO,1987-03-14,5
+    LAST,1987-03-14,6
+    """
+  expect Files { dump, catalog }.run("mount dump -c catalog -n SOLO -n NEXT -n LONG -n LAST")
+    == CommandResult { stdout }
+}
+
 test "each refusal has its reason, and the other requests are still met" with scenarios {
   stdout = """
     MOUNT  TAPE  SEQUENCE  NAME  DATE        GENERATION  REVISION  SET  SECTION  BLOCKS
@@ -72,6 +104,31 @@ test "a request that gives a block count never gets a file with another" with sc
   catalog = "name,date,blocks\nRUN,1987-03-14,120\nRUN,1987-03-14,9\n"
   expect Files { ..files, catalog }.run("mount dumps -c catalog -r catalog")
     == CommandResult { exit_code: 1, stdout, stderr }
+}
+
+test "a block count doesn't choose between a dated version and an undated one" with scenarios {
+  stdout = """
+    MOUNT  TAPE    SEQUENCE  NAME  DATE     GENERATION  REVISION  SET     SECTION  BLOCKS
+        1  B00001         1  Y     undated           1         0  B00001  1 of 1        8
+
+    1 tape to mount, for 1 of 3 requests
+
+    """
+  files = Files {
+    dump: tape_with("X")
+      + file_named("Y", sequence: 2).last(1, 7)
+      + tape("B00001", Sample { name: "Y", set: "B00001", date: " 00000" }.last(1, 8)),
+    catalog: "name,date,blocks\nX,1987-03-14,100\nY,1987-03-14,7\nY,undated,8\n",
+    requests: "name,set,blocks\nX,,90\nY,,7\nY,B00001,8\n",
+  }
+
+  result = files.run("mount dump -c catalog -r requests")
+  expect result.exit_code == 1 and result.stdout == stdout
+  expect result.stderr.contains(
+    "the newest match has 100 blocks, not 90\n"
+      + "  X (date 1987-03-14, generation 1, revision 0, set A00001, sequence 1)\n"
+      + "tapechain: can't recover Y: nothing shows which of these is newest"
+  )
 }
 
 test "a rival that lost its trailer is named, though it has no count" with scenarios {
