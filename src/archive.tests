@@ -162,7 +162,7 @@ test "a file is recovered just when all its tapes survive and the catalog agrees
     last = named.filter(file => named.all(other => other.writing.day <= file.writing.day))
     answer = selection.answer_all([Request { file: Pattern { name: name.name } }], entries)[0]
     if last is [only] and is_good.has(only) {
-      expect answer is :recover(entry) and only.request().covers(entry.file)
+      expect answer is :recover(finding) and only.request().covers(finding.file)
     } else {
       expect answer is not :recover(_)
     }
@@ -334,8 +334,8 @@ test "marking a tape gets the same version or a refusal, and never mounts that t
     }
 
     for index, answer in after.answers {
-      if answer is :recover(entry) {
-        expect before.answers[index] is :recover(earlier) and earlier.file == entry.file
+      if answer is :recover(finding) {
+        expect before.answers[index] is :recover(earlier) and earlier.file == finding.file
       }
     }
   }

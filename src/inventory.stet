@@ -1,5 +1,5 @@
 // Compares the chains with the catalog.
-import ./catalog { Catalog, Totals, Verdict }
+import ./catalog { Catalog, Verdict }
 import ./chain { Chain }
 import ./label { Version }
 import ./pairing
@@ -8,16 +8,38 @@ import ./sheets { Listing }
 
 part proofs/inventory
 
-// A version that's on the tapes, or a row of the catalog that isn't. A chain may have thousands of
-// sections or copies, so all the answers that name an entry share its chain.
-pub data Entry { file: Pattern, chain: Frozen<Chain>?, verdict: Verdict }
+pub type Entry =
+  | found(Finding)
+  | missing(Listing)  // A row of the catalog that no version accounts for.
+
+// A version that's on the tapes, and what the catalog says of it. A chain may have thousands of
+// sections or copies, so all the answers that name a version share its chain.
+pub data Finding { file: Pattern, chain: Frozen<Chain>, verdict: Verdict }
 
 pub type Status = complete | unavailable | broken | missing
 
 pub fn Entry.status(self) -> Status {
-  found = @chain else return :missing
-  if not found.problems.is_empty() or @verdict is :listed(_) { return :broken }
-  if found.stranded.is_empty() { :complete } else { :unavailable }
+  match self {
+    :found(finding) => finding.status()
+    :missing(_) => :missing
+  }
+}
+
+pub fn Finding.status(self) -> Status {
+  if not @chain.problems.is_empty() or @verdict is :listed(_) { return :broken }
+  if @chain.stranded.is_empty() { :complete } else { :unavailable }
+}
+
+// A version has all of the label fields, and a row has those that the catalog gives.
+pub fn Entry.file(self) -> read Pattern {
+  match self {
+    :found(finding) => finding.file
+    :missing(row) => row.file
+  }
+}
+
+pub spec fn Entry.chain(self) -> Chain? {
+  if self is :found(finding) { finding.chain.value } else { none }
 }
 
 pub spec fn total_of(found: Chain) -> Int {
@@ -37,8 +59,8 @@ pub spec fn is_intact(found: Chain, rows: [Listing]) -> Bool {
 }
 
 pub spec fn is_judged_rightly(entry: Entry, rows: [Listing]) -> Bool {
-  found = entry.chain else return entry.status() == :missing
-  entry.file == pattern.exactly(found.version)
+  found = entry.chain() else return entry.status() == :missing
+  entry.file() == pattern.exactly(found.version)
     and (entry.status() is :complete | :unavailable) == is_intact(found, rows)
     and (entry.status() == :complete) == (is_intact(found, rows) and found.stranded.is_empty())
 }
@@ -79,13 +101,6 @@ spec fn is_missing(
   not has_intact_version(row, chains, rows) and every _, taker in stands_for { taker != row }
 }
 
-pub spec fn reports_missing(entry: Entry, row: Listing) -> Bool {
-  entry.chain is none
-    and entry.file == row.file
-    and entry.verdict is :listed(totals)
-    and totals.first == [row.blocks]
-}
-
 pub spec fn shows_missing(
   entries: [Entry],
   chains: [Chain],
@@ -93,15 +108,14 @@ pub spec fn shows_missing(
   stands_for: Map<Version, Listing>,
 ) -> Bool {
   is_pairing(stands_for, chains, rows) and every row in rows {
-    is_missing(row, chains, rows, stands_for)
-      == any entry in entries { reports_missing(entry, row) }
+    is_missing(row, chains, rows, stands_for) == entries.has(:missing(row))
   }
 }
 
 pub spec fn has_chains_once(entries: [Entry]) -> Bool {
   every a in entries {
     every b in entries {
-      if a.chain is not none and a.chain == b.chain { a == b }
+      if a.chain() is not none and a.chain() == b.chain() { a == b }
     }
   }
 }
@@ -110,15 +124,15 @@ pub spec fn has_chains_once(entries: [Entry]) -> Bool {
 pub fn compare(chains: [Chain], rows: [Listing]) -> List<Entry> {
   claim every entry in result { is_judged_rightly(entry, rows) }
   claim every found in chains {
-    any entry in result { entry.chain == found }
+    any entry in result { entry.chain() == found }
   }
 
   // The rows that are reported are just the missing ones, and there are no other entries.
   claim any stands_for: Map<Version, Listing> { shows_missing(result, chains, rows, stands_for) }
   claim every entry in result {
-    match entry.chain {
-      some(found) => chains.has(found)
-      none => any row in rows { reports_missing(entry, row) }
+    match entry {
+      :found(finding) => chains.has(finding.chain)
+      :missing(row) => rows.has(row)
     }
   }
 
@@ -130,17 +144,17 @@ pub fn compare(chains: [Chain], rows: [Listing]) -> List<Entry> {
 
   // No row drops out: a request that matches one always finds an entry of that row's date.
   claim every row in rows {
-    any entry in result { matches(row.file, entry.file) }
+    any entry in result { matches(row.file, entry.file()) }
   }
 
   listed = Catalog.of(rows)
   var entries = found_entries(chains, listed)
   prove every entry in entries {
-    is_judged_rightly(entry, rows) and entry.chain is some(found) and chains.has(found)
+    is_judged_rightly(entry, rows) and entry.chain() is some(found) and chains.has(found)
   }
 
   prove every found in chains {
-    any entry in entries { entry.chain == found }
+    any entry in entries { entry.chain() == found }
   }
 
   unmet = unmet_rows(entries, listed)
@@ -155,11 +169,9 @@ pub fn compare(chains: [Chain], rows: [Listing]) -> List<Entry> {
 
   prove every row in missing { rows.has(row) }
   prove is_pairing(stands_for, chains, rows)
-  entries.append(missing.map(missing_entry))
-  entries.sort_by(entry => sort_key(entry.file))
-  prove every row in rows {
-    missing.has(row) == any entry in entries { reports_missing(entry, row) }
-  }
+  entries.append(missing.map(row => Entry.missing(row)))
+  entries.sort_by(entry => sort_key(entry.file()))
+  prove every row in rows { missing.has(row) == entries.has(:missing(row)) }
 
   prove shows_missing(entries, chains, rows, stands_for)
   prove every row in rows {
@@ -182,15 +194,11 @@ fn found_entries(chains: [Chain], listed: Catalog) -> List<Entry> {
 
 fn found_entry(found: Chain, listed: Catalog) -> Entry {
   verdict = listed.verdict(found.version, found.blocks)
-  Entry { file: pattern.exactly(found.version), chain: Frozen.of(found), verdict }
-}
-
-fn missing_entry(row: Listing) -> Entry {
-  Entry { file: row.file, chain: none, verdict: :listed(Totals { first: [row.blocks], rows: 1 }) }
+  :found(Finding { file: pattern.exactly(found.version), chain: Frozen.of(found), verdict })
 }
 
 spec fn meets(entry: Entry, row: Listing) -> Bool {
-  entry.chain is some(found)
+  entry.chain() is some(found)
     and describes(row.file, found.version)
     and entry.status() is :complete | :unavailable
     and total_of(found) == row.blocks
@@ -210,9 +218,9 @@ fn unmet_rows(entries: [Entry], listed: Catalog) -> List<Listing> {
       met.has((row.file, some(row.blocks))) == any i in 0..at { meets(entries[i], row) }
     }
 
-    if entry.chain is some(found) and entry.status() is :complete | :unavailable {
-      total = found.blocks
-      met.extend(listed.names_for(found.version).map(file => (file, total)))
+    if entry is :found(finding) and finding.status() is :complete | :unavailable {
+      total = finding.chain.blocks
+      met.extend(listed.names_for(finding.chain.version).map(file => (file, total)))
     }
   }
 
@@ -229,7 +237,7 @@ fn pair_rows(unmet: [Listing], broken: [Version]) -> Map<Version, Listing> {
 fn broken_versions(entries: [Entry]) -> List<Version> {
   claim every version: Version {
     result.has(version) == any entry in entries {
-      entry.status() == :broken and entry.chain?.version == version
+      entry.status() == :broken and entry.chain()?.version == version
     }
   }
 
@@ -237,11 +245,12 @@ fn broken_versions(entries: [Entry]) -> List<Version> {
 }
 
 fn broken_version(entry: Entry) -> Version? {
-  if entry.status() == :broken { entry.chain?.version } else { none }
+  if entry is :found(finding) and finding.status() == :broken {
+    finding.chain.version
+  } else {
+    none
+  }
 }
-
-// Returns the blocks on the tapes, or none unless there's a whole chain.
-pub fn Entry.blocks(self) -> Int? { (try @chain).blocks }
 
 // A field that a row of the catalog leaves out sorts first.
 fn sort_key(file: Pattern) -> (Text, Text, Int, Int, Text, Int) {

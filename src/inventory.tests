@@ -38,11 +38,15 @@ test "two versions from one day are matched with their rows by their totals" {
   expect statuses(two_tapes, rows) == [:missing, :complete]
 }
 
+fn blocks_on_tapes(entry: Entry) -> Int? {
+  if entry is :found(finding) { finding.chain.blocks } else { none }
+}
+
 test "entries are in order of name and date" {
   text = tape("T1", Sample { date: "001001" }.last(1, 1))
     + tape("T2", Sample { date: " 99001" }.last(1, 2))
     + tape("T3", Sample { name: "A", date: "005001" }.last(1, 3))
-  expect read_inventory(text, ["RUN,2000-01-01,4,"]).map(entry => entry.blocks())
+  expect read_inventory(text, ["RUN,2000-01-01,4,"]).map(blocks_on_tapes)
     == [some(3), some(2), none, some(1)]
 }
 
@@ -110,7 +114,7 @@ fn DrawnRow.cells(self) -> List<Text> {
 fn DrawnRow.line(self) -> Text { "RUN,1987-03-14,{@total},{@cells().join(",")}" }
 
 fn label_cells(entry: Entry) -> List<Text> {
-  file = entry.file
+  file = entry.file()
   numbers = [file.generation, file.revision, file.set?.to_int(), file.sequence]
   numbers.map(field => field.map(digit => "{digit}") else "")
 }
@@ -130,7 +134,7 @@ fn model_missing(rows: [DrawnRow], versions: [Entry]) -> List<DrawnRow> {
     is_set_aside = versions.any(entry => {
       entry.status() is :complete | :unavailable
         and row.fits(entry)
-        and entry.blocks() == Int(row.total)
+        and blocks_on_tapes(entry) == Int(row.total)
     })
 
     if not is_set_aside { others.push_unique(row) }
@@ -165,8 +169,8 @@ test "the rows that are missing are those that a slow pairing leaves over" (
   entries = read_inventory(text, lines.map(line => line[..]), columns, [states])
 
   shown = entries.filter(entry => entry.status() == :missing).map(entry => {
-    :listed(totals) = entry.verdict else panic("a missing row is listed")
-    "RUN,1987-03-14,{totals.first[0]},{label_cells(entry).join(",")}"
+    :missing(row) = entry else panic("only a row can be missing")
+    "RUN,1987-03-14,{row.blocks},{label_cells(entry).join(",")}"
   })
 
   expected = model_missing(rows, entries.filter(entry => entry.status() != :missing))

@@ -3,7 +3,7 @@ import csv
 import unicode
 import ./catalog { Totals }
 import ./chain { Chain, Problem, Stranded }
-import ./inventory { Entry, Status }
+import ./inventory { Entry, Finding, Status }
 import ./sheets { inventory_columns }
 import ./shelf { Placed }
 
@@ -43,7 +43,13 @@ pub fn as_csv(entries: [Entry]) -> Text {
 }
 
 fn cells(entry: Entry) -> List<Text> {
-  file = entry.file
+  (blocks, in_catalog, tapes): (Text, Text, Text) = match entry {
+    :found(finding) =>
+      (number_cell(finding.chain.blocks), catalog_cell(finding), tapes_cell(finding.chain))
+    :missing(_) => ("", "listed", "")
+  }
+
+  file = entry.file()
   [
     entry.status().name,
     file.name,
@@ -52,19 +58,19 @@ fn cells(entry: Entry) -> List<Text> {
     number_cell(file.revision),
     file.set else "",
     number_cell(file.sequence),
-    number_cell(entry.blocks()),
-    catalog_cell(entry),
-    if entry.chain is some(found) { tapes_cell(found) } else { "" },
+    blocks,
+    in_catalog,
+    tapes,
   ]
 }
 
 fn number_cell(number: Int?) -> Text { number.map(given => "{given}") else "" }
 
-fn catalog_cell(entry: Entry) -> Text {
-  match entry.verdict {
+fn catalog_cell(finding: Finding) -> Text {
+  match finding.verdict {
     :not_listed => "not listed"
     :agrees => "agrees"
-    :listed(_) => if entry.blocks() is none { "listed" } else { "differs" }
+    :listed(_) => if finding.chain.blocks is none { "listed" } else { "differs" }
   }
 }
 
@@ -77,20 +83,26 @@ fn tape_name(link: Placed) -> Str { link.place.serial() else "?" }
 
 // Says why an entry isn't complete.
 pub fn reasons(entry: Entry) -> List<Text> {
-  if entry.chain is some(found) and not found.problems.is_empty() {
-    return Set.of(found.problems).keys().map(problem => describe(problem, found))
+  match entry {
+    :found(finding) => reasons_for_version(finding)
+    :missing(row) => [
+      "it's in the catalog, with a block count of {row.blocks}, but not on the tapes",
+    ]
+  }
+}
+
+// Gives only the worst kind of reason: a broken chain, then a wrong total, then unusable tapes.
+fn reasons_for_version(finding: Finding) -> List<Text> {
+  found = finding.chain
+  blocks =
+    found.blocks else return Set.of(found.problems).keys().map(problem => describe(problem, found))
+
+  if finding.verdict is :listed(totals) {
+    listed = describe_totals(totals)
+    return ["the block count is {blocks} on the tapes, but {listed} in the catalog"]
   }
 
-  if entry.chain is some(found) and entry.status() == :unavailable {
-    return found.stranded.map(describe_stranded)
-  }
-
-  :listed(totals) = entry.verdict else return []
-  listed = describe_totals(totals)
-  match entry.blocks() {
-    some(blocks) => ["the block count is {blocks} on the tapes, but {listed} in the catalog"]
-    none => ["it's in the catalog, with a block count of {listed}, but not on the tapes"]
-  }
+  found.stranded.map(describe_stranded)
 }
 
 fn describe_stranded(section: Stranded) -> Text {

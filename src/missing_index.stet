@@ -10,19 +10,19 @@ pub type MissingIndex { cuts: PatternIndex, leaders: Map<Pattern, List<Entry>> }
 
 pub spec fn MissingIndex.is_for(self, shape: Shape, rows: [Entry]) -> Bool {
   (every cut, leaders in @leaders {
-    every leader in leaders { rows.has(leader) and cut_to(shape, leader.file) == cut }
+    every leader in leaders { rows.has(leader) and cut_to(shape, leader.file()) == cut }
   })
     and every row in rows {
-      @cuts.patterns.has(cut_to(shape, row.file))
-        and @leaders.get(cut_to(shape, row.file)) is some(leaders)
-        and any leader in leaders { is_at_least_as_new(leader.file, row.file) }
+      @cuts.patterns.has(cut_to(shape, row.file()))
+        and @leaders.get(cut_to(shape, row.file())) is some(leaders)
+        and any leader in leaders { is_at_least_as_new(leader.file(), row.file()) }
     }
 }
 
 pub fn MissingIndex.of(rows: [Entry], shape: Shape) -> MissingIndex {
   claim result.is_for(shape, rows)
 
-  groups = rows.group_by(row => cut_to(shape, row.file))
+  groups = rows.group_by(row => cut_to(shape, row.file()))
   var leaders = Map<Pattern, List<Entry>>()
   for cut, alike in groups {
     invariant every known, kept in leaders { groups.get(known) is some(all) and lead(kept, all) }
@@ -36,7 +36,7 @@ pub fn MissingIndex.of(rows: [Entry], shape: Shape) -> MissingIndex {
 
 spec fn lead(leaders: [Entry], rows: [Entry]) -> Bool {
   (every leader in leaders { rows.has(leader) }) and every row in rows {
-    any leader in leaders { is_at_least_as_new(leader.file, row.file) }
+    any leader in leaders { is_at_least_as_new(leader.file(), row.file()) }
   }
 }
 
@@ -55,21 +55,21 @@ pub fn MissingIndex.newer_than(
 ) -> Entry? {
   proved require @is_for(shape_of(request), rows)
   claim if result is some(row) {
-    rows.has(row) and could_be(request, row.file) and supersedes(row.file, file)
+    rows.has(row) and could_be(request, row.file()) and supersedes(row.file(), file)
   }
 
   claim every row in rows {
-    if could_be(request, row.file) { not supersedes(row.file, result?.file else file) }
+    if could_be(request, row.file()) { not supersedes(row.file(), result?.file() else file) }
   }
 
   leaders = @cuts.covering(request)
     .flat_map(cut => @leaders.get(cut) else panic("each cut has its leaders"))
-  prove every leader in leaders { rows.has(leader) and could_be(request, leader.file) }
+  prove every leader in leaders { rows.has(leader) and could_be(request, leader.file()) }
   prove every row in rows {
-    if could_be(request, row.file) {
-      any leader in leaders { is_at_least_as_new(leader.file, row.file) }
+    if could_be(request, row.file()) {
+      any leader in leaders { is_at_least_as_new(leader.file(), row.file()) }
     }
   }
 
-  find_unbeaten(leaders).first_where(row => is_newer(row.file, file))
+  find_unbeaten(leaders).first_where(row => is_newer(row.file(), file))
 }

@@ -198,7 +198,7 @@ spec fn repeats_refusal(answers: [Answer], at: Int) -> Bool {
 }
 
 fn unusable_version(answer: Answer) -> Version? {
-  if answer is :unusable(newest) { newest.chain?.version } else { none }
+  if answer is :unusable(:found(newest)) { newest.chain.version } else { none }
 }
 
 // Returns what the person who asked has to know about an answer, if anything. A version's reasons
@@ -208,14 +208,14 @@ fn warning(request: Request, answer: Answer, is_explained: Bool) -> Text? {
 
   refusal = "can't recover {describe(request.file)}"
   match answer {
-    :recover(entry) if entry.verdict is :not_listed =>
-      "{describe(entry.file)} isn't in the catalog, so its total of blocks wasn't checked"
+    :recover(finding) if finding.verdict is :not_listed =>
+      "{describe(finding.file)} isn't in the catalog, so its total of blocks wasn't checked"
     :recover(_) => none
     :unusable(newest) => "{refusal}: the newest match is {newest.status().name}"
-      + indented([describe(newest.file)])
+      + indented([describe(newest.file())])
       + if is_explained { "" } else { indented(inventory_report.reasons(newest)) }
     :other_total(newest) => {
-      found = newest.blocks() else panic("a complete file has a total")
+      found = newest.chain.blocks else panic("a complete file has a total")
       wanted = request.blocks else panic("only a request with a total is refused for it")
       "{refusal}: the newest match has {found.with_noun("block")}, not {wanted.with_commas()}"
         + indented([describe(newest.file)])
@@ -223,11 +223,11 @@ fn warning(request: Request, answer: Answer, is_explained: Bool) -> Text? {
     :newer_missing(row, older) => {
       advice = "giving the date, generation or revision gets the older version:"
       "{refusal}: a newer file that could be this one is missing"
-        + indented([describe(row.file)] + inventory_report.reasons(row))
+        + indented([describe(row.file())] + inventory_report.reasons(row))
         + indented([advice, describe(older.file)])
     }
     :ambiguous(rivals, more) => {
-      var lines = rivals.map(entry => "{describe(entry.file)}, which is {entry.status().name}")
+      var lines = rivals.map(entry => "{describe(entry.file())}, which is {entry.status().name}")
       if more > 0 {
         lines.push("and {more.with_commas()} more, which the inventory lists")
       }

@@ -1,7 +1,7 @@
 // Joins the steps from the requests to the tapes to mount.
 import ./chain { Chain }
 import ./dump { Tape }
-import ./inventory { Entry }
+import ./inventory { Entry, Finding }
 import ./label { Version }
 import ./mounting { MaxTapes, Mount }
 import ./pattern { Pattern, could_be, describes, exactly, matches }
@@ -18,11 +18,11 @@ pub type Recovery {
   // The files are the ones that the answers give.
   claim @files.all_distinct(file => file.version)
   claim every answer in @answers {
-    if answer is :recover(entry) { entry.chain is some(file) and @files.has(file) }
+    if answer is :recover(finding) { @files.has(finding.chain) }
   }
 
   claim every file in @files {
-    any answer in @answers { answer is :recover(entry) and entry.chain == file }
+    any answer in @answers { answer is :recover(finding) and finding.chain == file }
   }
 
   claim mounting.can_be_planned(@files)
@@ -58,26 +58,25 @@ pub fn Recovery.of(
 
   // Nobody gets an older version, or a broken one, in place of the one that they asked for.
   claim every i in 0..requests.size {
-    if result.answers[i] is :recover(entry) {
-      entry.chain is some(file)
-        and survey.is_recoverable(file, tapes, rows)
-        and is_latest(file, requests[i].file, tapes, rows)
+    if result.answers[i] is :recover(finding) {
+      survey.is_recoverable(finding.chain, tapes, rows)
+        and is_latest(finding.chain, requests[i].file, tapes, rows)
     }
   }
 
   // Nor does the inventory show a newer one, on the tapes or missing, that could be their file.
   claim every i in 0..requests.size {
     every shown in survey.inventory_of(tapes, rows, register) {
-      if result.answers[i] is :recover(entry) and could_be(requests[i].file, shown.file) {
-        not supersedes(shown.file, entry.file)
+      if result.answers[i] is :recover(finding) and could_be(requests[i].file, shown.file()) {
+        not supersedes(shown.file(), finding.file)
       }
     }
   }
 
   // Nor do they get a file of another size than the one that they gave.
   claim every i in 0..requests.size {
-    if result.answers[i] is :recover(entry) and requests[i].blocks is some(blocks) {
-      entry.chain is some(file) and inventory.total_of(file) == blocks
+    if result.answers[i] is :recover(finding) and requests[i].blocks is some(blocks) {
+      inventory.total_of(finding.chain) == blocks
     }
   }
 
@@ -89,19 +88,17 @@ pub fn Recovery.of(
   files = recovered_files(answers)
 
   prove every i in 0..requests.size {
-    if answers[i] is :recover(entry) and entry.chain is some(file) {
-      is_latest(file, requests[i].file, tapes, rows)
-    }
+    if answers[i] is :recover(finding) { is_latest(finding.chain, requests[i].file, tapes, rows) }
   } by {
-    if answers[i] is :recover(given) and given.chain is some(found) {
-      newest_is_latest(given, found, requests[i].file, entries, tapes, rows)
+    if answers[i] is :recover(given) {
+      newest_is_latest(given, requests[i].file, entries, tapes, rows)
     }
   }
 
   prove every i in 0..requests.size {
     every shown in entries {
-      if answers[i] is :recover(entry) and could_be(requests[i].file, shown.file) {
-        not supersedes(shown.file, entry.file)
+      if answers[i] is :recover(finding) and could_be(requests[i].file, shown.file()) {
+        not supersedes(shown.file(), finding.file)
       }
     }
   } by {
@@ -145,15 +142,13 @@ pub proof fn marking_gets_no_other_version(
 }
 
 spec fn is_same_or_refused(before: Answer, after: Answer) -> Bool {
-  if after is :recover(entry) { before is :recover(earlier) and earlier.file == entry.file }
+  if after is :recover(finding) { before is :recover(earlier) and earlier.file == finding.file }
 }
 
 fn recovered_files(answers: [Answer]) -> List<Chain> {
   proved require every a in answers {
     every b in answers {
-      if a is :recover(one)
-          and b is :recover(other)
-          and one.chain?.version == other.chain?.version {
+      if a is :recover(one) and b is :recover(other) and one.chain.version == other.chain.version {
         one.chain == other.chain
       }
     }
@@ -161,11 +156,11 @@ fn recovered_files(answers: [Answer]) -> List<Chain> {
 
   claim result.all_distinct(file => file.version)
   claim every answer in answers {
-    if answer is :recover(entry) { entry.chain is some(file) and result.has(file) }
+    if answer is :recover(finding) { result.has(finding.chain) }
   }
 
   claim every file in result {
-    any answer in answers { answer is :recover(entry) and entry.chain == file }
+    any answer in answers { answer is :recover(finding) and finding.chain == file }
   }
 
   var files = List<Chain>(), seen = Set<Version>()
@@ -175,15 +170,12 @@ fn recovered_files(answers: [Answer]) -> List<Chain> {
     }
 
     invariant every file in files {
-      any i in 0..at { answers[i] is :recover(entry) and entry.chain == file }
+      any i in 0..at { answers[i] is :recover(finding) and finding.chain == file }
     }
 
-    if answer is :recover(entry) {
-      file = entry.chain else panic("a complete file has a chain")
-      if not seen.has(file.version) {
-        seen.add(file.version)
-        files.push(file.value)
-      }
+    if answer is :recover(finding) and not seen.has(finding.chain.version) {
+      seen.add(finding.chain.version)
+      files.push(finding.chain.value)
     }
   }
 
@@ -195,9 +187,8 @@ fn recovered_files(answers: [Answer]) -> List<Chain> {
 pub spec fn is_stopped_at(after: Recovery, before: Recovery, max_tapes: MaxTapes) -> Bool {
   after.answers.size == before.answers.size
     and (every i, answer in before.answers {
-      if answer is :recover(entry)
-          and entry.chain is some(file)
-          and mounting.is_beyond(file.version, before.mounts, max_tapes) {
+      if answer is :recover(finding)
+          and mounting.is_beyond(finding.chain.version, before.mounts, max_tapes) {
         after.answers[i] == :put_off(max_tapes)
       } else {
         after.answers[i] == answer
@@ -226,7 +217,7 @@ pub fn Recovery.stop_at(edit self, max_tapes: MaxTapes) {
 
   dropped = mounting.cut(edit @mounts, max_tapes)
   for edit answer in @answers {
-    if answer is :recover(entry) and entry.chain is some(file) and dropped.has(file.version) {
+    if answer is :recover(finding) and dropped.has(finding.chain.version) {
       answer = :put_off(max_tapes)
     }
   }
@@ -242,24 +233,23 @@ pub fn Recovery.meets_every_request(self) -> Bool {
 }
 
 proof fn newest_is_latest(
-  entry: Entry,
-  file: Chain,
+  finding: Finding,
   request: Pattern,
   entries: [Entry],
   tapes: [Tape],
   rows: [Listing],
 ) {
-  require selection.is_newest(entry, request, entries), entry.chain == file
+  require selection.is_newest(:found(finding), request, entries)
   require every other in entries { inventory.is_judged_rightly(other, rows) }
   require every tape in tapes {
     every section in tape.sections { survey.lists_version(entries, section) }
   }
 
   require every row in rows {
-    any other in entries { matches(row.file, other.file) }
+    any other in entries { matches(row.file, other.file()) }
   }
 
-  claim is_latest(file, request, tapes, rows)
+  claim is_latest(finding.chain, request, tapes, rows)
 }
 
 // A version gives every field, so one that could be the file is a match.
@@ -272,8 +262,8 @@ proof fn nothing_newer_is_shown(
   require selection.is_right(answer, request, entries)
   require every shown in entries { inventory.is_judged_rightly(shown, rows) }
   claim every shown in entries {
-    if answer is :recover(entry) and could_be(request.file, shown.file) {
-      not supersedes(shown.file, entry.file)
+    if answer is :recover(finding) and could_be(request.file, shown.file()) {
+      not supersedes(shown.file(), finding.file)
     }
   }
 }
@@ -289,8 +279,9 @@ proof fn same_entries_give_same_version(
   require inventory.have_same_entries(before, after), survey.lists_versions_once(before)
   claim is_same_or_refused(first, second)
 
-  if second is :recover(entry)
-      and before.first_where(other => inventory.is_same_entry(other, entry)) is some(earlier) {
+  if second is :recover(finding)
+      and before.first_where(other => inventory.is_same_entry(other, :found(finding)))
+        is some(:found(earlier)) {
     selection.is_met_if_it_can_be(first, request, before, earlier)
   }
 }

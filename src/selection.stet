@@ -1,5 +1,5 @@
 // Decides which version of a file each request gets.
-import ./inventory { Entry }
+import ./inventory { Entry, Finding }
 import ./missing_index { MissingIndex }
 import ./pattern { Pattern, could_be, matches }
 import ./pattern_index { Shape, find_matches, positions_for, shape_of }
@@ -10,10 +10,10 @@ const max_rivals_shown = 10
 
 // There may be very many answers, so a box keeps each of them to the size of one entry.
 pub type Answer =
-  | recover(Entry)
+  | recover(Finding)
   | unusable(newest: Entry)  // It isn't complete, and an older one isn't what was asked for.
-  | other_total(newest: Entry)  // It's complete, but the request gives another block count.
-  | newer_missing(row: Box<Entry>, older: Entry)  // The row isn't a match, but could be the file.
+  | other_total(newest: Finding)  // It's complete, but the request gives another block count.
+  | newer_missing(row: Box<Entry>, older: Finding)  // It isn't a match, but could be the file.
   | ambiguous(rivals: List<Entry>, more: Int)  // Nothing shows which of these is the newest.
   | not_found
   | put_off(max_tapes: Int)  // It would be met, but the mounting list stops short of its file.
@@ -39,39 +39,37 @@ spec fn is_higher(a: Int?, b: Int?) -> Bool { a is some(x) and b is some(y) and 
 
 // The entry is one that the request matches, and it's newer than every other such entry.
 pub spec fn is_newest(entry: Entry, request: Pattern, entries: [Entry]) -> Bool {
-  entries.has(entry) and matches(request, entry.file) and every other in entries {
-    if matches(request, other.file) and other != entry { supersedes(entry.file, other.file) }
+  entries.has(entry) and matches(request, entry.file()) and every other in entries {
+    if matches(request, other.file()) and other != entry { supersedes(entry.file(), other.file()) }
   }
 }
 
 // The entry is one that the request matches, and no other such entry is newer.
 spec fn may_be_newest(entry: Entry, request: Pattern, entries: [Entry]) -> Bool {
-  entries.has(entry) and matches(request, entry.file) and every other in entries {
-    if matches(request, other.file) { not supersedes(other.file, entry.file) }
+  entries.has(entry) and matches(request, entry.file()) and every other in entries {
+    if matches(request, other.file()) { not supersedes(other.file(), entry.file()) }
   }
 }
 
-// The request gives no block count, or it gives the total of this entry's sections.
-spec fn has_total(entry: Entry, request: Request) -> Bool {
-  if request.blocks is some(blocks) {
-    entry.chain is some(file) and inventory.total_of(file) == blocks
-  }
+// The request gives no block count, or it gives the total of this version's sections.
+spec fn has_total(finding: Finding, request: Request) -> Bool {
+  if request.blocks is some(blocks) { inventory.total_of(finding.chain) == blocks }
 }
 
-// The row is missing, could be the file that was asked for, and is newer than this entry.
-spec fn stops(row: Entry, request: Pattern, entry: Entry) -> Bool {
-  row.status() == :missing and could_be(request, row.file) and supersedes(row.file, entry.file)
+// The row is missing, could be the file that was asked for, and is newer than this file.
+spec fn stops(row: Entry, request: Pattern, file: Pattern) -> Bool {
+  row.status() == :missing and could_be(request, row.file()) and supersedes(row.file(), file)
 }
 
 // A request is met if it can be, and a refusal gives the true reason.
 pub spec fn is_right(answer: Answer, request: Request, entries: [Entry]) -> Bool {
   match answer {
-    :recover(entry) => is_right_for_matches(answer, request, entries)
-      and every row in entries { not stops(row, request.file, entry) }
+    :recover(finding) => is_right_for_matches(answer, request, entries)
+      and every row in entries { not stops(row, request.file, finding.file) }
     :newer_missing(row, older) => is_right_for_matches(:recover(older), request, entries)
       and entries.has(row)
-      and stops(row, request.file, older)
-      and every other in entries { not stops(other, request.file, row) }
+      and stops(row, request.file, older.file)
+      and every other in entries { not stops(other, request.file, row.file()) }
     else => is_right_for_matches(answer, request, entries)
   }
 }
@@ -80,29 +78,34 @@ pub spec fn is_right(answer: Answer, request: Request, entries: [Entry]) -> Bool
 spec fn is_right_for_matches(answer: Answer, request: Request, entries: [Entry]) -> Bool {
   wanted = request.file
   match answer {
-    :recover(entry) => is_newest(entry, wanted, entries)
-      and entry.status() == :complete
-      and has_total(entry, request)
-    :other_total(entry) => is_newest(entry, wanted, entries)
-      and entry.status() == :complete
-      and not has_total(entry, request)
+    :recover(finding) => is_newest(:found(finding), wanted, entries)
+      and finding.status() == :complete
+      and has_total(finding, request)
+    :other_total(finding) => is_newest(:found(finding), wanted, entries)
+      and finding.status() == :complete
+      and not has_total(finding, request)
     :unusable(entry) => is_newest(entry, wanted, entries) and entry.status() != :complete
     :ambiguous(rivals, _) => rivals.size > 1
       and (every rival in rivals { may_be_newest(rival, wanted, entries) })
       and every entry in entries { not is_newest(entry, wanted, entries) }
     :newer_missing(_, _) | :put_off(_) => false
-    :not_found => every entry in entries { not matches(wanted, entry.file) }
+    :not_found => every entry in entries { not matches(wanted, entry.file()) }
   }
 }
 
 // At most one entry is the newest, so a request that could be met is never refused.
-pub proof fn is_met_if_it_can_be(answer: Answer, request: Request, entries: [Entry], entry: Entry) {
+pub proof fn is_met_if_it_can_be(
+  answer: Answer,
+  request: Request,
+  entries: [Entry],
+  finding: Finding,
+) {
   require is_right(answer, request, entries)
-  claim (answer is :recover(given) and given == entry)
-    == (is_newest(entry, request.file, entries)
-      and entry.status() == :complete
-      and has_total(entry, request)
-      and every row in entries { not stops(row, request.file, entry) })
+  claim (answer is :recover(given) and given == finding)
+    == (is_newest(:found(finding), request.file, entries)
+      and finding.status() == :complete
+      and has_total(finding, request)
+      and every row in entries { not stops(row, request.file, finding.file) })
 }
 
 // Returns an answer for each request, in the same order.
@@ -157,9 +160,9 @@ fn check_missing(edit answers: List<Answer>, requests: [Request], entries: [Entr
       }
 
       if shape_of(request.file) == shape
-          and answers[at] is :recover(entry)
-          and index.newer_than(entry.file, request.file, proof_only(rows)) is some(row) {
-        answers[at] = :newer_missing(Box.of(row), copy entry)
+          and answers[at] is :recover(finding)
+          and index.newer_than(finding.file, request.file, proof_only(rows)) is some(row) {
+        answers[at] = :newer_missing(Box.of(row), copy finding)
       }
     }
   }
@@ -173,8 +176,8 @@ fn passed_over(entries: [Entry], requests: [Request], shape: Shape) -> List<Entr
     every row in entries {
       if shape_of(request.file) == shape
           and row.status() == :missing
-          and could_be(request.file, row.file) {
-        result.has(row) or matches(request.file, row.file)
+          and could_be(request.file, row.file()) {
+        result.has(row) or matches(request.file, row.file())
       }
     }
   }
@@ -185,13 +188,19 @@ fn passed_over(entries: [Entry], requests: [Request], shape: Shape) -> List<Entr
   }
 
   entries.filter(entry => {
-    entry.status() == :missing and not shape.is_given_by(entry.file) and names.has(entry.file.name)
+    entry.status() == :missing
+      and not shape.is_given_by(entry.file())
+      and names.has(entry.file().name)
   })
 }
 
 fn check_total(take given: Answer, request: Request) -> Answer {
   blocks = request.blocks else return given
-  if given is :recover(entry) and entry.blocks() != blocks { :other_total(entry) } else { given }
+  if given is :recover(finding) and finding.chain.blocks != blocks {
+    :other_total(finding)
+  } else {
+    given
+  }
 }
 
 // Answers requests as if none gave a block count.
@@ -202,7 +211,7 @@ fn answer_any_total(requests: [Pattern], entries: [Entry]) -> List<Answer> {
   }
 
   // Many requests may be the same, and match many entries, so each is only worked out once.
-  matching = find_matches(requests, entries, entry => entry.file)
+  matching = find_matches(requests, entries, entry => entry.file())
   var answers = List<Answer>(), answered_at = Map<Pattern, Size>()
   for at, request in requests {
     invariant every i in 0..at {
@@ -218,10 +227,10 @@ fn answer_any_total(requests: [Pattern], entries: [Entry]) -> List<Answer> {
 
     matched = positions_for(matching, request).map(position => entries[position])
     prove every entry in entries {
-      if matches(request, entry.file) { matched.has(entry) }
+      if matches(request, entry.file()) { matched.has(entry) }
     }
 
-    prove every entry in matched { entries.has(entry) and matches(request, entry.file) }
+    prove every entry in matched { entries.has(entry) and matches(request, entry.file()) }
     given = answer(request, matched)
     answers.push(given)
     answered_at[request] = at
@@ -231,13 +240,14 @@ fn answer_any_total(requests: [Pattern], entries: [Entry]) -> List<Answer> {
 }
 
 fn answer(request: Pattern, matched: [Entry]) -> Answer {
-  proved require every entry in matched { matches(request, entry.file) }
+  proved require every entry in matched { matches(request, entry.file()) }
   claim is_right_for_matches(result, Request { file: request }, matched)
 
   rivals = find_unbeaten(matched)
   newest = rivals.first() else return :not_found
   if rivals.all(rival => rival == newest) {
-    return if newest.status() == :complete { :recover(newest) } else { :unusable(newest) }
+    if newest is :found(finding) and finding.status() == :complete { return :recover(finding) }
+    return :unusable(newest)
   }
 
   shown = rivals.first_items(max_rivals_shown)
@@ -247,15 +257,15 @@ fn answer(request: Pattern, matched: [Entry]) -> Answer {
 // Returns the entries that no other is newer than.
 pub fn find_unbeaten(entries: [Entry]) -> List<Entry> {
   claim every kept in result {
-    entries.has(kept) and every entry in entries { not supersedes(entry.file, kept.file) }
+    entries.has(kept) and every entry in entries { not supersedes(entry.file(), kept.file()) }
   }
 
   claim every entry in entries {
-    result.has(entry) or any kept in result { supersedes(kept.file, entry.file) }
+    result.has(entry) or any kept in result { supersedes(kept.file(), entry.file()) }
   }
 
   leaders = find_leaders(entries)
-  entries.filter(entry => not leaders.any(leader => is_newer(entries[leader].file, entry.file)))
+  entries.filter(entry => not leaders.any(leader => is_newer(entries[leader].file(), entry.file())))
 }
 
 // Returns the positions of the entries that no other is newer than. One stands for all that are as
@@ -263,25 +273,27 @@ pub fn find_unbeaten(entries: [Entry]) -> List<Entry> {
 pub fn find_leaders(entries: [Entry]) -> List<Size> {
   claim every leader in result {
     leader < entries.size
-      and every entry in entries { not supersedes(entry.file, entries[leader].file) }
+      and every entry in entries { not supersedes(entry.file(), entries[leader].file()) }
   }
 
   claim every entry in entries {
-    any leader in result { is_at_least_as_new(entries[leader].file, entry.file) }
+    any leader in result { is_at_least_as_new(entries[leader].file(), entry.file()) }
   }
 
   var leaders = List<Size>()
   for at, entry in entries {
     invariant every leader in leaders {
-      leader < at and every i in 0..at { not supersedes(entries[i].file, entries[leader].file) }
+      leader < at and every i in 0..at { not supersedes(entries[i].file(), entries[leader].file()) }
     }
 
     invariant every i in 0..at {
-      any leader in leaders { is_at_least_as_new(entries[leader].file, entries[i].file) }
+      any leader in leaders {
+        is_at_least_as_new(entries[leader].file(), entries[i].file())
+      }
     }
 
-    if leaders.any(leader => is_at_least_as_new(entries[leader].file, entry.file)) { continue }
-    leaders.retain(leader => not is_newer(entry.file, entries[leader].file))
+    if leaders.any(leader => is_at_least_as_new(entries[leader].file(), entry.file())) { continue }
+    leaders.retain(leader => not is_newer(entry.file(), entries[leader].file()))
     leaders.push(at)
   }
 

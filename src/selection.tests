@@ -18,11 +18,11 @@ fn ask(
   for index, each_tape in labels { text.add(tape("T{index}", each_tape)) }
   entries = read_inventory(text, catalog, columns, register_rows)
   match answer_all([Request { file: request }], entries)[0] {
-    :recover(entry) => "recover {entry.file.set else "?"}"
-    :unusable(entry) => "{entry.status().name} {entry.file.set else "?"}"
+    :recover(finding) => "recover {finding.file.set else "?"}"
+    :unusable(entry) => "{entry.status().name} {entry.file().set else "?"}"
     :other_total(_) => panic("this request gives no total")
-    :newer_missing(row, older) => "{row.file.set else "?"} stops {older.file.set else "?"}"
-    :ambiguous(rivals, _) => rivals.map(entry => entry.file.set else "?").join(" or ")
+    :newer_missing(row, older) => "{row.file().set else "?"} stops {older.file.set else "?"}"
+    :ambiguous(rivals, _) => rivals.map(entry => entry.file().set else "?").join(" or ")
     :not_found => "not found"
     :put_off(_) => panic("only a limit puts a request off")
   }
@@ -102,7 +102,8 @@ test "a request that's refused anyway keeps its reason, though a newer row is mi
   expect ask(request, [], rows) == "not found"
 
   entries = read_inventory(tape("T1", first.last(1, 5)), rows)
-  expect answer_all([Request { file: request, blocks: 6 }], entries) == [:other_total(entries[0])]
+  :found(finding) = entries[0] else panic("the version is older than the row")
+  expect answer_all([Request { file: request, blocks: 6 }], entries) == [:other_total(finding)]
 }
 
 test "a row that's left over from an older, broken version ties with a complete one" {
@@ -161,19 +162,16 @@ test "each request gets its own answer, even if it repeats or overlaps another" 
   older = Pattern { name: "RUN", set: "FIRST" }
   files = [older, any_run, Pattern { name: "X" }, any_run, older]
   sets = answer_all(files.map(file => Request { file }), entries)
-    .map(given => if given is :recover(entry) { entry.file.set else "?" } else { "refused" })
+    .map(given => if given is :recover(finding) { finding.file.set else "?" } else { "refused" })
   expect sets == ["FIRST", "SECOND", "refused", "SECOND", "FIRST"]
 }
 
 test "a block count is that of the whole file, and is checked for each request that gives it" {
   entries = read_inventory(tape("T1", first.continued(1, 5)) + tape("T2", first.last(2, 7)), [])
+  :found(finding) = entries[0] else panic("the catalog has no rows")
   totals: List<Int?> = [7, 12, 0, none]
-  expect answer_all(totals.map(blocks => Request { file: any_run, blocks }), entries) == [
-    :other_total(entries[0]),
-    :recover(entries[0]),
-    :other_total(entries[0]),
-    :recover(entries[0]),
-  ]
+  expect answer_all(totals.map(blocks => Request { file: any_run, blocks }), entries)
+    == [:other_total(finding), :recover(finding), :other_total(finding), :recover(finding)]
 }
 
 test "an unavailable version competes to be the newest like any other" {

@@ -14,7 +14,7 @@ import ./shelf { Placed, fit_together, is_dumped, is_held, place_of }
 pub spec fn is_consistent(entries: [Entry]) -> Bool {
   every a in entries {
     every b in entries {
-      if a.chain is some(one) and b.chain is some(other) { mounting.go_together(one, other) }
+      if a.chain() is some(one) and b.chain() is some(other) { mounting.go_together(one, other) }
     }
   }
 }
@@ -45,14 +45,14 @@ pub spec fn bears_out(section: Section, file: Chain) -> Bool {
 pub spec fn lists_versions_once(entries: [Entry]) -> Bool {
   every a in entries {
     every b in entries {
-      if a.chain is not none and b.chain is not none and a.file == b.file { a == b }
+      if a.chain() is not none and b.chain() is not none and a.file() == b.file() { a == b }
     }
   }
 }
 
 pub spec fn lists_version(entries: [Entry], section: Section) -> Bool {
   any entry in entries {
-    entry.chain is some(found) and found.version == section.version
+    entry.chain() is some(found) and found.version == section.version
   }
 }
 
@@ -60,13 +60,13 @@ pub spec fn lists_version(entries: [Entry], section: Section) -> Bool {
 // own. `stands_for` has room for only one row to a version.
 spec fn accounts_for(entries: [Entry], row: Listing, stands_for: Map<Version, Listing>) -> Bool {
   any entry in entries {
-    match entry.chain {
-      none => inventory.reports_missing(entry, row)
-      some(found) => describes(row.file, found.version)
-        and if entry.status() is :complete | :unavailable {
-          inventory.total_of(found) == row.blocks
+    match entry {
+      :missing(shown) => shown == row
+      :found(finding) => describes(row.file, finding.chain.version)
+        and if finding.status() is :complete | :unavailable {
+          inventory.total_of(finding.chain) == row.blocks
         } else {
-          stands_for.get(found.version) == row
+          stands_for.get(finding.chain.version) == row
         }
     }
   }
@@ -83,14 +83,14 @@ pub fn inventory_of(tapes: [Tape], rows: [Listing], register: Register) -> List<
   // No file is called complete, or just unavailable, if the dumps or the catalog speak against it.
   claim every entry in result {
     if entry.status() is :complete | :unavailable {
-      entry.chain is some(file) and is_recoverable(file, tapes, rows)
+      entry.chain() is some(file) and is_recoverable(file, tapes, rows)
     }
   }
 
   // Of those, the complete ones are just those that need no lost or unreadable tape.
   claim every entry in result {
     if entry.status() is :complete | :unavailable {
-      entry.chain is some(file)
+      entry.chain() is some(file)
         and (entry.status() == :complete) == chain.is_at_hand(file, register)
     }
   }
@@ -101,7 +101,7 @@ pub fn inventory_of(tapes: [Tape], rows: [Listing], register: Register) -> List<
   }
 
   claim every row in rows {
-    any entry in result { matches(row.file, entry.file) }
+    any entry in result { matches(row.file, entry.file()) }
   }
 
   // No lost file hides behind a broken version that stands for another row.
@@ -148,7 +148,7 @@ proof fn every_row_is_accounted_for(
   require inventory.shows_missing(entries, chains, rows, stands_for)
   require every entry in entries { inventory.is_judged_rightly(entry, rows) }
   require every found in chains {
-    any entry in entries { entry.chain == found }
+    any entry in entries { entry.chain() == found }
   }
 
   claim every row in rows { accounts_for(entries, row, stands_for) }

@@ -47,7 +47,7 @@ proof fn marking_keeps_verdict(before: Chain, after: Chain, rows: [Listing]) {
 
 spec fn are_entries_of(entries: [Entry], chains: [Chain], rows: [Listing]) -> Bool {
   entries.size == chains.size and every i in 0..chains.size {
-    entries[i].chain == chains[i] and is_judged_rightly(entries[i], rows)
+    entries[i].chain() == chains[i] and is_judged_rightly(entries[i], rows)
   }
 }
 
@@ -85,12 +85,12 @@ proof fn marking_keeps_pairing(before: [Chain], after: [Chain], rows: [Listing])
 
 // They're the same version or missing row. If it's complete after the marking, it was before.
 pub spec fn is_same_entry(before: Entry, after: Entry) -> Bool {
-  before.file == after.file
-    and (before.chain is none) == (after.chain is none)
+  before.file() == after.file()
+    and (before.chain() is none) == (after.chain() is none)
     and if after.status() == :complete {
       before.status() == :complete
-        and before.chain is some(one)
-        and after.chain is some(other)
+        and before.chain() is some(one)
+        and after.chain() is some(other)
         and total_of(one) == total_of(other)
     }
 }
@@ -145,16 +145,15 @@ spec fn is_inventory_of(
   stands_for: Map<Version, Listing>,
 ) -> Bool {
   (every found in chains {
-    any entry in entries { entry.chain == found }
+    any entry in entries { entry.chain() == found }
   })
     and (every row in rows {
-      is_missing(row, chains, rows, stands_for)
-        == any entry in entries { reports_missing(entry, row) }
+      is_missing(row, chains, rows, stands_for) == entries.has(:missing(row))
     })
     and every entry in entries {
-      is_judged_rightly(entry, rows) and match entry.chain {
-        some(found) => chains.has(found)
-        none => any row in rows { reports_missing(entry, row) }
+      is_judged_rightly(entry, rows) and match entry {
+        :found(finding) => chains.has(finding.chain)
+        :missing(row) => rows.has(row)
       }
     }
 }
@@ -179,7 +178,7 @@ proof fn same_entries_are_listed(
   prove every i in 0..before.size {
     every x in a {
       every y in b {
-        if x.chain == before[i] and y.chain == after[i] { is_same_entry(x, y) }
+        if x.chain() == before[i] and y.chain() == after[i] { is_same_entry(x, y) }
       }
     }
   } by {
