@@ -1,9 +1,9 @@
 // Finds the missing rows that could be a request's file, without trying each of them. A row could
 // be it if, cut down to the fields that the request gives, it covers the request.
 import ./inventory { Entry }
+import ./newness { find_leaders, find_unbeaten, is_at_least_as_new, is_newer, supersedes }
 import ./pattern { Pattern, could_be }
 import ./pattern_index { PatternIndex, Shape, cut_to, shape_of }
-import ./selection { find_leaders, find_unbeaten, is_at_least_as_new, is_newer, supersedes }
 
 // It serves the requests of one shape. Of the rows that are cut alike, it keeps only the leaders.
 pub type MissingIndex { cuts: PatternIndex, leaders: Map<Pattern, List<Entry>> }

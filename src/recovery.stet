@@ -4,9 +4,10 @@ import ./dump { Tape }
 import ./inventory { Entry, Finding }
 import ./label { Version }
 import ./mounting { MaxTapes, Mount }
+import ./newness { is_later_day, supersedes }
 import ./pattern { Pattern, could_be, describes, exactly, matches }
 import ./register { Register, only_marks }
-import ./selection { Answer, is_later_day, supersedes }
+import ./selection { Answer }
 import ./sheets { Listing, Request }
 import ./survey
 
