@@ -90,14 +90,20 @@ pub proof fn is_met_if_it_can_be(
       and every row in entries { not stops(row, request.file, finding.file) })
 }
 
-// Returns an answer for each request, in the same order.
+// Returns an answer for each request, in the same order. It takes three steps, and the last two can
+// only refuse a request that's still met, so the first reason that's found is the one that's given.
+// 1. The label fields choose the newest match. That's the costly step, and requests with the same
+//    fields share it.
+// 2. A block count doesn't choose among versions, so it's only compared with the chosen one's.
+// 3. A missing row that isn't a match may still be the file. Whether it's newer depends on which
+//    version was chosen.
 pub fn answer_all(requests: [Request], entries: [Entry]) -> List<Answer> {
   claim result.size == requests.size
   claim every i in 0..requests.size { is_right(result[i], requests[i], entries) }
 
-  unchecked = answer_any_total(requests.map(request => request.file), entries)
+  chosen = choose_versions(requests.map(request => request.file), entries)
   var answers = List<Answer>()
-  for at, given in take unchecked {
+  for at, given in take chosen {
     invariant every i in 0..at { is_right_for_matches(answers[i], requests[i], entries) }
 
     answers.push(check_total(given, requests[at]))
@@ -107,7 +113,73 @@ pub fn answer_all(requests: [Request], entries: [Entry]) -> List<Answer> {
   answers
 }
 
+// Answers each request from the entries that it matches, as if it gave no block count.
+fn choose_versions(requests: [Pattern], entries: [Entry]) -> List<Answer> {
+  claim result.size == requests.size
+  claim every i in 0..requests.size {
+    is_right_for_matches(result[i], Request { file: requests[i] }, entries)
+  }
+
+  // Many requests may be the same, and match many entries, so each is only worked out once.
+  matching = find_matches(requests, entries, entry => entry.file())
+  var answers = List<Answer>(), answered_at = Map<Pattern, Size>()
+  for at, request in requests {
+    invariant every i in 0..at {
+      is_right_for_matches(answers[i], Request { file: requests[i] }, entries)
+    }
+
+    invariant every asked, earlier in answered_at { earlier < at and requests[earlier] == asked }
+
+    if answered_at.get(request) is some(earlier) {
+      answers.push(answers[earlier])
+      continue
+    }
+
+    matched = positions_for(matching, request).map(position => entries[position])
+    prove every entry in entries {
+      if matches(request, entry.file()) { matched.has(entry) }
+    }
+
+    prove every entry in matched { entries.has(entry) and matches(request, entry.file()) }
+    given = answer(request, matched)
+    answers.push(given)
+    answered_at[request] = at
+  }
+
+  answers
+}
+
+fn answer(request: Pattern, matched: [Entry]) -> Answer {
+  proved require every entry in matched { matches(request, entry.file()) }
+  claim is_right_for_matches(result, Request { file: request }, matched)
+
+  rivals = find_unbeaten(matched)
+  newest = rivals.first() else return :not_found
+  if rivals.all(rival => rival == newest) {
+    if newest is :found(finding) and finding.status() == :complete { return :recover(finding) }
+    return :unusable(newest)
+  }
+
+  shown = rivals.first_items(max_rivals_shown)
+  :ambiguous(shown, rivals.size - shown.size)
+}
+
+// Refuses a request that would be met, if it gives another block count than the version has.
+fn check_total(take given: Answer, request: Request) -> Answer {
+  blocks = request.blocks else return given
+  if given is :recover(finding) and finding.chain.blocks != blocks {
+    :other_total(finding)
+  } else {
+    given
+  }
+}
+
 // Refuses each request that would be met, if a newer row that could be its file is missing.
+//
+// Trying every row for every request would be too slow, so the rows are indexed. Only the fields
+// that a request gives can rule a row out, so an index serves just the requests of one shape, which
+// give the same fields. There are at most 32 shapes, and taking them in turn needs only one index
+// in memory at a time.
 fn check_missing(edit answers: List<Answer>, requests: [Request], entries: [Entry]) {
   proved require answers.size == requests.size
   proved require every i in 0..requests.size {
@@ -174,64 +246,4 @@ fn passed_over(entries: [Entry], requests: [Request], shape: Shape) -> List<Entr
       and not shape.is_given_by(entry.file())
       and names.has(entry.file().name)
   })
-}
-
-fn check_total(take given: Answer, request: Request) -> Answer {
-  blocks = request.blocks else return given
-  if given is :recover(finding) and finding.chain.blocks != blocks {
-    :other_total(finding)
-  } else {
-    given
-  }
-}
-
-// Answers requests as if none gave a block count.
-fn answer_any_total(requests: [Pattern], entries: [Entry]) -> List<Answer> {
-  claim result.size == requests.size
-  claim every i in 0..requests.size {
-    is_right_for_matches(result[i], Request { file: requests[i] }, entries)
-  }
-
-  // Many requests may be the same, and match many entries, so each is only worked out once.
-  matching = find_matches(requests, entries, entry => entry.file())
-  var answers = List<Answer>(), answered_at = Map<Pattern, Size>()
-  for at, request in requests {
-    invariant every i in 0..at {
-      is_right_for_matches(answers[i], Request { file: requests[i] }, entries)
-    }
-
-    invariant every asked, earlier in answered_at { earlier < at and requests[earlier] == asked }
-
-    if answered_at.get(request) is some(earlier) {
-      answers.push(answers[earlier])
-      continue
-    }
-
-    matched = positions_for(matching, request).map(position => entries[position])
-    prove every entry in entries {
-      if matches(request, entry.file()) { matched.has(entry) }
-    }
-
-    prove every entry in matched { entries.has(entry) and matches(request, entry.file()) }
-    given = answer(request, matched)
-    answers.push(given)
-    answered_at[request] = at
-  }
-
-  answers
-}
-
-fn answer(request: Pattern, matched: [Entry]) -> Answer {
-  proved require every entry in matched { matches(request, entry.file()) }
-  claim is_right_for_matches(result, Request { file: request }, matched)
-
-  rivals = find_unbeaten(matched)
-  newest = rivals.first() else return :not_found
-  if rivals.all(rival => rival == newest) {
-    if newest is :found(finding) and finding.status() == :complete { return :recover(finding) }
-    return :unusable(newest)
-  }
-
-  shown = rivals.first_items(max_rivals_shown)
-  :ambiguous(shown, rivals.size - shown.size)
 }
