@@ -41,9 +41,8 @@ pub type Reader {
   open: OpenHeader? = none,
   previous: Section? = none,  // The last section that began on the current tape.
   doubt: Doubt = :clear,      // The worst that has been seen since then.
-  is_closed: Bool = false,    // A header of zeros has said that the tape has no more files.
 }
-  claim if @is_closed { @open is none }
+  claim if @doubt == :tape_ended { @open is none }
   claim if @open is some(open) { has_room(@dump, open.label.version, open.label.section) }
   // What can follow the previous section can follow all the others.
   claim every section in paired_so_far(@dump) {
@@ -54,10 +53,12 @@ pub type Reader {
 
 data OpenHeader { label: FileLabel, line: Int }
 
+// Why the next section may not be on the current tape, from the least reason to the worst.
 type Doubt =
   | clear
   | damaged        // A label is lost or garbled, and others may have gone with it.
-  | may_hide_tape  // Nothing accounts for a line, or it's a sign that the tape has ended.
+  | may_hide_tape  // Nothing accounts for a line, or a garbled trailer says that the tape is full.
+  | tape_ended     // A header of zeros has said that the tape has no more files.
 
 // The sections of the current tape that have both their labels, if that tape is known.
 spec fn paired_so_far(dump: Dump) -> [Section] {
@@ -70,7 +71,9 @@ spec fn has_room(dump: Dump, version: Version, number: Int) -> Bool {
 }
 
 // No section can be put on a known tape before the next VOL1.
-spec fn Reader.is_off_tape(self) -> Bool { @is_closed or @dump.tapes.last()?.serial is none }
+spec fn Reader.is_off_tape(self) -> Bool {
+  @doubt == :tape_ended or @dump.tapes.last()?.serial is none
+}
 
 spec fn has_same_known_tapes(after: Dump, before: Dump) -> Bool {
   every i, tape in after.tapes { tape.serial is none or before.tapes.get(i) == tape }
@@ -80,7 +83,10 @@ pub fn Reader.new() -> Reader { Reader {} }
 
 pub fn Reader.add_line(edit self, line: [u8]) {
   // After a joined VOL1 or a header of zeros, no file is put on a known tape until the next VOL1.
-  claim if label.parse failed :joined_volume or label.parse returned :unused { @is_off_tape() }
+  claim if label.parse failed :joined_volume or label.parse returned :header_of_zeros {
+    @is_off_tape()
+  }
+
   claim if (old self).is_off_tape() and not (label.parse returned :volume(_)) {
     @is_off_tape() and has_same_known_tapes(@dump, old @dump)
   }
@@ -89,7 +95,8 @@ pub fn Reader.add_line(edit self, line: [u8]) {
   record = label.parse(line) catch reason {
     if reason == :joined_volume { @start_tape(none) } else { @skip(label.kind_of(line)) }
     @report(@line, reason.message)
-    if reason == :too_wide { @doubt = :may_hide_tape }  // Any labels may follow the first.
+    @raise_doubt(:damaged)
+    if reason == :too_wide { @raise_doubt(:may_hide_tape) }  // Any labels may follow the first.
     return
   }
 
@@ -97,7 +104,7 @@ pub fn Reader.add_line(edit self, line: [u8]) {
     :volume(serial) => @start_tape(serial)
     :header(header) => @add_header(header)
     :trailer(trailer) => @add_trailer(trailer)
-    :unused => @close_tape()
+    :header_of_zeros => @add_header_of_zeros()
     :other => {}
   }
 }
@@ -116,8 +123,8 @@ fn Reader.skip(edit self, kind: label.Kind) {
     :volume => @start_tape(none)
     :end_of_volume => @start_tape(none)  // Nothing follows it on the same tape.
     :header => @meet_header()
-    :end_of_file => if @open is none { @doubt = :may_hide_tape } else { @abandon_header() }
-    :other | :unknown => @doubt = :may_hide_tape
+    :end_of_file => if @open is none { @raise_doubt(:may_hide_tape) } else { @abandon_header() }
+    :other | :unknown => @raise_doubt(:may_hide_tape)
   }
 }
 
@@ -126,13 +133,12 @@ fn Reader.start_tape(edit self, take serial: Text?) {
   @dump.tapes.push(Tape { serial })
   @previous = none
   @doubt = :clear
-  @is_closed = false
 }
 
 // That's no damage, unless a file follows before the next volume label.
-fn Reader.close_tape(edit self) {
+fn Reader.add_header_of_zeros(edit self) {
   @abandon_header()
-  @is_closed = true
+  @raise_doubt(:tape_ended)
 }
 
 // Closes what came before a header, whether or not the header can be read.
@@ -140,7 +146,7 @@ fn Reader.meet_header(edit self) {
   @abandon_header()
 
   // The tape's first file was lost, so there's no set to compare this one's with.
-  if @previous is none and @doubt == :damaged { @doubt = :may_hide_tape }
+  if @previous is none and @doubt == :damaged { @raise_doubt(:may_hide_tape) }
 }
 
 fn Reader.add_header(edit self, take header: FileLabel) {
@@ -154,6 +160,7 @@ fn Reader.add_trailer(edit self, trailer: Trailer) {
   alone = section_of(trailer.label, header_blocks: none, end: end)
   open = @open else {
     @report(@line, "this trailer has no header")
+    @raise_doubt(:damaged)
     @begin_section(trailer.label)
     @end_section(alone)
     return
@@ -169,7 +176,7 @@ fn Reader.add_trailer(edit self, trailer: Trailer) {
   @report(@line, "this trailer doesn't match the header before it")
   if is_same_slot(open.label, trailer.label) {
     @keep(alone)
-    if trailer.ending == :end_of_volume { @doubt = :may_hide_tape }  // Nothing can follow it.
+    if trailer.ending == :end_of_volume { @raise_doubt(:may_hide_tape) }  // Nothing can follow it.
   } else {
     @begin_section(trailer.label)
     @end_section(alone)
@@ -186,6 +193,7 @@ fn is_same_slot(a: FileLabel, b: FileLabel) -> Bool {
 fn Reader.abandon_header(edit self) {
   open = @open.take() else return
   @report(open.line, "this header has no trailer")
+  @raise_doubt(:damaged)
   @end_section(section_of(open.label, header_blocks: open.label.blocks, end: none))
 }
 
@@ -195,8 +203,7 @@ fn Reader.begin_section(edit self, next: FileLabel) {
 
   is_lost = match @dump.tapes.last() {
     none => true
-    some(tape) =>
-      tape.serial is not none and (@is_closed or not can_follow(@previous, next, @doubt))
+    some(tape) => tape.serial is not none and not can_follow(@previous, next, @doubt)
   }
 
   if is_lost {
@@ -205,14 +212,13 @@ fn Reader.begin_section(edit self, next: FileLabel) {
   }
 
   @doubt = :clear
-  @is_closed = false
 }
 
 // Only a tape's first section can continue a file, only its last can be continued, and sequence
 // numbers go up. After any damage, this file has to be the very next in its set. If that may hide a
 // change of tape, the last file has to have ended too.
 fn can_follow(previous: Section?, next: FileLabel, doubt: Doubt) -> Bool {
-  before = previous else return doubt != :may_hide_tape
+  before = previous else return doubt is :clear | :damaged
   ending = before.end?.ending
   if next.section != 1 or ending == :end_of_volume { return false }
 
@@ -222,6 +228,7 @@ fn can_follow(previous: Section?, next: FileLabel, doubt: Doubt) -> Bool {
     :clear => next.version.sequence > before.version.sequence
     :damaged => is_next_in_set
     :may_hide_tape => is_next_in_set and ending == :end_of_file
+    :tape_ended => false
   }
 }
 
@@ -242,9 +249,11 @@ fn Reader.keep(edit self, take section: Section) {
   tape.sections.push(section)
 }
 
-fn Reader.report(edit self, line: Int, message: Str) {
-  @dump.damage.push(Damage { line, message })
-  if @doubt == :clear { @doubt = :damaged }
+fn Reader.report(edit self, line: Int, message: Str) { @dump.damage.push(Damage { line, message }) }
+
+// Doubt only grows, until a section or a tape begins.
+fn Reader.raise_doubt(edit self, doubt: Doubt) {
+  if Int(doubt) > Int(@doubt) { @doubt = doubt }
 }
 
 fn section_of(from: FileLabel, header_blocks: Blocks?, end: End?) -> Section {

@@ -39,8 +39,8 @@ pub type Record =
   | volume(serial: Text)
   | header(FileLabel)
   | trailer(Trailer)
-  | unused  // The tape has no files.
-  | other   // A blank line, a comment, or a label that says nothing about chains.
+  | header_of_zeros  // The tape has no more files.
+  | other            // A blank line, a comment, or a label that says nothing about chains.
 
 // What a record's first four columns say that it is.
 pub type Kind = volume | header | end_of_file | end_of_volume | other | unknown
@@ -101,7 +101,7 @@ fn parse_columns(line: [u8]) -> Record {
 
   match kind_of(line) {
     :volume => :volume(serial(line))
-    :header => if is_placeholder(line) { :unused } else { :header(file_label(line)) }
+    :header => if is_header_of_zeros(line) { :header_of_zeros } else { :header(file_label(line)) }
     :end_of_file => :trailer(Trailer { label: file_label(line), ending: :end_of_file })
     :end_of_volume => :trailer(Trailer { label: file_label(line), ending: :end_of_volume })
     :other => :other
@@ -123,7 +123,7 @@ fn has_joined_volume(line: [u8]) -> Bool {
 }
 
 // IBM's tape initializer writes a header of zeros on a tape that has no files yet.
-fn is_placeholder(line: [u8]) -> Bool {
+fn is_header_of_zeros(line: [u8]) -> Bool {
   line.size >= record_width and columns(line, 5, record_width).all(byte => byte == '0')
 }
 

@@ -93,7 +93,9 @@ test "records that say nothing about chains are passed over" {
   expect parse("#".repeat(200)) == :other
 }
 
-test "a header of zeros marks an unused tape" { expect parse("HDR1{"0".repeat(76)}") == :unused }
+test "a header of zeros marks an unused tape" {
+  expect parse("HDR1{"0".repeat(76)}") == :header_of_zeros
+}
 
 test "damaged records are refused" {
   expect parse(each("V0L1A00017", " VOL1T1", "HDR", "EOF0")) fails :not_a_label
