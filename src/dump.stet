@@ -93,10 +93,8 @@ pub fn Reader.add_line(edit self, line: [u8]) {
 
   @line += 1
   record = label.parse(line) catch reason {
-    if reason == :joined_volume { @start_tape(none) } else { @skip(label.kind_of(line)) }
     @report(@line, reason.message)
-    @raise_doubt(:damaged)
-    if reason == :too_wide { @raise_doubt(:may_hide_tape) }  // Any labels may follow the first.
+    @allow_for(loss_in(label.kind_of(line), reason))
     return
   }
 
@@ -118,13 +116,36 @@ pub fn Reader.finish(take self) -> Dump {
   @dump
 }
 
-fn Reader.skip(edit self, kind: label.Kind) {
-  match kind {
-    :volume => @start_tape(none)
-    :end_of_volume => @start_tape(none)  // Nothing follows it on the same tape.
-    :header => @meet_header()
-    :end_of_file => if @open is none { @raise_doubt(:may_hide_tape) } else { @abandon_header() }
-    :other | :unknown => @raise_doubt(:may_hide_tape)
+// What a line that can't be read is taken to have held.
+type Loss =
+  | change_of_tape  // It's a VOL1, or an EOV1, which nothing follows on the same tape.
+  | header
+  | trailer
+  | label_and_more  // It starts as a header or a trailer, and any labels may follow that.
+  | anything
+
+table loss_in(kind: label.Kind, reason: label.Unreadable) -> Loss {
+  _                         | :joined_volume => :change_of_tape
+  :volume or :end_of_volume | _              => :change_of_tape
+  :header or :end_of_file   | :too_wide      => :label_and_more
+  :header                   | _              => :header
+  :end_of_file              | _              => :trailer
+  :other or :unknown        | _              => :anything
+}
+
+fn Reader.allow_for(edit self, loss: Loss) {
+  match loss {
+    :change_of_tape => @start_tape(none)
+    :header => {
+      @meet_header()
+      @raise_doubt(:damaged)
+    }
+    :trailer => if @open is none { @raise_doubt(:may_hide_tape) } else { @abandon_header() }
+    :label_and_more => {
+      @abandon_header()
+      @raise_doubt(:may_hide_tape)
+    }
+    :anything => @raise_doubt(:may_hide_tape)
   }
 }
 
