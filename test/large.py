@@ -3,17 +3,17 @@
 # sections that a label can number, and one name is rewritten on every day for 27 years.
 import csv
 import datetime
+import functools
 import os
-import subprocess
+
+import helpers
+from helpers import run
 
 SETS = 5000
 FILES_IN_A_SET = 40
 LONGEST = 9999
 
-
-def labels(ending, name, file_set, section, sequence, date, blocks):
-    fields = f"{name:17}{file_set:6}{section:04}{sequence:04}000100 {date:%y%j} 00000 "
-    return f"HDR1{fields}{0:06}\nHDR2\n{ending}1{fields}{blocks:06}\n{ending}2\n"
+labels = functools.partial(helpers.labels, in_full=True)
 
 
 def write_tape(serial, text):
@@ -21,15 +21,15 @@ def write_tape(serial, text):
         dump.write(f"VOL1{serial}\n{text}")
 
 
-def result_of(*arguments):
-    command = [os.environ["PROGRAM"], *arguments, "dumps", "--catalog", "catalog.csv"]
-    return subprocess.run(command, capture_output=True, text=True)
+def run_without_warnings(*arguments):
+    result = run(*arguments, dumps="dumps", exit_code=0)
+    assert result.warnings == [], result.warnings[:9]
+    return result.lines
 
 
-def run(*arguments):
-    result = result_of(*arguments)
-    assert (result.returncode, result.stderr) == (0, ""), (result.returncode, result.stderr[:999])
-    return result.stdout.splitlines()
+# A tape is named on the first of its rows.
+def mounted(lines):
+    return [line.split()[1] for line in lines[1:-2] if not line[:5].isspace()]
 
 
 os.mkdir("dumps")
@@ -37,8 +37,8 @@ start = datetime.date(1970, 1, 1)
 catalog = [("LONGEST", start, LONGEST * 999_999)]
 tapes = [f"L{LONGEST - index:05}" for index in range(LONGEST)]
 for index, serial in enumerate(tapes):
-    ending = "EOF" if index == LONGEST - 1 else "EOV"
-    write_tape(serial, labels(ending, "LONGEST", tapes[0], index + 1, 1, start, 999_999))
+    is_last = index == LONGEST - 1
+    write_tape(serial, labels("LONGEST", 999_999, tapes[0], section=index + 1, is_last=is_last, date=start))
 
 for number in range(SETS):
     first, second = f"S{number:04}B", f"S{number:04}A"
@@ -46,38 +46,36 @@ for number in range(SETS):
     text = ""
     for sequence in range(1, FILES_IN_A_SET):
         name = "DAILY" if sequence == 1 else f"RUN{number}.{sequence}"
-        text += labels("EOF", name, first, 1, sequence, day, sequence)
+        text += labels(name, sequence, first, sequence, date=day)
         catalog.append((name, day, sequence))
 
-    write_tape(first, text + labels("EOV", "DAILY", first, 1, FILES_IN_A_SET, next_day, 30))
-    write_tape(second, labels("EOF", "DAILY", first, 2, FILES_IN_A_SET, next_day, 12))
+    write_tape(first, text + labels("DAILY", 30, first, FILES_IN_A_SET, is_last=False, date=next_day))
+    write_tape(second, labels("DAILY", 12, first, FILES_IN_A_SET, section=2, date=next_day))
     catalog.append(("DAILY", next_day, 42))
     tapes += [first, second]
 
 with open("catalog.csv", "w", newline="") as file:
     csv.writer(file).writerows([("name", "date", "blocks"), *catalog])
 
-assert run("inventory")[-1] == f"{len(catalog):,} complete, 0 broken, 0 missing"
-assert len(run("inventory", "--csv")) == len(catalog) + 1
+assert run_without_warnings("inventory")[-1] == f"{len(catalog):,} complete, 0 broken, 0 missing"
+assert len(run_without_warnings("inventory", "--csv")) == len(catalog) + 1
 
 # A catalog is also a request for every file in it.
-lines = run("mount", "--requests", "catalog.csv")
+lines = run_without_warnings("mount", "--requests", "catalog.csv")
 assert lines[-1] == f"{len(tapes):,} tapes to mount, for {len(catalog):,} of {len(catalog):,} requests"
-assert [line.split()[1] for line in lines[1:-2] if not line[:5].isspace()] == tapes
-assert run("mount", "--requests", "catalog.csv", "--max-tapes", "999999") == lines
+assert mounted(lines) == tapes
+assert run_without_warnings("mount", "--requests", "catalog.csv", "--max-tapes", "999999") == lines
 
 # One limit falls inside the longest file, which is first. The other falls between a set's two tapes.
 for limit, shown, met in [
     (LONGEST - 1, 0, 0),
     (LONGEST + 201, LONGEST + 201, 1 + 101 * FILES_IN_A_SET - 1),
 ]:
-    result = result_of("mount", "--requests", "catalog.csv", "--max-tapes", str(limit))
-    *table, last = result.stdout.splitlines()
+    result = run("mount", "--requests", "catalog.csv", "--max-tapes", str(limit), dumps="dumps", exit_code=1)
     put_off = catalog[met:]
-    assert result.returncode == 1
-    assert last == f"{shown:,} tapes to mount, for {met:,} of {len(catalog):,} requests, {len(put_off):,} put off"
-    assert [line.split()[1] for line in table[1:-1] if not line[:5].isspace()] == tapes[:shown]
-    assert result.stderr.splitlines() == [
+    assert result.lines[-1] == f"{shown:,} tapes to mount, for {met:,} of {len(catalog):,} requests, {len(put_off):,} put off"
+    assert mounted(result.lines) == tapes[:shown]
+    assert result.warnings == [
         f"tapechain: put off {name} (date {day}): it's beyond the limit of {limit:,} tapes"
         for name, day, _ in put_off
     ]

@@ -1,37 +1,13 @@
 #!/usr/bin/env python3
 # Runs the built program, $PROGRAM, with many requests for one file that's on many tapes.
-import collections
-import os
-import subprocess
+from helpers import labels, run, serial, write_dump, write_lines
 
 TAPES = 5000
-Result = collections.namedtuple("Result", "exit_code lines warnings seconds")
 
 
-def labels(ending, name, section, sequence, blocks):
-    fields = f"{name:17}{'':6}{section:04}{sequence:04}000100 87073 00000 "
-    return f"HDR1{fields}{0:06}\n{ending}1{fields}{blocks:06}\n"
-
-
-def write(name, lines):
-    with open(name, "w") as file:
-        file.writelines(f"{line}\n" for line in lines)
-
-
-def write_dump(tapes):
-    write("dump.txt", (f"VOL1T{n:05}\n{text}" for n, text in enumerate(tapes)))
-
-
-# The seconds are the processor's, which hardly depend on what else the machine is doing.
 def mount(requests, *options):
-    write("requests.csv", requests)
-    command = [os.environ["PROGRAM"], "mount", "dump.txt", "-c", "catalog.csv", "-r", "requests.csv"]
-    before = os.times()
-    result = subprocess.run([*command, *options], capture_output=True, text=True)
-    after = os.times()
-    seconds = after.children_user + after.children_system
-    seconds -= before.children_user + before.children_system
-    return Result(result.returncode, result.stdout.splitlines(), result.stderr.splitlines(), seconds)
+    write_lines("requests.csv", requests)
+    return run("mount", "-r", "requests.csv", *options)
 
 
 def costs_about(result, seconds):
@@ -39,10 +15,10 @@ def costs_about(result, seconds):
 
 
 # Each tape holds the same SETUP and a run of its own, and the catalog has both rows for each tape.
-write_dump(labels("EOF", "SETUP", 1, 1, 5) + labels("EOF", f"RUN{n}", 1, 2, 9) for n in range(TAPES))
+write_dump(labels("SETUP", 5) + labels(f"RUN{n}", 9, sequence=2) for n in range(TAPES))
 rows = [row for n in range(TAPES) for row in ("SETUP,1987-03-14,5", f"RUN{n},1987-03-14,9")]
 catalog = ["name,date,blocks", *rows]
-write("catalog.csv", catalog)
+write_lines("catalog.csv", catalog)
 once, again = mount(dict.fromkeys(catalog)), mount(catalog)
 assert (again.exit_code, again.lines[:-1], again.warnings) == (0, once.lines[:-1], [])
 assert again.lines[-1] == f"{TAPES:,} tapes to mount, for {len(rows):,} of {len(rows):,} requests"
@@ -50,15 +26,15 @@ assert costs_about(again, once.seconds), (again.seconds, once.seconds)
 
 
 def copies(tapes):
-    return [labels("EOF", "X", 1, 1, 5)] * tapes
+    return [labels("X", 5)] * tapes
 
 
 def rivals(tapes):
-    return [labels("EOF", "X", 1, 1, n) for n in range(tapes)]
+    return [labels("X", n) for n in range(tapes)]
 
 
 def sections(tapes, sequence=1):
-    return [labels("EOF" if n == tapes - 1 else "EOV", "X", n + 1, sequence, 1) for n in range(tapes)]
+    return [labels("X", 1, sequence=sequence, section=n, is_last=n == tapes) for n in range(1, tapes + 1)]
 
 
 def two_versions(tapes):
@@ -70,8 +46,8 @@ def two_versions(tapes):
 def check_repeats(says, layout, *options, rows=(), request="X,,"):
     def ask(tapes, times):
         write_dump(layout(tapes))
-        write("catalog.csv", ["name,date,blocks", *rows])
-        write("lost.csv", ["serial,state,copy_of", *(f"T{n:05},lost," for n in range(tapes))])
+        write_lines("catalog.csv", ["name,date,blocks", *rows])
+        write_lines("lost.csv", ["serial,state,copy_of", *(f"{serial(n)},lost," for n in range(tapes))])
         requests = (request.format(TAPES + 1 + n) for n in range(times))
         return mount(["name,generation,blocks", *requests], *options)
 
