@@ -4,7 +4,7 @@ import ./inventory { Entry }
 import ./mounting_report
 import ./pattern { Pattern }
 import ./recovery { Recovery }
-import ./register { Register, State }
+import ./register { State }
 import ./samples { Sample, read_dump, read_inventory, read_register, unused_tape }
 import ./selection
 import ./sheets { Request }
@@ -76,6 +76,24 @@ fn Written.request(self) -> Pattern {
   Pattern { name: @sample.name, set: @sample.set, sequence: @sample.sequence }
 }
 
+fn Archive.request_for_each_file(self) -> List<Request> {
+  @files.map(file => Request { file: file.request() })
+}
+
+fn recover_from(
+  lines: [Text],
+  requests: [Request],
+  catalog: [Text],
+  register_rows: [Text] = [],
+) -> Recovery {
+  Recovery.of(
+    requests,
+    read_dump(lines.join("")).tapes,
+    sheets.read_catalog("{columns}\n{catalog.join("\n")}"),
+    read_register([register_rows.join("\n")]),
+  )
+}
+
 // A row of the printed list, as the person who mounts the tapes would read it.
 data PrintedRead { turn: Int, serial: Text, set: Text, sequence: Text, blocks: Int? }
 
@@ -101,9 +119,7 @@ fn read_list(text: Str) -> (List<Text>, List<PrintedRead>) {
 // Asks for every file, and returns those that are recovered. The list has to name each tape once,
 // and read each of those files from the tapes that it was written on, one after another.
 fn check_recovery(archive: Archive, lines: [Text]) -> List<Written> {
-  requests = archive.files.map(file => Request { file: file.request() })
-  catalog = sheets.read_catalog("{columns}\n{archive.catalog.join("\n")}")
-  planned = Recovery.of(requests, read_dump(lines.join("")).tapes, catalog, Register.empty())
+  planned = recover_from(lines, archive.request_for_each_file(), archive.catalog)
   (serials, printed) = read_list(mounting_report.as_text(planned))
 
   var recovered = List<Written>()
@@ -169,13 +185,20 @@ test "a file is recovered just when all its tapes survive and the catalog agrees
   }
 }
 
-// Some lines in a row are turned to noise, or cut short.
-type BurstLength = Int where 1 <= it <= 6
-data Burst { start: u8, length: BurstLength, keeps_kind: Bool }
+// Some lines in a row.
+type StretchLength = Int where 1 <= it <= 6
+data Stretch { start: u8, length: StretchLength }
+
+fn Stretch.ends(self, lines: [Text]) -> (Int, Int) {
+  start = Int(@start) % lines.size
+  (start, min(start + @length, lines.size))
+}
+
+type Garbling = noise | cut_short
 
 test "damage never sends anyone to the wrong tape" (
   history: History,
-  bursts: List<Burst>,
+  garbled: List<(Stretch, Garbling)>,
   dropped_line: u8?,
   is_reversed: Bool,
   has_unused_tapes: Bool,
@@ -193,23 +216,15 @@ test "damage never sends anyone to the wrong tape" (
 
   if lines.is_empty() { return }
 
-  for burst in bursts.first_items(2) {
-    start = Int(burst.start) % lines.size
-    for edit line in lines[start..min(start + burst.length, lines.size)] {
-      line = if burst.keeps_kind { "{line[..4]}\n" } else { "noise\n" }
+  for (stretch, garbling) in garbled.first_items(2) {
+    (start, end) = stretch.ends(lines)
+    for edit line in lines[start..end] {
+      line = if garbling == :cut_short { "{line[..4]}\n" } else { "noise\n" }
     }
   }
 
   if dropped_line is some(at) { _ = lines.remove(Int(at) % lines.size) }
   _ = check_recovery(archive, lines)
-}
-
-// Some lines in a row.
-data Stretch { start: u8, length: BurstLength }
-
-fn Stretch.ends(self, lines: [Text]) -> (Int, Int) {
-  start = Int(@start) % lines.size
-  (start, min(start + @length, lines.size))
 }
 
 test "lost line breaks never send anyone to the wrong tape" (
@@ -268,14 +283,9 @@ fn Archive.shelve(self, fates: Fates) -> List<Shelved> {
   shelved
 }
 
-fn recover_from(shelved: [Shelved], requests: [Request], catalog: [Text]) -> Recovery {
-  rows = shelved.map(reel => "{reel.serial},{reel.state.name},{reel.copy_of}").join("\n")
-  Recovery.of(
-    requests,
-    read_dump(shelved.flat_map(reel => reel.lines).join("")).tapes,
-    sheets.read_catalog("{columns}\n{catalog.join("\n")}"),
-    read_register([rows]),
-  )
+fn recover_from_shelf(shelved: [Shelved], requests: [Request], catalog: [Text]) -> Recovery {
+  register_rows = shelved.map(reel => "{reel.serial},{reel.state.name},{reel.copy_of}")
+  recover_from(shelved.flat_map(reel => reel.lines), requests, catalog, register_rows)
 }
 
 test "a file is read from the lowest usable copy of each of its reels, if each has one" (
@@ -284,8 +294,7 @@ test "a file is read from the lowest usable copy of each of its reels, if each h
 ) {
   archive = play(history)
   shelved = archive.shelve(fates)
-  requests = archive.files.map(file => Request { file: file.request() })
-  planned = recover_from(shelved, requests, archive.catalog)
+  planned = recover_from_shelf(shelved, archive.request_for_each_file(), archive.catalog)
   (serials, printed) = read_list(mounting_report.as_text(planned))
   expect Set.of(serials).size == serials.size
 
@@ -320,15 +329,15 @@ test "marking a tape gets the same version or a refusal, and never mounts that t
     if rows_are_vague { "{row.split(',').list()[..3].join(",")},," } else { row }
   })
 
-  requests = archive.files.map(file => Request { file: file.request() })
+  requests = archive.request_for_each_file()
     + Name.all.map(name => Request { file: Pattern { name: name.name } })
-  before = recover_from(shelved, requests, catalog)
+  before = recover_from_shelf(shelved, requests, catalog)
   for at, reel in shelved {
     if reel.state != :ok { continue }
 
     var marked = copy shelved
     marked[at].state = if at % 2 == 0 { :lost } else { :unreadable }
-    after = recover_from(marked, requests, catalog)
+    after = recover_from_shelf(marked, requests, catalog)
     for mount in after.mounts {
       expect marked.any(known => known.serial == mount.serial and known.state == :ok)
     }
@@ -354,7 +363,7 @@ test "a limit leaves the rows of the files that are wholly within it, and puts o
   // A file may be asked for several times, or not at all.
   wanted = picks.first_items(8).map(pick => archive.files[Int(pick) % archive.files.size])
   requests = wanted.map(file => Request { file: file.request() })
-  whole = recover_from(archive.shelve(fates), requests, archive.catalog)
+  whole = recover_from_shelf(archive.shelve(fates), requests, archive.catalog)
   (all_serials, all_reads) = read_list(mounting_report.as_text(whole))
 
   for max_tapes in 1..=all_serials.size + 1 {
@@ -395,8 +404,8 @@ test "asking for a file again changes neither the tapes to mount nor their rows"
   }
 
   shelved = archive.shelve(fates)
-  var once = recover_from(shelved, wanted.map(file => Request { file }), archive.catalog)
-  var again = recover_from(shelved, requests, archive.catalog)
+  var once = recover_from_shelf(shelved, wanted.map(file => Request { file }), archive.catalog)
+  var again = recover_from_shelf(shelved, requests, archive.catalog)
   if each(none, 1, 2, 4) is some(max_tapes) {
     once.stop_at(max_tapes)
     again.stop_at(max_tapes)

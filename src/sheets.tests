@@ -2,8 +2,22 @@ import ./samples { Sample }
 
 const pi_day = Created.on(time.Date { year: 1987, month: 3, day: 14 })
 
-fn catalog_mistake(text: Str) -> Text {
-  _ = read_catalog(text) catch e { return "{e.line}: {e.message}" }
+type SheetKind = catalog | requests | register
+
+// Returns the names in the rows that were read, or for a register, those of `keys` that are lost.
+fn keys_read(kind: SheetKind, text: Str, keys: [Text]) -> List<Text> {
+  match kind {
+    :catalog => read_catalog(text).map(row => row.file.name)
+    :requests => read_requests(text).map(row => row.file.name)
+    :register => {
+      tapes = read_register(text)
+      keys.filter(serial => tapes.state(serial) == :lost)
+    }
+  }
+}
+
+fn mistake_in(kind: SheetKind, text: Str) -> Text {
+  _ = keys_read(kind, text, keys: []) catch e { return "{e.line}: {e.message}" }
   "none"
 }
 
@@ -30,31 +44,29 @@ test "columns are found by name, as a spreadsheet saves them" {
 }
 
 test "a mistake in the catalog is refused, with its line" {
-  expect catalog_mistake("") == "1: there's no column called name"
-  expect catalog_mistake("name,date\n") == "1: there's no column called blocks"
+  expect mistake_in(:catalog, "") == "1: there's no column called name"
+  expect mistake_in(:catalog, "name,date\n") == "1: there's no column called blocks"
 
   top = "name,date,blocks,set\nRUN,1987-03-14,1,\n"
-  expect catalog_mistake(top + ",1987-03-14,1,") == "3: the name is empty"
-  expect catalog_mistake(top + "RUN,,1,") == "3: the date is empty"
-  expect catalog_mistake(top + "RUN,1987-02-30,1,") == "3: the date isn't YYYY-MM-DD or undated"
-  expect catalog_mistake(top + "RUN,undated,,") == "3: the block count is empty"
-  expect catalog_mistake(top + "RUN,undated,{each("-1", "1.5", "99999999999999999999")},")
+  expect mistake_in(:catalog, top + ",1987-03-14,1,") == "3: the name is empty"
+  expect mistake_in(:catalog, top + "RUN,,1,") == "3: the date is empty"
+  expect mistake_in(:catalog, top + "RUN,1987-02-30,1,")
+    == "3: the date isn't YYYY-MM-DD or undated"
+  expect mistake_in(:catalog, top + "RUN,undated,,") == "3: the block count is empty"
+  expect mistake_in(:catalog, top + "RUN,undated,{each("-1", "1.5", "99999999999999999999")},")
     == "3: the blocks column isn't a whole number"
-  expect catalog_mistake(top + "EIGHTEEN.LETTERS.X,undated,1,")
+  expect mistake_in(:catalog, top + "EIGHTEEN.LETTERS.X,undated,1,")
     == "3: the name is longer than the 17 characters on a label"
-  expect catalog_mistake(top + "RUN,undated,1,SEVENTH")
+  expect mistake_in(:catalog, top + "RUN,undated,1,SEVENTH")
     == "3: the set is longer than the 6 characters on a label"
-  expect catalog_mistake(top + each("RUN,undated", "\"RUN")).starts_with("3: ")
+  expect mistake_in(:catalog, top + each("RUN,undated", "\"RUN")).starts_with("3: ")
 }
 
 test "the catalog can name a file whose label has blanks" {
-  expect catalog_mistake("name,date,blocks,set\n{label.blank_name},undated,1,{label.blank_set}")
-    == "none"
-}
-
-fn request_mistake(text: Str) -> Text {
-  _ = read_requests(text) catch e { return "{e.line}: {e.message}" }
-  "none"
+  expect mistake_in(
+    :catalog,
+    "name,date,blocks,set\n{label.blank_name},undated,1,{label.blank_set}",
+  ) == "none"
 }
 
 test "a request needs only a name" {
@@ -66,11 +78,14 @@ test "a request needs only a name" {
 }
 
 test "a mistake in the requests is refused" {
-  expect request_mistake("name,dtae\nRUN,1987-03-14\n") == "1: there's an unknown column, \"dtae\""
-  expect request_mistake("RUN\n") == "1: there's no column called name"
-  expect request_mistake("name\n") == "1: there are no requests"
-  expect request_mistake("name,blocks\nRUN,x\n") == "2: the blocks column isn't a whole number"
-  expect request_mistake("name,date\nRUN,87073\n") == "2: the date isn't YYYY-MM-DD or undated"
+  expect mistake_in(:requests, "name,dtae\nRUN,1987-03-14\n")
+    == "1: there's an unknown column, \"dtae\""
+  expect mistake_in(:requests, "RUN\n") == "1: there's no column called name"
+  expect mistake_in(:requests, "name\n") == "1: there are no requests"
+  expect mistake_in(:requests, "name,blocks\nRUN,x\n")
+    == "2: the blocks column isn't a whole number"
+  expect mistake_in(:requests, "name,date\nRUN,87073\n")
+    == "2: the date isn't YYYY-MM-DD or undated"
 }
 
 test "a name or a set is accepted just if a label can hold it" (text: Text, is_set: Bool) {
@@ -85,13 +100,8 @@ test "a name or a set is accepted just if a label can hold it" (text: Text, is_s
 
   cells = [sample.name, sample.set].map(cell => "\"{cell.replace("\"", "\"\"")}\"")
   sheet = "name,set,date,blocks\n{cells[0]},{cells[1]},undated,1"
-  expect (catalog_mistake(sheet) == "none") == is_held
-  expect (request_mistake(sheet) == "none") == is_held
-}
-
-fn register_mistake(text: Str) -> Text {
-  _ = read_register(text) catch e { return "{e.line}: {e.message}" }
-  "none"
+  expect (mistake_in(:catalog, sheet) == "none") == is_held
+  expect (mistake_in(:requests, sheet) == "none") == is_held
 }
 
 test "a register is read like the catalog, with its states in any letter case" {
@@ -105,46 +115,47 @@ test "a register is read like the catalog, with its states in any letter case" {
 }
 
 test "a mistake in the register is refused, with its line" {
-  expect register_mistake("state,copy_of\n") == "1: there's no column called serial"
-  expect register_mistake("serial,copy_of\n") == "1: there's no column called state"
-  expect register_mistake("serial,state\n") == "1: there's no column called copy_of"
-  expect register_mistake("serial,state,copy_of\n") == "none"
+  expect mistake_in(:register, "state,copy_of\n") == "1: there's no column called serial"
+  expect mistake_in(:register, "serial,copy_of\n") == "1: there's no column called state"
+  expect mistake_in(:register, "serial,state\n") == "1: there's no column called copy_of"
+  expect mistake_in(:register, "serial,state,copy_of\n") == "none"
 
   top = "serial,state,copy_of,rack\nA00001,ok,B00001,\n"
-  expect register_mistake(top + each(" ,lost,,", ",,A00001,", ",,,4")) == "3: the serial is empty"
-  expect register_mistake(top + "A000002,,,")
+  expect mistake_in(:register, top + each(" ,lost,,", ",,A00001,", ",,,4"))
+    == "3: the serial is empty"
+  expect mistake_in(:register, top + "A000002,,,")
     == "3: the serial is longer than the 6 characters on a label"
-  expect register_mistake(top + "A00002,,A000001,")
+  expect mistake_in(:register, top + "A00002,,A000001,")
     == "3: the copy_of is longer than the 6 characters on a label"
-  expect register_mistake(top + "A\u{a0},,,")
+  expect mistake_in(:register, top + "A\u{a0},,,")
     == "3: the serial has a character that isn't printable ASCII"
-  expect register_mistake(top + "A00002,,A\t1,")
+  expect mistake_in(:register, top + "A00002,,A\t1,")
     == "3: the copy_of has a character that isn't printable ASCII"
-  expect register_mistake(top + "A00002,missing,,")
+  expect mistake_in(:register, top + "A00002,missing,,")
     == "3: the state isn't lost, unreadable, ok or empty"
-  expect register_mistake(top + each("A00001,ok,B00001,", " A00001,lost,,"))
+  expect mistake_in(:register, top + each("A00001,ok,B00001,", " A00001,lost,,"))
     == "3: A00001 already has a row, on line 2"
 }
 
 test "a loop of copies is named by one of its own lines, and not by a copy that hangs from it" {
   top = "serial,state,copy_of\nD,,A\n"
-  expect register_mistake(top + each("A,,A", "A,,B\nB,,C\nC,,A"))
+  expect mistake_in(:register, top + each("A,,A", "A,,B\nB,,C\nC,,A"))
     == "3: the copies form a loop that leads back to A"
 }
 
 test "a ditto mark is found among the headings too" {
   top = each("\"\n", "\u{feff}\",name\n", "name,\",date,blocks\n")
-  expect catalog_mistake(top + "\"\n").starts_with("1: a lone \"")
+  expect mistake_in(:catalog, top + "\"\n").starts_with("1: a lone \"")
 }
 
 test "a ditto mark is reported after a mistake in an earlier row, and before a loop of copies" {
   top = "serial,state,copy_of,note\n"
-  expect register_mistake(top + "A,gone,,\nB,,,\"\nC,,,\"\n").starts_with("2: the state")
-  expect register_mistake(top + "A,,A,\nB,,,\"\nC,gone,,\"\n").starts_with("3: a lone \"")
+  expect mistake_in(:register, top + "A,gone,,\nB,,,\"\nC,,,\"\n").starts_with("2: the state")
+  expect mistake_in(:register, top + "A,,A,\nB,,,\"\nC,gone,,\"\n").starts_with("3: a lone \"")
 }
 
 test "a quote inside a cell is no ditto mark" {
-  expect register_mistake("serial,state,copy_of,note\nA,,,9\"\nB,,,9\"\n")
+  expect mistake_in(:register, "serial,state,copy_of,note\nA,,,9\"\nB,,,9\"\n")
     == "2: {csv.ErrorKind.bare_quote.message()}"
 }
 
@@ -154,7 +165,6 @@ type Piece = letter | comma | quote | line_break
 type Pieces = List<Piece> where it.size <= 3
 type Note = empty | inches | ditto | quoted(starts_with_quote: Bool, Pieces) | quoted_comma
 type NotedRows = List<(Note, Note, Note)> where 1 <= it.size <= 5
-type SheetKind = catalog | requests | register
 
 fn Note.text(self) -> Text {
   match self {
@@ -166,18 +176,6 @@ fn Note.text(self) -> Text {
       "\"{if starts_with_quote { "\"\"" } else { "a" }}{rest}\""
     }
     :quoted_comma => "\", as above\""
-  }
-}
-
-// Returns the names or serials of the rows that were read. Every tape is marked as lost.
-fn keys_read(kind: SheetKind, text: Str, keys: [Text]) -> List<Text> {
-  match kind {
-    :catalog => read_catalog(text).map(row => row.file.name)
-    :requests => read_requests(text).map(row => row.file.name)
-    :register => {
-      tapes = read_register(text)
-      keys.filter(serial => tapes.state(serial) == :lost)
-    }
   }
 }
 
