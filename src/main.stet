@@ -2,13 +2,15 @@
 import cli
 import io
 import system
+import ./dump { Tape }
 import ./inputs { BadInput }
 import ./inventory { Entry }
 import ./inventory_report
 import ./mounting { MaxTapes }
 import ./mounting_report
 import ./recovery { Recovery }
-import ./sheets { Request }
+import ./register { Register }
+import ./sheets { Listing, Request }
 import ./survey
 
 // Chains the sections of files in dumps of tape labels, and checks them against the catalog.
@@ -50,6 +52,9 @@ MountOptions is cli.Cli {
 
 data Outcome { output: Text, warnings: List<Text>, is_all_well: Bool }
 
+// What both commands work from.
+data Archive { tapes: List<Tape>, catalog: List<Listing>, register: Register }
+
 // What was noticed in the inputs. Only the damage counts against the inventory.
 data Remarks { damage: List<Text>, on_register: Text? }
 
@@ -70,13 +75,22 @@ fn take_inventory(names: [cli.File], options: InventoryOptions) -> Outcome {
   }
 }
 
-// This and read_recovery let go of the inputs before a report is made.
-fn read_inventory(names: [cli.File], options: InventoryOptions) -> (List<Entry>, Remarks) {
-  catalog = inputs.read_catalog(options.catalog)
-  register = inputs.read_register(options.tapes)
+fn read_archive(
+  names: [cli.File],
+  catalog_file: cli.File,
+  register_file: cli.File?,
+) -> (Archive, Remarks) {
+  catalog = inputs.read_catalog(catalog_file)
+  register = inputs.read_register(register_file)
   dumps = inputs.read_dumps(names)
   remarks = Remarks { damage: take dumps.damage, on_register: register.warning(dumps.tapes) }
-  (survey.inventory_of(dumps.tapes, catalog, register), remarks)
+  (Archive { tapes: take dumps.tapes, catalog, register }, remarks)
+}
+
+// This and read_recovery let go of the archive before a report is made.
+fn read_inventory(names: [cli.File], options: InventoryOptions) -> (List<Entry>, Remarks) {
+  (archive, remarks) = read_archive(names, options.catalog, options.tapes)
+  (survey.inventory_of(archive.tapes, archive.catalog, archive.register), remarks)
 }
 
 fn read_recovery(
@@ -84,11 +98,8 @@ fn read_recovery(
   names: [cli.File],
   options: MountOptions,
 ) -> (Recovery, Remarks) {
-  catalog = inputs.read_catalog(options.catalog)
-  register = inputs.read_register(options.tapes)
-  dumps = inputs.read_dumps(names)
-  remarks = Remarks { damage: take dumps.damage, on_register: register.warning(dumps.tapes) }
-  var planned = Recovery.of(requests, dumps.tapes, catalog, register)
+  (archive, remarks) = read_archive(names, options.catalog, options.tapes)
+  var planned = Recovery.of(requests, archive.tapes, archive.catalog, archive.register)
   if options.max_tapes is some(max_tapes) { planned.stop_at(max_tapes) }
   (planned, remarks)
 }
