@@ -178,7 +178,10 @@ test "a file is recovered just when all its tapes survive and the catalog agrees
     last = named.filter(file => named.all(other => other.writing.day <= file.writing.day))
     answer = selection.answer_all([Request { file: Pattern { name: name.name } }], entries)[0]
     if last is [only] and is_good.has(only) {
-      expect answer is :recover(finding) and only.request().covers(finding.file)
+      expect answer is :recover(finding)
+        and finding.file.name == only.sample.name
+        and finding.file.set == only.sample.set
+        and finding.file.sequence == only.sample.sequence
     } else {
       expect answer is not :recover(_)
     }

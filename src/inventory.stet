@@ -127,18 +127,16 @@ pub fn compare(chains: [Chain], rows: [Listing]) -> List<Entry> {
     any entry in result { entry.chain() == found }
   }
 
-  // The rows that are reported are just the missing ones, and there are no other entries.
-  claim any stands_for: Map<Version, Listing> { shows_missing(result, chains, rows, stands_for) }
+  // The rows that are reported are just the missing ones, and there are no other entries. The
+  // pairing has a name so that a proof can show that marking a tape doesn't change it.
+  claim pairing_of(chains, rows) returns _
+  claim shows_missing(result, chains, rows, pairing_of(chains, rows))
   claim every entry in result {
     match entry {
       :found(finding) => chains.has(finding.chain)
       :missing(row) => rows.has(row)
     }
   }
-
-  // This names that pairing, for the proof that marking a tape doesn't change it.
-  claim pairing_of(chains, rows) returns _
-  claim shows_missing(result, chains, rows, pairing_of(chains, rows))
 
   claim has_chains_once(result)
 

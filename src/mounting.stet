@@ -174,7 +174,7 @@ fn versions_beyond(mounts: [Mount], max_tapes: MaxTapes) -> Set<Version> {
   versions
 }
 
-// A file that was asked for twice is read once.
+// Returns the files' sections, each once, in the order in which they'd pass the head.
 fn needed_sections(files: [Chain]) -> List<Placed> {
   claim every file in files {
     every link in file.links { result.has(link) }

@@ -39,7 +39,7 @@ test "another tape never comes between the tapes of a file" {
   expect plan_for("CD") == "T1: C1, T5: C2, T3: D1"
 }
 
-test "a file that's asked for twice is read once" { expect plan_for("BB") == "T1: B1" }
+test "a file that's given twice is read once" { expect plan_for("BB") == "T1: B1" }
 
 test "nothing is mounted for no files" { expect plan_for("") == "" }
 

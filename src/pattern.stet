@@ -11,7 +11,9 @@ pub data Pattern {
   sequence: Int? = none,
 }
 
-// The claims use these two in place of `covers` and `exactly`, so that a slip in those is caught.
+// The claims use this and `matches`, and the code uses `exactly` and a PatternIndex. They're kept
+// apart so that a slip in the code is caught.
+//
 // The version has the name, and each other value that the pattern gives.
 pub spec fn describes(pattern: Pattern, version: Version) -> Bool {
   pattern.name == version.name
@@ -69,25 +71,9 @@ pub fn exactly(version: Version) -> Pattern {
   }
 }
 
-// Returns true if `other` says all that this pattern says.
-pub fn Pattern.covers(self, other: Pattern) -> Bool {
-  claim result == matches(self, other)
-
-  @name == other.name
-    and (@created is none or @created == other.created)
-    and (@generation is none or @generation == other.generation)
-    and (@revision is none or @revision == other.revision)
-    and (@set is none or @set == other.set)
-    and (@sequence is none or @sequence == other.sequence)
-}
-
 // Counts the fields that are filled in, besides the name.
 pub fn Pattern.field_count(self) -> Int {
   [@created is none, @generation is none, @revision is none, @set is none, @sequence is none].count(
     is_left_out => not is_left_out
   )
-}
-
-pub proof fn exactly_covers_one_version(a: Version, b: Version) {
-  claim exactly(a).covers(exactly(b)) == (a == b)
 }
