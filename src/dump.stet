@@ -274,6 +274,8 @@ fn Reader.report(edit self, line: Int, message: Str) { @dump.damage.push(Damage 
 
 // Doubt only grows, until a section or a tape begins.
 fn Reader.raise_doubt(edit self, doubt: Doubt) {
+  proved require if doubt == :tape_ended { @open is none }
+
   if Int(doubt) > Int(@doubt) { @doubt = doubt }
 }
 
