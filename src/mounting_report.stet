@@ -108,6 +108,8 @@ fn table_rows(planned: Recovery) -> List<List<Text>> {
   var rows: List<List<Text>> = [headings]
   for turn, mount in planned.mounts {
     invariant rows.size == first_row(planned.mounts, turn)
+
+    // The tapes so far have their rows, in their places.
     invariant every done in 0..turn {
       every index, link in planned.mounts[done].reads {
         rows.get(first_row(planned.mounts, done) + index) is some(row)

@@ -75,6 +75,8 @@ proof fn marking_keeps_pairing(before: [Chain], after: [Chain], rows: [Listing])
     marking_keeps_looks(a, b, before, after, rows)
     same_are_unmet(a, b, listed.rows.keys())
     same_are_broken(a, b)
+
+    // So both pairings are made from the same rows and the same versions.
     prove if unmet_rows(a, listed) returns one and unmet_rows(b, listed) returns other {
       one == other
     }
@@ -182,6 +184,7 @@ proof fn same_entries_are_listed(
       }
     }
   } by {
+    // A version is intact after the marking just if it was before, and has the same total.
     marking_keeps_verdict(before[i], after[i], rows)
   }
 
