@@ -59,10 +59,16 @@ pub spec fn is_intact(found: Chain, rows: [Listing]) -> Bool {
 }
 
 pub spec fn is_judged_rightly(entry: Entry, rows: [Listing]) -> Bool {
-  found = entry.chain() else return entry.status() == :missing
-  entry.file() == pattern.exactly(found.version)
-    and (entry.status() is :complete | :unavailable) == is_intact(found, rows)
-    and (entry.status() == :complete) == (is_intact(found, rows) and found.stranded.is_empty())
+  status = entry.status()
+  match entry {
+    :missing(row) => status == :missing and entry.file() == row.file
+    :found(finding) => {
+      found = finding.chain
+      entry.file() == pattern.exactly(found.version)
+        and (status is :complete | :unavailable) == is_intact(found, rows)
+        and (status == :complete) == (is_intact(found, rows) and found.stranded.is_empty())
+    }
+  }
 }
 
 spec fn has_intact_version(row: Listing, chains: [Chain], rows: [Listing]) -> Bool {
