@@ -1,4 +1,5 @@
-// Compares what the inventory says of a file's copies with a slow model of the rules in NOTES.md.
+// Compares what the inventory says of a file's copies with a slow model of the rules in README.md
+// and NOTES.md.
 import csv
 import ./inventory_report
 import ./register { State }
